@@ -1,0 +1,130 @@
+// Matches broken edges by their measurements alone.
+
+// One broken edge of a shard, in tenths of a millimeter. `kinks` says how far it strays to the left
+// of a straight line, at each bend along it.
+pub data Edge { shard: Size, length: Int, kinks: List<Int> }
+
+// The other side of a break is walked from the other end, and juts out wherever this side is
+// hollow.
+pub spec fn are_mirrored(one: Edge, other: Edge) -> Bool {
+  one.shard != other.shard
+    and one.length == other.length
+    and one.kinks.size == other.kinks.size
+    and every i in 0..one.kinks.size { one.kinks[i] + other.kinks[one.kinks.size - 1 - i] == 0 }
+}
+
+pub fn fits(one: Edge, other: Edge) -> Bool {
+  claim result == are_mirrored(one, other)
+  claim never panics
+
+  count = one.kinks.size
+  if one.length != other.length or one.shard == other.shard or count != other.kinks.size {
+    return false
+  }
+
+  for i in 0..count {
+    if one.kinks[i].checked_add(other.kinks[count - 1 - i]) != 0 { return false }
+  }
+
+  true
+}
+
+proof fn fits_both_ways(one: Edge, other: Edge) {
+  require fits(one, other)
+  claim fits(other, one)
+}
+
+// Edge `i` was broken from edge `mates[i]`.
+pub type Refit { pub readonly edges: List<Edge>, pub readonly mates: List<Int> }
+  claim @mates.size == @edges.size
+  claim every i in 0..@mates.size { 0 <= @mates[i] < @edges.size }
+  // Each edge fits its mate, and no other edge in the house.
+  claim every i in 0..@edges.size {
+    every j in 0..@edges.size { fits(@edges[i], @edges[j]) == (j == @mates[i]) }
+  }
+
+spec fn has_one_mate(edge: Edge, edges: [Edge]) -> Bool {
+  any mate in 0..edges.size {
+    every j in 0..edges.size { fits(edge, edges[j]) == (j == mate) }
+  }
+}
+
+// Tries every edge against every other. Gives none if any fits nowhere, or in several places.
+pub fn Refit.of(edges: [Edge]) -> Refit? {
+  claim (result is not none) == every edge in edges { has_one_mate(edge, edges) }
+  claim if result is some(refit) { refit.edges == edges }
+
+  var mates = List<Int>()
+  for edge in edges { mates.push(try only_mate(edge, edges)) }
+  Refit { edges, mates }
+}
+
+fn only_mate(edge: Edge, edges: [Edge]) -> Int? {
+  claim (result is not none) == has_one_mate(edge, edges)
+  claim if result is some(mate) {
+    0 <= mate < edges.size and every j in 0..edges.size { fits(edge, edges[j]) == (j == mate) }
+  }
+
+  first = try edges.find_where(other => fits(edge, other))
+  last = try edges.find_last_where(other => fits(edge, other))
+  if first == last { first } else { none }
+}
+
+pub fn Refit.edges_of(self, shard: Int) -> List<Edge> { @edges.filter(edge => edge.shard == shard) }
+
+// Whether an edge meets any side of the gap that's left when the shard `missing` is taken out.
+pub fn Refit.meets_gap(self, edge: Edge, missing: Int) -> Bool {
+  @edges.size.any_below(i => @edges[i].shard == missing and fits(@edges[@mates[i]], edge))
+}
+
+// Whether every broken edge of `piece` meets a side of that gap.
+pub fn Refit.fills_gap(self, piece: Int, missing: Int) -> Bool {
+  // A shard fits the place that it came from, and no other.
+  claim result == (piece == missing and any edge in @edges { edge.shard == piece })
+
+  prove every i in 0..@edges.size { fits(@edges[@mates[i]], @edges[i]) } by {
+    fits_both_ways(@edges[i], @edges[@mates[i]])
+  }
+
+  @edges.any(edge => edge.shard == piece)
+    and @edges.all(edge => edge.shard != piece or @meets_gap(edge, missing))
+}
+
+// Two shards that were broken from each other.
+pub data Join { first: Size, second: Size }
+
+// There's one for each pair of edges.
+pub fn Refit.joins(self) -> List<Join> {
+  // No join is made up.
+  claim every join in result {
+    any i in 0..@edges.size {
+      @edges[i].shard == join.first and @edges[@mates[i]].shard == join.second
+    }
+  }
+
+  var joins = List<Join>()
+  for i, mate in @mates {
+    if i < mate {
+      joins.push(Join { first: @edges[i].shard, second: @edges[mate].shard })
+    }
+  }
+
+  joins
+}
+
+// Gives each of `count` shards a label, which it shares with all that it's joined to.
+pub fn group_labels(count: Size, joins: [Join]) -> List<Int> {
+  require every join in joins { join.first < count and join.second < count }
+  claim result.size == count
+
+  // A thread never runs from one jug to another.
+  claim every join in joins { result[join.first] == result[join.second] }
+
+  var labels: List<Int> = List.filled_by(count, shard => shard)
+  for join in joins {
+    (kept, merged) = (labels[join.first], labels[join.second])
+    labels = labels.map(label => if label == merged { kept } else { label })
+  }
+
+  labels
+}
