@@ -1,0 +1,65 @@
+// Invents what happened in a house, and then forgets all of it but what was left on the floor.
+import random { Rng }
+import vectors { vec2 }
+import ../geometry { Point, angle_of, direction, full_turn }
+import ../study/measure
+import ../study/spray { Pin, Spray }
+import ./chance { between, wobble }
+import ./house { House, Room, build_house }
+import ./jug { Form, throw_jug }
+import ./paint { choose_pattern }
+import ./shard { Shard, shatter }
+
+// `at` is its pin, to the nearest centimeter, and `lie` is the angle at which it came to rest.
+pub data Find { shard: Shard, at: Point, lie: F64 }
+
+pub data Dig { house: House, finds: List<Find> }
+
+const wall_clearance = 0.7
+
+pub fn invent_dig(edit rng: Rng) -> Dig {
+  house = build_house(edit rng)
+  pattern = choose_pattern(edit rng)
+  thicknesses = rng.sample([5.4, 6.4, 7.4], 3)
+  fright = vec2(house.sealed.center().x + wobble(edit rng, 0.25), 0.0)
+  away = angle_of(vec2(house.hall.center().x, house.hall.y.to) - fright)
+
+  var finds = List<Find>()
+  for i, form in rng.sample(Form.all, 3) {
+    jug = throw_jug(edit rng, form, thicknesses[i])
+    count = rng.between(26, 30) + 3 * Int(form)
+    shards = shatter(edit rng, jug, pattern, count).sorted_by(shard => -measure.weight(shard))
+    pins = fall(edit rng, shards.map(measure.weight), fright, away + F64(i - 1) * 0.47, house.hall)
+    for rank, shard in shards {
+      finds.push(Find { shard, at: pins[rank].at, lie: between(edit rng, 0.0, full_turn) })
+    }
+  }
+
+  rng.shuffle(edit finds)
+  Dig { house, finds }
+}
+
+// Drops a jug again and again, until its shards stay in the hall and point back at the fright.
+fn fall(edit rng: Rng, weights: [Int], fright: Point, bearing: F64, hall: Room) -> List<Pin> {
+  (x, y) = (hall.x.inset(wall_clearance), hall.y.inset(wall_clearance))
+  loop {
+    heading = direction(bearing + wobble(edit rng, 0.05))
+    pins = slide(edit rng, weights, fright, heading)
+    is_indoors = pins.all(pin => x.has(pin.at.x) and y.has(pin.at.y))
+    if is_indoors and Spray.of(pins).distance_aside(fright) < 0.08 { return pins }
+  }
+}
+
+// The weights come heaviest first. Lighter shards tend to go farther, and to stray wider.
+fn slide(edit rng: Rng, weights: [Int], from: Point, heading: Point) -> List<Pin> {
+  (run, reach) = (between(edit rng, 1.6, 2.8), between(edit rng, 3.4, 5.0))
+  var pins = List<Pin>()
+  for rank, weight in weights {
+    share = 0.8 * F64(rank) / F64(weights.size - 1) + between(edit rng, 0.0, 0.25)
+    aside = wobble(edit rng, 0.3 + 0.6 * share)
+    at = from + heading * (run + reach * share) + heading.perpendicular() * aside
+    pins.push(Pin { at: at.map(meters => meters.round_to(2)), weight })
+  }
+
+  pins
+}
