@@ -1,0 +1,166 @@
+// All that the page says about a house. It's worked out from the finds, which don't say what jug
+// they came from or who was carrying it.
+import random
+import ../geometry { Point }
+import ../past/dig { Dig, Find, invent_dig }
+import ../past/house { House }
+import ../past/shard { Shard }
+import ./heaps { heap_distances, heaps_of_jugs, nearest }
+import ./measure
+import ./mending { building_order, interleaved }
+import ./refit { Edge, Join, Refit, group_labels }
+import ./spray { Pin, Spray, fastest_walk, meeting_point }
+
+// The jugs are lettered from the thinnest to the thickest.
+pub table Letter | text: Str {
+  a              | "A"
+  b              | "B"
+  c              | "C"
+}
+
+// One line of the register. Its id is its position there.
+pub data Entry {
+  key id: Int,
+  shard: Shard,
+  at: Point,
+  lie: F64,
+  thickness: F64,
+  curve: Int,
+  weight: Int,
+  // Its edges say which `jug` it's from, and the charts had guessed `heap`.
+  jug: Letter = :a,
+  heap: Letter = :a,
+  // This is over 1 if the charts guessed wrong, and near 0 if they left no doubt.
+  doubt: F64 = 0.0,
+  // How many shards are put back before this one.
+  turn: Int = 0,
+}
+
+pub fn Entry.number(self) -> Int { @id + 1 }
+
+pub data Vessel { key letter: Letter, shards: List<Int>, doubtful: Int, spray: Spray }
+
+pub data Report {
+  house: House,
+  entries: List<Entry>,
+  refit: Refit,
+  joins: List<Join>,
+  vessels: List<Vessel>,
+  meeting: Point,
+}
+
+pub fn Report.vessel(self, letter: Letter) -> read Vessel { @vessels[Int(letter)] }
+
+// The shards that are left to the last, in an order that doesn't give away their jugs.
+pub fn Report.doubtful(self) -> List<Int> { @vessels.map(vessel => vessel.doubtful).sorted() }
+
+// Invents digs until one's finds bear the story out. Nearly always, the first does.
+pub fn excavate(seed: Int) -> Report {
+  claim result.bears_out_story()
+
+  var rng = random.new(seed)
+  loop {
+    if study(invent_dig(edit rng)) is some(report) and report.bears_out_story() { return report }
+  }
+}
+
+// All three carriers ran, and their paths lead back to the wall of the sealed room.
+pub fn Report.bears_out_story(self) -> Bool {
+  is_at_wall = @house.sealed.x.inset(0.3).has(@meeting.x) and @meeting.y.abs() < 0.25
+  is_at_wall and @vessels.size == 3 and @vessels.all(vessel => flees(vessel.spray, @meeting))
+}
+
+fn flees(spray: Spray, point: Point) -> Bool {
+  spray.speed() > fastest_walk
+    and spray.distance_along(point) < -1.0
+    and spray.distance_aside(point) < 0.15
+}
+
+// Gives none unless the finds make just three jugs, whose paths meet.
+fn study(dig: Dig) -> Report? {
+  refit = try Refit.of(measure_edges(dig.finds))
+  joins = refit.joins()
+  var entries = List.filled_by(dig.finds.size, id => register(id, dig.finds[id]))
+  groups = joined_groups(entries, joins)
+  if groups.size != 3 { return none }
+
+  for letter in Letter.all {
+    for id in groups[Int(letter)] { entries[id].jug = letter }
+  }
+
+  guess_heaps(edit entries)
+  vessels = Letter.all.filter_map(letter => describe(letter, entries))
+  for turn, id in try mending_order(vessels, entries, joins) { entries[id].turn = turn }
+
+  meeting = try meeting_point(vessels.map(vessel => vessel.spray))
+  Report { house: dig.house, entries, refit, joins, vessels, meeting }
+}
+
+fn measure_edges(finds: [Find]) -> List<Edge> {
+  var edges = List<Edge>()
+  for id, find in finds {
+    edges.append(find.shard.breaks.filter_map(line => measure.edge(id, line)))
+  }
+
+  edges
+}
+
+fn register(id: Int, find: Find) -> Entry {
+  Entry {
+    id,
+    shard: find.shard,
+    at: find.at,
+    lie: find.lie,
+    thickness: find.shard.thickness.round_to(1),
+    curve: measure.curve(find.shard),
+    weight: measure.weight(find.shard),
+  }
+}
+
+// The ids in each set of shards that join up, thinnest set first.
+fn joined_groups(entries: [Entry], joins: [Join]) -> List<List<Int>> {
+  labels = group_labels(entries.size, joins)
+  groups = entries.map(entry => entry.id).group_by(id => labels[id]).values()
+  groups.sorted_by(ids => ids.sum(id => entries[id].thickness) / F64(ids.size))
+}
+
+fn guess_heaps(edit entries: List<Entry>) {
+  distances =
+    heap_distances(entries.map(entry => Point { x: entry.thickness, y: F64(entry.curve) }))
+  heap_of = heaps_of_jugs(distances.map(row => nearest(row)), entries.map(entry => Int(entry.jug)))
+  for edit entry in entries {
+    by_letter = heap_of.map(heap => distances[entry.id][heap])
+    others = Letter.all.filter(letter => letter != entry.jug).map(letter => by_letter[Int(letter)])
+    entry.heap = Letter.all[nearest(by_letter)]
+    entry.doubt = by_letter[Int(entry.jug)] / min(others[0], others[1])
+  }
+}
+
+fn describe(letter: Letter, entries: [Entry]) -> Vessel? {
+  shards = entries.filter_map(entry => if entry.jug == letter { entry.id } else { none })
+
+  // Only a gap in the belly can be turned to face the reader.
+  belly = shards.filter(id => is_from_belly(entries[id].shard))
+  doubtful = try belly.max_by(id => entries[id].doubt)
+  spray = Spray.of(shards.map(id => Pin { at: entries[id].at, weight: entries[id].weight }))
+  Vessel { letter, shards, doubtful, spray }
+}
+
+fn is_from_belly(shard: Shard) -> Bool {
+  shard.handle.is_empty()
+    and shard.middle.ring.radius > 75.0
+    and -0.4 < shard.middle.ring.normal.y < 0.6
+}
+
+// Each jug rises from its base, and the doubtful shards go in last.
+fn mending_order(vessels: [Vessel], entries: [Entry], joins: [Join]) -> List<Int>? {
+  var orders = List<List<Int>>()
+  for vessel in vessels {
+    sure = vessel.shards.filter(id => id != vessel.doubtful)
+    orders.push(
+      try building_order(sure.sorted_by(id => entries[id].shard.middle.ring.level), joins)
+    )
+  }
+
+  interleaved(orders) + vessels.map(vessel => vessel.doubtful)
+}

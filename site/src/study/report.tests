@@ -1,0 +1,59 @@
+import vectors { vec2 }
+
+test "the first dig of nearly every seed bears the story out" {
+  set_time_limit(120s)
+  var borne_out = 0
+  for seed in 0..60 {
+    var rng = random.new(seed)
+    if study(invent_dig(edit rng)) is some(report) and report.bears_out_story() { borne_out += 1 }
+  }
+
+  expect borne_out >= 57
+}
+
+test "shards that are joined by their measurements really did touch" {
+  report = excavate(each(0..8))
+  for join in report.joins {
+    (one, other) = (report.entries[join.first].shard, report.entries[join.second].shard)
+    shared = one.outline.count(
+      spot => other.outline.any(near => (near.position() - spot.position()).length() < 1e-6)
+    )
+    expect shared >= 7
+  }
+}
+
+test "each jug has one handle, and each shard is put back once, against one that's there" {
+  report = excavate(each(0..8))
+  for vessel in report.vessels {
+    expect vessel.shards.count(id => not report.entries[id].shard.handle.is_empty()) == 1
+    expect report.entries[vessel.doubtful].turn >= report.entries.size - 3
+  }
+
+  turns = report.entries.map(entry => entry.turn)
+  expect turns.sorted() == report.entries.map(entry => entry.id)
+  for turn in 3..turns.size {
+    expect report.joins.any(join => max(turns[join.first], turns[join.second]) == turn)
+  }
+}
+
+test "the meeting point follows the pins, and not the house" {
+  var rng = random.new(1)
+  var dig = invent_dig(edit rng)
+  before = study(dig) else panic("this dig makes three jugs")
+  for edit find in dig.finds { find.at += vec2(0.5, 1.0) }
+  after = study(dig) else panic("moving pins breaks no join")
+  expect (after.meeting - before.meeting - vec2(0.5, 1.0)).length() < 1e-6
+  expect before.bears_out_story() and not after.bears_out_story()
+}
+
+test "finds with a shard missing or repeated are refused" {
+  var rng = random.new(1)
+  dig = invent_dig(edit rng)
+  expect study(Dig { ..dig, finds: dig.finds[1..] }) is none
+  expect study(Dig { ..dig, finds: dig.finds + [dig.finds[0]] }) is none
+}
+
+test "a seed always makes the same house, and the next makes another" {
+  expect excavate(7) == excavate(7)
+  expect excavate(7).house.hall != excavate(8).house.hall
+}
