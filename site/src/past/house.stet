@@ -96,7 +96,7 @@ fn back_rooms(edit rng: Rng, hall: Room) -> (List<Room>, Room) {
   sealed.y.from = -between(edit rng, 3.6, 4.3)
 
   // A second blank bay keeps the first from standing out.
-  if bays == 5 or rng.chance(0.5) { _ = rooms.remove(rng.below(rooms.size)) }
+  if rng.chance(0.6) { _ = rooms.remove(rng.between(1, rooms.size - 2)) }
   (rooms, sealed)
 }
 

@@ -1,0 +1,41 @@
+// Projects the house onto the stage, without perspective, as an architect would draw it.
+import vectors { vec2 }
+import ../geometry { Point, Point3, Span, direction, rectangle }
+import ../past/house { Room }
+
+pub const stage_width = 1000.0
+pub const stage_height = 900.0
+
+// The plan's point `focus` is drawn `at` a point of the stage, and a meter is `zoom` long there.
+// The angles are in degrees, and a pitch of 90 looks straight down.
+pub data Camera { focus: Point, at: Point, zoom: F64, yaw: F64, pitch: F64 }
+pub Camera is vector
+
+// The camera that makes an area of the plan as large as will fit in a part of the stage.
+pub fn Camera.framing(area: Room, x: Span, y: Span, yaw: F64, pitch: F64) -> Camera {
+  unit = Camera { focus: area.center(), at: vec2(x.at(0.5), y.at(0.5)), zoom: 1.0, yaw, pitch }
+  corners = rectangle(area.x, area.y).map(corner => unit.lens().on_floor(corner))
+  width = Span.around(corners.map(corner => corner.x)).length()
+  height = Span.around(corners.map(corner => corner.y)).length()
+  Camera { ..unit, zoom: min(x.length() / width, y.length() / height) }
+}
+
+// Where the plan's origin is drawn, and how a meter along each axis moves from there.
+pub data Lens { origin: Point, x: Point, y: Point, up: Point, zoom: F64 }
+
+pub fn Camera.lens(self) -> Lens {
+  (turn, tilt) = (direction(@yaw.to_radians()), direction(@pitch.to_radians()))
+  x = vec2(turn.x, turn.y * tilt.y) * @zoom
+  y = vec2(-turn.y, turn.x * tilt.y) * @zoom
+  Lens {
+    origin: @at - x * @focus.x - y * @focus.y,
+    x,
+    y,
+    up: vec2(0.0, -tilt.x * @zoom),
+    zoom: @zoom,
+  }
+}
+
+pub fn Lens.on_floor(self, point: Point) -> Point { @origin + @x * point.x + @y * point.y }
+
+pub fn Lens.project(self, point: Point3) -> Point { @on_floor(point.xy()) + @up * point.z }

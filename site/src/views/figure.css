@@ -1,0 +1,2 @@
+circle { fill: currentColor; }
+path { fill: none; stroke: currentColor; stroke-linecap: round; stroke-linejoin: round; }
