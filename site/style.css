@@ -2,5 +2,62 @@
 
 @palette { color: #d98b54; gray: warm }
 
-body { background: #22282b; }
-.stage { width: 100%; height: 100vh; }
+:root {
+  --serif: "Iowan Old Style", "Palatino Linotype", Palatino, Georgia, "Liberation Serif", serif;
+  --night: #121110;
+  --chalk: #ece7dd;
+  --faint: #a9a398;
+  --rule: #383531;
+  --clay: #e2a068;
+  --radius: 3px;
+  --column: clamp(19rem, 31vw, 30rem);
+  --margin: clamp(2.2rem, 3.6vw, 3.6rem);
+  --bar: 3.5rem;
+  overflow-anchor: none;
+}
+
+main {
+  width: var(--column);
+  background: var(--night);
+  color: var(--chalk);
+  font: clamp(0.9rem, min(1.5vw, 2.6vh), 1.35rem) / 1.45 var(--serif);
+}
+
+main > header {
+  position: fixed;
+  z-index: 2;
+  top: 0;
+  width: var(--column);
+  height: var(--bar);
+  display: flex;
+  align-items: center;
+  justify-content: space-between;
+  padding: 0 var(--margin);
+  background: var(--night);
+}
+
+button { font-family: var(--font-sans); }
+
+.label {
+  color: var(--faint);
+  font: 0.72rem var(--font-sans);
+  letter-spacing: 0.14em;
+  text-transform: uppercase;
+}
+
+/* These have to show both on white card and in the dark. */
+.jug-a { color: #3f8fe0; }
+.jug-b { color: #e2506a; }
+.jug-c { color: #22a47f; }
+
+/* In a tall window, the stage is above the captions. */
+@media (max-aspect-ratio: 1/1) {
+  :root {
+    --column: 100%;
+    --margin: 5.5vw;
+    --bar: 2.8rem;
+    --stage-bottom: calc(var(--bar) + min(105vw, 50svh));
+  }
+
+  main { font-size: clamp(0.9rem, 2vh, 1.35rem); line-height: 1.35; }
+}

@@ -1,5 +1,46 @@
-import test_tabs { css, open_tab }
+import test_tabs { css, open_tab, wait }
+import ./helpers { scroll_to }
 
-test "the model has its scale figures" with test_tabs {
-  expect open_tab("/").count(css(".model .figure")) == 4
+with test_tabs
+
+test "the model has its scale figures" { expect open_tab("/").count(css(".model .figure")) == 4 }
+
+test "the chapter marks follow the scroll, and lead to their captions" {
+  tab = open_tab("/")
+  scroll_to(tab, 3100)
+  expect tab.name_of(css("nav [aria-current]")) == "By curve"
+  tab.click(css(`nav [aria-label="Speed"]`))
+  wait(100ms)
+  expect tab.name_of(css("nav [aria-current]")) == "Speed"
+  expect tab.bounding_box(css("#chapter-speed .caption")).y == 0.0
+}
+
+test "another house starts from the top, and Back returns to the first" {
+  tab = open_tab("/")
+  first = tab.texts(css(".text"))
+  scroll_to(tab, 9100)
+  tab.click("Another house")
+  wait(100ms)
+  expect tab.address().starts_with("/?house=") and tab.texts(css(".text")) != first
+  expect tab.name_of(css("nav [aria-current]")) == "Three Jugs, Dropped Together"
+  tab.back()
+  expect tab.texts(css(".text")) == first
+}
+
+test "a house can be asked for by its number" {
+  tab = open_tab("/")
+  for mistake in ["", "0", "1000000", "jug"] {
+    tab.type("House number", mistake)
+    expect tab.is_disabled("Dig")
+  }
+
+  tab.type("House number", "42")
+  tab.click("Dig")
+  expect tab.address() == "/?house=42"
+  expect tab.texts(css(".text")) == open_tab("/?house=42").texts(css(".text"))
+}
+
+test "an address that names no house opens the first" {
+  tab = open_tab(each("/?house=0", "/?house=-4", "/?house=jug", "/?house=99999999999999999999"))
+  expect tab.texts(css(".text")) == open_tab("/?house=1").texts(css(".text"))
 }

@@ -1,0 +1,28 @@
+// Where the camera stands in each chapter.
+import ../geometry { span }
+import ../past/house { House, Room }
+import ../story/timeline { Chapter, Position, eased, passage_at }
+import ./camera { Camera }
+import ./card { board }
+
+pub fn camera_at(house: House, position: Position) -> Camera {
+  passage = passage_at(position)
+  from = shot(house, passage.from)
+  from + (shot(house, passage.to) - from) * eased(passage.share)
+}
+
+fn shot(house: House, chapter: Chapter) -> Camera {
+  (whole, hall) = (board(house), house.hall)
+  with_sealed_room = Room { x: hall.x, y: span(house.sealed.y.from, hall.y.to) }
+  across = span(20.0, 980.0)
+  match chapter {
+    :site => Camera.framing(whole, across, span(130.0, 880.0), 26.0, 38.0)
+    :finds => Camera.framing(hall, across, span(270.0, 860.0), 14.0, 46.0)
+    :thickness | :curve | :edge => Camera.framing(whole, across, span(700.0, 885.0), 20.0, 30.0)
+    :joins | :trial | :jugs => Camera.framing(hall, across, span(690.0, 880.0), 8.0, 32.0)
+    :sprays | :direction => Camera.framing(hall, across, span(300.0, 860.0), 2.0, 72.0)
+    :speed => Camera.framing(hall, across, span(290.0, 860.0), 16.0, 46.0)
+    :meeting => Camera.framing(hall, across, span(310.0, 860.0), 6.0, 36.0)
+    :room => Camera.framing(with_sealed_room, span(190.0, 950.0), span(110.0, 830.0), 3.0, 58.0)
+  }
+}

@@ -1,0 +1,51 @@
+import ../reading
+import ../story/captions { caption }
+import ../story/timeline { Chapter, passage_at }
+
+pub view Chapters() {
+  <div id="story">
+    for chapter in Chapter.all { <Section chapter={chapter}/> }
+  </div>
+}
+
+view Section(chapter: Chapter) {
+  live words = caption(reading.dug, chapter)
+
+  <section id="chapter-{chapter.name}">
+    <div class="caption">
+      if chapter == :site {
+        <p class="label">"Report on House {reading.house_number}"</p>
+        <h1>{@words.title}</h1>
+      } else {
+        <p class="label">"Plate {Int(chapter)}"</p>
+        <h2>{@words.title}</h2>
+      }
+      <p class="text">{@words.text}</p>
+      if not @words.by_jug.is_empty() {
+        <ul>
+          for (letter, line) in @words.by_jug key letter {
+            <li><b class="jug-{letter.name}">"Jug {letter.text}"</b>" {line}"</li>
+          }
+        </ul>
+      }
+      if not @words.remark.is_empty() { <p class="remark">{@words.remark}</p> }
+      if chapter == :site { <p class="label cue">"Scroll to begin ↓"</p> }
+    </div>
+  </section>
+}
+
+// A mark for each chapter, down the edge of the window.
+pub view Contents() {
+  live current = passage_at(reading.position).nearer()
+
+  <nav aria-label="Chapters">
+    for chapter in Chapter.all {
+      <button
+        class="plain"
+        aria-label={caption(reading.dug, chapter).title}
+        aria-current={if chapter == @current { "step" }}
+        on.click={Window.scroll_to("chapter-{chapter.name}")}
+      ></button>
+    }
+  </nav>
+}

@@ -1,0 +1,18 @@
+.stage {
+  position: fixed;
+  z-index: 1;
+  inset: 0 0 0 var(--column);
+  container-type: size;
+  display: grid;
+  place-items: center;
+  overflow: clip;
+  background: radial-gradient(ellipse at 50% 45%, #2b2a28, #171615 80%);
+  user-select: none;
+}
+
+/* The element keeps the shape of its viewBox, so that a pointer's position is easy to convert. */
+svg { width: min(100cqw, 100cqh / 0.9); overflow: visible; }
+
+@media (max-aspect-ratio: 1/1) {
+  .stage { inset: var(--bar) 0 auto; height: calc(var(--stage-bottom) - var(--bar)); }
+}
