@@ -1,3 +1,4 @@
+import widgets/tooltips { Tooltips }
 import ./reading
 import ./views/chapters { Chapters, Contents }
 import ./views/colophon { Colophon }
@@ -13,5 +14,6 @@ view Page() {
     <Stage/>
     <Chapters/>
     <Colophon/>
+    <Tooltips/>
   </main>
 }

@@ -44,3 +44,10 @@ test "an address that names no house opens the first" {
   tab = open_tab(each("/?house=0", "/?house=-4", "/?house=jug", "/?house=99999999999999999999"))
   expect tab.texts(css(".text")) == open_tab("/?house=1").texts(css(".text"))
 }
+
+test "there's a pin and a shard for each find that the caption counts" {
+  tab = open_tab("/?house={each(1, 2)}")
+  pins = tab.count(css(".pin"))
+  expect tab.count(css(".outside .shard")) == pins
+  expect tab.has_text(css("#chapter-finds"), "There were {pins} shards")
+}
