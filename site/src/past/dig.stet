@@ -29,7 +29,7 @@ pub fn invent_dig(edit rng: Rng) -> Dig {
     jug = throw_jug(edit rng, form, thicknesses[i])
     count = rng.between(26, 30) + 3 * Int(form)
     shards = shatter(edit rng, jug, pattern, count).sorted_by(shard => -measure.weight(shard))
-    pins = fall(edit rng, shards.map(measure.weight), fright, away + F64(i - 1) * 0.47, house.hall)
+    pins = fall(edit rng, shards.map(measure.weight), fright, away + F64(i - 1) * 0.41, house.hall)
     for rank, shard in shards {
       finds.push(Find { shard, at: pins[rank].at, lie: between(edit rng, 0.0, full_turn) })
     }
@@ -52,11 +52,11 @@ fn fall(edit rng: Rng, weights: [Int], fright: Point, bearing: F64, hall: Room) 
 
 // The weights come heaviest first. Lighter shards tend to go farther, and to stray wider.
 fn slide(edit rng: Rng, weights: [Int], from: Point, heading: Point) -> List<Pin> {
-  (run, reach) = (between(edit rng, 1.6, 2.8), between(edit rng, 3.4, 5.0))
+  (run, reach) = (between(edit rng, 1.6, 3.0), between(edit rng, 4.4, 6.2))
   var pins = List<Pin>()
   for rank, weight in weights {
     share = 0.8 * F64(rank) / F64(weights.size - 1) + between(edit rng, 0.0, 0.25)
-    aside = wobble(edit rng, 0.3 + 0.6 * share)
+    aside = wobble(edit rng, 0.4 + 0.7 * share)
     at = from + heading * (run + reach * share) + heading.perpendicular() * aside
     pins.push(Pin { at: at.map(meters => meters.round_to(2)), weight })
   }

@@ -60,7 +60,7 @@ pub data House {
 }
 
 pub fn build_house(edit rng: Rng) -> House {
-  (width, depth) = (between(edit rng, 11.0, 14.0), between(edit rng, 7.6, 8.8))
+  (width, depth) = (between(edit rng, 11.0, 13.5), between(edit rng, 8.4, 9.4))
   hall = Room { x: span(0.0, width), y: span(0.0, depth) }
   (stores, sealed) = back_rooms(edit rng, hall)
   wing_start = between(edit rng, 1.0, 3.2)
