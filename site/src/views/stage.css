@@ -11,8 +11,9 @@
 }
 
 /* The element keeps the shape of its viewBox, so that a pointer's position is easy to convert. */
-svg { width: min(100cqw, 100cqh / 0.9); overflow: visible; }
+svg { width: min(100cqw, 100cqh / 0.9); overflow: visible; font: 17px var(--font-sans); }
 
 @media (max-aspect-ratio: 1/1) {
   .stage { inset: var(--bar) 0 auto; height: calc(var(--stage-bottom) - var(--bar)); }
+  svg { font-size: 27px; }
 }
