@@ -5,6 +5,7 @@
 :root {
   --serif: "Iowan Old Style", "Palatino Linotype", Palatino, Georgia, "Liberation Serif", serif;
   --night: #121110;
+  --table: #1f1e1c;
   --chalk: #ece7dd;
   --faint: #a9a398;
   --rule: #383531;

@@ -1,14 +1,22 @@
 // Where each shard is, at any position in the story.
-import ../geometry { wrapped }
-import ../story/timeline { Chapter, Position, eased, passage_at }
+import vectors { vec2 }
+import ../geometry { Point, direction, full_turn, wrapped }
+import ../story/timeline { Chapter, Position, eased, flight, landing, passage_at }
 import ../study/report { Entry, Report }
 import ./camera { Lens }
 import ./charts { Charts }
 import ./sketch { Pose }
+import ./stands { mending_place, mending_scale, stand_at }
 import ./tray { Tray }
 
 // The arrangements that are worked out once for each house.
-pub data Layout { charts: Charts, histogram: List<Pose>, scatter: List<Pose>, tray: Tray }
+pub data Layout {
+  charts: Charts,
+  histogram: List<Pose>,
+  scatter: List<Pose>,
+  tray: Tray,
+  waiting: List<Pose>,
+}
 
 pub fn Layout.of(report: Report) -> Layout {
   charts = Charts.of(report.entries)
@@ -17,11 +25,22 @@ pub fn Layout.of(report: Report) -> Layout {
     histogram: charts.histogram(report.entries),
     scatter: charts.scatter(report.entries),
     tray: Tray.of(report.entries),
+    waiting: report.entries.map(entry => waiting(report, entry)),
   }
 }
 
 pub fn poses_at(report: Report, layout: Layout, lens: Lens, position: Position) -> List<Pose> {
-  report.entries.map(entry => layout.loose(entry, lens, position))
+  report.entries.map(entry => {
+    lands = landing(entry.turn, report.entries.size)
+    var loose = layout.loose(entry, lens, position)
+    share = flight(position, lands)
+    if share == 0.0 { return loose }
+
+    // Whole turns are taken out of the spin, so that the shard turns over by the shorter way.
+    spin = stand_at(report, entry.jug, lands).facing.spin
+    loose.facing.spin = spin + wrapped(loose.facing.spin - spin)
+    loose.mix(stand_at(report, entry.jug, position).seat(entry.shard), share)
+  })
 }
 
 // A shard that isn't yet on its way to a jug. They set off one after another.
@@ -37,7 +56,8 @@ fn Layout.resting(self, entry: Entry, lens: Lens, chapter: Chapter) -> Pose {
     :site | :finds => on_floor(entry, lens)
     :thickness => @histogram[entry.id]
     :curve => @scatter[entry.id]
-    else => @tray.poses[entry.id]
+    :edge => @tray.poses[entry.id]
+    else => @waiting[entry.id]
   }
 }
 
@@ -46,3 +66,24 @@ fn on_floor(entry: Entry, lens: Lens) -> Pose {
   flat = Pose.flat(entry.shard, lens.on_floor(entry.at), lens.zoom * 0.0023)
   Pose { ..flat, roll: wrapped(entry.lie) }
 }
+
+// Each heap waits in a ring around the jug that it's expected to make.
+fn waiting(report: Report, entry: Entry) -> Pose {
+  doubtful = report.doubtful()
+  if doubtful.find(entry.id) is some(slot) {
+    return Pose {
+      ..Pose.flat(entry.shard, shelf_place(slot), mending_scale),
+      roll: wrapped(entry.lie),
+    }
+  }
+
+  turns = report.entries.filter_map(
+    other => if other.heap == entry.heap and not doubtful.has(other.id) { other.turn } else { none }
+  )
+  share = F64(turns.count(turn => turn < entry.turn)) / F64(turns.size)
+  offset = direction((0.33 + 0.87 * share) * full_turn) * vec2(143.0, 172.0) - vec2(0.0, 25.0)
+  Pose.flat(entry.shard, mending_place(entry.heap) + offset, 0.27)
+}
+
+// Where one of the three doubtful shards is set aside.
+pub fn shelf_place(slot: Int) -> Point { vec2(330.0 + 170.0 * F64(slot), 435.0) }

@@ -19,7 +19,7 @@ fn shot(house: House, chapter: Chapter) -> Camera {
     :site => Camera.framing(whole, across, span(130.0, 880.0), 26.0, 38.0)
     :finds => Camera.framing(hall, across, span(270.0, 860.0), 14.0, 46.0)
     :thickness | :curve | :edge => Camera.framing(whole, across, span(700.0, 885.0), 20.0, 30.0)
-    :joins | :trial | :jugs => Camera.framing(hall, across, span(690.0, 880.0), 8.0, 32.0)
+    :joins | :trial | :jugs => Camera.framing(hall, across, span(610.0, 875.0), 8.0, 42.0)
     :sprays | :direction => Camera.framing(hall, across, span(300.0, 860.0), 2.0, 72.0)
     :speed => Camera.framing(hall, across, span(290.0, 860.0), 16.0, 46.0)
     :meeting => Camera.framing(hall, across, span(310.0, 860.0), 6.0, 36.0)

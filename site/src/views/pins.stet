@@ -1,25 +1,44 @@
 import ../geometry { Point }
 import ../picture/camera { Lens }
 import ../picture/path
-import ../study/report { Report }
+import ../story/threads { Thread, is_placed, threads_at }
+import ../story/timeline { Position }
+import ../study/report { Letter, Report }
 
-const pin_height = 0.42
+const pin_height = 0.36
 
-fn pinhead(lens: Lens, at: Point) -> Point { lens.on_floor(at) + lens.up * pin_height }
+// A pin takes its jug's color when its shard is placed.
+pub view Pins(report: Report, lens: Lens, position: Position) {
+  live feet = report.entries.map(entry => lens.on_floor(entry.at))
+  live heads = @feet.map(foot => foot + lens.up * pin_height)
 
-pub view Pins(report: Report, lens: Lens) {
-  live stems =
-    report.entries.map(entry => path.line([lens.on_floor(entry.at), pinhead(lens, entry.at)]))
-
-  <path class="stems" d={@stems.join("")}/>
-  for entry in report.entries {
-    head = pinhead(lens, entry.at)
+  <path
+    class="stems"
+    d={@feet.map(foot => path.line([foot, foot + lens.up * pin_height])).join("")}
+  />
+  for letter in Letter.all {
+    <path
+      class="threads jug-{letter.name}"
+      d={strung(threads_at(report, letter, position), @heads)}
+    />
+  }
+  for id, head in @heads key id {
     <circle
-      class="pin"
-      data-shard={entry.number()}
+      class="pin jug-{report.entries[id].jug.name}"
+      class.placed={is_placed(report, id, position)}
+      data-shard={report.entries[id].number()}
       cx={head.x.round_to(1)}
       cy={head.y.round_to(1)}
       r={1.0 + lens.zoom * 0.04}
     />
   }
+}
+
+fn strung(threads: [Thread], heads: [Point]) -> Text {
+  threads
+    .map(thread => {
+      start = heads[thread.from]
+      path.line([start, start.mix(heads[thread.to], thread.share)])
+    })
+    .join("")
 }

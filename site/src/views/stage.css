@@ -6,12 +6,15 @@
   display: grid;
   place-items: center;
   overflow: clip;
-  background: radial-gradient(ellipse at 50% 45%, #2b2a28, #171615 80%);
+  background: var(--table);
   user-select: none;
 }
 
 /* The element keeps the shape of its viewBox, so that a pointer's position is easy to convert. */
 svg { width: min(100cqw, 100cqh / 0.9); overflow: visible; font: 17px var(--font-sans); }
+
+stop { stop-color: var(--table); }
+.name { fill: currentColor; font-weight: 700; text-anchor: middle; }
 
 @media (max-aspect-ratio: 1/1) {
   .stage { inset: var(--bar) 0 auto; height: calc(var(--stage-bottom) - var(--bar)); }

@@ -1,0 +1,42 @@
+import test_tabs { BrowserTab, css, open_tab }
+import ../helpers { number_at, numbers_in, scroll_to }
+import ../study/report { excavate }
+
+with test_tabs
+
+// Each thread is four numbers, which are its two ends.
+fn thread_ends(tab: BrowserTab, letter: Letter) -> List<F64> {
+  numbers_in(tab.attribute(css(".threads.jug-{letter.name}"), "d") else "")
+}
+
+fn thread_count(tab: BrowserTab) -> Int {
+  Letter.all.sum(letter => thread_ends(tab, letter).size) / 4
+}
+
+test "threads come gradually, until there's one for each join that the caption counts" {
+  tab = open_tab("/")
+  pins = tab.count(css(".pin"))
+  scroll_to(tab, 4100)
+  expect thread_count(tab) == 0 and tab.count(css(".pin.placed")) == 0
+  scroll_to(tab, 5100)
+  expect thread_count(tab) > 0 and tab.count(css(".pin.placed")) == pins / 3
+  scroll_to(tab, 6100)
+  expect tab.count(css(".pin.placed")) == pins - 3
+  scroll_to(tab, 7100)
+  expect tab.count(css(".pin.placed")) == pins
+  expect tab.has_text(css("#chapter-jugs"), "After {thread_count(tab)} joins")
+}
+
+test "a thread runs between the pins of two shards that join" {
+  (tab, report) = (open_tab("/"), excavate(1))
+  scroll_to(tab, 8100)
+  for i in 0..report.joins.size by 20 {
+    join = report.joins[i]
+    heads = [join.first, join.second].map(
+      id => ["cx", "cy"].map(axis => number_at(tab, css(".pin[data-shard='{id + 1}']"), axis))
+    )
+    ends = thread_ends(tab, report.entries[join.first].jug)
+    expect ends.chunks(4)
+      .any(thread => thread == heads[0] + heads[1] or thread == heads[1] + heads[0])
+  }
+}
