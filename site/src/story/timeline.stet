@@ -56,9 +56,10 @@ pub fn eased(share: F64, start: F64 = 0.0, end: F64 = 1.0) -> F64 {
   along * along * (3.0 - 2.0 * along)
 }
 
+const fade = change / 3
+
 // The opacity of something that belongs to the chapters from `first` to `last`.
 pub fn presence(position: Position, first: Chapter, last: Chapter) -> F64 {
-  fade = change / 3
   ramp(position, first.arrival() - fade, fade) - ramp(position, last.departure(), fade)
 }
 
@@ -101,3 +102,20 @@ pub fn flight(position: Position, landing: Int) -> F64 {
 }
 
 pub fn tying(position: Position, landing: Int) -> F64 { ramp(position, landing, tying_length) }
+
+// A shard that the reader fits is treated as if it had landed just before the trial, so scrolling
+// back takes it out again like any other.
+pub const early_landing = Chapter.trial.arrival() - tying_length
+
+pub fn is_trial_open(position: Position) -> Bool {
+  Chapter.trial.arrival() <= position <= Chapter.trial.departure()
+}
+
+// Beyond this, nothing that the reader did in the trial would show.
+pub fn is_near_trial(position: Position) -> Bool {
+  claim if result {
+    Chapter.joins.departure() < position < Chapter.jugs.arrival()
+  }
+
+  Chapter.trial.arrival() - fade < position < Chapter.trial.departure() + 2 * flight_length
+}

@@ -1,0 +1,98 @@
+// All that the reader has done: how far they've scrolled, and what they've tried in the trial.
+import ../geometry { Point }
+import ../study/report { Letter, Report }
+import ./timeline { Position, early_landing, is_near_trial, is_trial_open, landing }
+
+pub data Attempt { piece: Int, jug: Letter }
+
+pub type Reader {
+  pub readonly position: Position,
+  // The doubtful shards that the reader has put in place.
+  pub readonly fitted: List<Int> = [],
+  pub readonly chosen: Int? = none,
+  // Where the chosen shard is on the stage, while it's being dragged.
+  pub readonly carried: Point? = none,
+  pub readonly attempt: Attempt? = none,
+}
+  // Away from the trial, a reader is a position and nothing more.
+  claim is_near_trial(@position)
+    or (@fitted.is_empty() and @chosen is none and @carried is none and @attempt is none)
+
+pub fn Reader.new(position: Position) -> Reader { Reader { position } }
+
+pub fn Reader.scroll_to(edit self, position: Position) {
+  claim @position == position
+
+  // Scrolling back undoes everything: it's just as if the page had been opened there.
+  claim is_near_trial(position) or identical(self, Reader(position))
+
+  if not is_near_trial(position) { self = Reader(position) }
+  if not is_trial_open(position) { @carried = none }
+  @position = position
+}
+
+// The shard that would be tried next. It's none once they're all fitted.
+pub fn Reader.piece_in_hand(self, report: Report) -> Int? {
+  if @chosen is some(piece) { return piece }
+  report.doubtful().first_where(piece => not @fitted.has(piece))
+}
+
+pub fn Reader.choose(edit self, piece: Int) {
+  if not is_trial_open(@position) or @fitted.has(piece) { return }
+  @chosen = piece
+  @carried = none
+  @attempt = none
+}
+
+pub fn Reader.carry(edit self, to: Point) {
+  if is_trial_open(@position) and @chosen is not none { @carried = to }
+}
+
+pub fn Reader.let_go(edit self) { @carried = none }
+
+pub fn Reader.has_closed(self, report: Report, jug: Letter) -> Bool {
+  @fitted.has(report.vessel(jug).doubtful)
+}
+
+// The edges decide whether it fits.
+pub fn Reader.try_piece(edit self, report: Report, piece: Int, jug: Letter) {
+  spec belongs = piece == report.vessel(jug).doubtful
+    and any edge in report.refit.edges { edge.shard == piece }
+
+  // The right shard is always taken, once, and a wrong one never is.
+  claim if belongs and is_trial_open(@position) and not (old @fitted).has(piece) {
+    @fitted == old @fitted + [piece]
+  } else {
+    @fitted == old @fitted
+  }
+
+  @carried = none
+  if not is_trial_open(@position) or @fitted.has(piece) or @has_closed(report, jug) { return }
+  @attempt = Attempt { piece, jug }
+  if report.refit.fills_gap(piece, report.vessel(jug).doubtful) {
+    @fitted.push(piece)
+    @chosen = none
+  }
+}
+
+// The position at which a shard lands in its jug.
+pub fn Reader.landing(self, report: Report, id: Int) -> Int {
+  if @fitted.has(id) {
+    early_landing
+  } else {
+    landing(report.entries[id].turn, report.entries.size)
+  }
+}
+
+pub fn Reader.sees_placed(self, report: Report, id: Int) -> Bool {
+  @landing(report, id) <= @position
+}
+
+// What the page says about the last attempt.
+pub fn Reader.verdict(self, report: Report) -> Text {
+  Attempt { piece, jug } = @attempt else return ""
+  edges = report.refit.edges_of(piece)
+  met = edges.count(edge => report.refit.meets_gap(edge, report.vessel(jug).doubtful))
+  outcome = if @fitted.has(piece) { "closes" } else { "does not fit" }
+  "No. {piece + 1} {outcome} Jug {jug.text}: {met} of its {edges.size} edges meet."
+}
