@@ -1,8 +1,14 @@
-// The page's state: which house is open, and how far its story has been scrolled.
+// The page's state: which house is open, and what the reader has done. All else follows from those.
 import page
 import router
-import ./story/timeline { Position, story_length }
-import ./study/report { excavate }
+import ./geometry { Point }
+import ./picture/poses { Layout, poses_at }
+import ./picture/shots { camera_at }
+import ./picture/sketch { Pose }
+import ./picture/trial { jug_at }
+import ./story/reader { Reader }
+import ./story/timeline { Chapter, eased, is_trial_open, story_length }
+import ./study/report { Letter, excavate }
 
 const last_house = 999_999
 
@@ -11,13 +17,35 @@ pub type HouseNumber = Int where 1 <= it <= last_house, "Houses are numbered fro
 pub live house_number: HouseNumber = HouseNumber.of(router.query("house")?.to_int() else 1) else 1
 pub live dug = excavate(@house_number)
 
-pub var position: Position = 0
+pub var reader = Reader(0)
+pub live position = @reader.position
+
+// After a move in the trial, the shards glide from where they were.
+data Glide { from: List<Pose>, share: F64 }
+const glide_milliseconds = 320.0
+var glide: Glide? = none
+
+pub live layout = Layout.of(@dug)
+pub live lens = camera_at(@dug.house, @position).lens()
+pub live shard_poses = gliding(poses_at(@dug, @layout, @lens, @reader), @glide)
+
+fn gliding(targets: List<Pose>, motion: Glide?) -> List<Pose> {
+  Glide { from, share } = motion else return targets
+  List.filled_by(
+    targets.size,
+    id => (from.get(id) else targets[id]).turned_toward(targets[id].facing.spin)
+      .mix(targets[id], eased(share)),
+  )
+}
 
 task follow_scroll {
+  restart on @house_number
+
+  @reader = Reader(0)
   await page.watch_rect("#story", found => {
     if found is some(story) and story.height > 0.0 {
       steps = -story.y / story.height * F64(story_length)
-      @position = steps.round().to_int_clamped(low: 0, high: story_length)
+      @reader.scroll_to(steps.round().to_int_clamped(low: 0, high: story_length))
     }
   })
 }
@@ -29,4 +57,63 @@ pub fn open_house(number: HouseNumber) {
 
 pub fn open_another_house() {
   open_house((@house_number + Random.below(9_999)) % last_house + 1)
+}
+
+pub fn choose(piece: Int) {
+  begin_move()
+  @reader.choose(piece)
+}
+
+pub live in_hand = @reader.piece_in_hand(@dug)
+
+pub fn try_in(jug: Letter) {
+  piece = @in_hand else return
+  begin_move()
+  @reader.try_piece(@dug, piece, jug)
+}
+
+pub fn pick_up(piece: Int) {
+  at = @shard_poses[piece].at
+  choose(piece)
+  @reader.carry(at)
+}
+
+pub fn carry(to: Point) {
+  if @reader.carried is not none { @reader.carry(to) }
+}
+
+// This ends a drag. It's also a tap on a jug, after a tap on a shard.
+pub fn release(at: Point) {
+  if not is_trial_open(@position) or @reader.chosen is none { return }
+  if jug_at(at) is some(jug) { try_in(jug) } else { put_back() }
+}
+
+pub fn put_back() {
+  if @reader.carried is none { return }
+  begin_move()
+  @reader.let_go()
+}
+
+// The trial's buttons can be reached before its picture has arrived, so they bring it.
+fn begin_move() {
+  if is_trial_open(@position) {
+    glide_from(@shard_poses)
+  } else {
+    Window.scroll_to("chapter-trial")
+    @reader.scroll_to(Chapter.trial.arrival())
+  }
+}
+
+action glide_from(from: List<Pose>) {
+  restart if running
+
+  @glide = Glide { from, share: 0.0 }
+  start = await Window.next_frame()
+  loop {
+    share = ((await Window.next_frame()) - start) / glide_milliseconds
+    if share >= 1.0 or not is_trial_open(@position) { break }
+    @glide = Glide { from, share }
+  }
+
+  @glide = none
 }

@@ -1,13 +1,15 @@
 // Where each shard is, at any position in the story.
 import vectors { vec2 }
-import ../geometry { Point, direction, full_turn, wrapped }
-import ../story/timeline { Chapter, Position, eased, flight, landing, passage_at }
+import ../geometry { direction, full_turn, wrapped }
+import ../story/reader { Reader }
+import ../story/timeline { Chapter, Position, eased, flight, passage_at }
 import ../study/report { Entry, Report }
 import ./camera { Lens }
 import ./charts { Charts }
 import ./sketch { Pose }
 import ./stands { mending_place, mending_scale, stand_at }
 import ./tray { Tray }
+import ./trial { handled, shelf_place }
 
 // The arrangements that are worked out once for each house.
 pub data Layout {
@@ -29,17 +31,16 @@ pub fn Layout.of(report: Report) -> Layout {
   }
 }
 
-pub fn poses_at(report: Report, layout: Layout, lens: Lens, position: Position) -> List<Pose> {
+pub fn poses_at(report: Report, layout: Layout, lens: Lens, reader: Reader) -> List<Pose> {
+  position = reader.position
   report.entries.map(entry => {
-    lands = landing(entry.turn, report.entries.size)
-    var loose = layout.loose(entry, lens, position)
+    lands = reader.landing(report, entry.id)
+    loose = handled(report, reader, entry, layout.loose(entry, lens, position))
     share = flight(position, lands)
     if share == 0.0 { return loose }
 
-    // Whole turns are taken out of the spin, so that the shard turns over by the shorter way.
-    spin = stand_at(report, entry.jug, lands).facing.spin
-    loose.facing.spin = spin + wrapped(loose.facing.spin - spin)
-    loose.mix(stand_at(report, entry.jug, position).seat(entry.shard), share)
+    seated = stand_at(report, entry.jug, position).seat(entry.shard)
+    loose.turned_toward(stand_at(report, entry.jug, lands).facing.spin).mix(seated, share)
   })
 }
 
@@ -84,6 +85,3 @@ fn waiting(report: Report, entry: Entry) -> Pose {
   offset = direction((0.33 + 0.87 * share) * full_turn) * vec2(143.0, 172.0) - vec2(0.0, 25.0)
   Pose.flat(entry.shard, mending_place(entry.heap) + offset, 0.27)
 }
-
-// Where one of the three doubtful shards is set aside.
-pub fn shelf_place(slot: Int) -> Point { vec2(330.0 + 170.0 * F64(slot), 435.0) }

@@ -67,6 +67,11 @@ pub fn Pose.mix(self, other: Pose, share: F64) -> Pose {
   if share == 1.0 { other } else { self + (other - self) * share }
 }
 
+// The same pose with whole turns taken out, so that it reaches `spin` by the shorter way.
+pub fn Pose.turned_toward(self, spin: F64) -> Pose {
+  Pose { ..self, facing: Facing { ..@facing, spin: spin + wrapped(@facing.spin - spin) } }
+}
+
 // Where a spot on the shard is on the stage.
 pub fn Pose.place(self, shard: Shard, spot: Spot) -> Point {
   @at + (@facing.place(spot) - @facing.place(shard.middle)).rotate(direction(@roll)) * @scale

@@ -1,6 +1,7 @@
 import ../reading
 import ../story/captions { caption }
 import ../story/timeline { Chapter, passage_at }
+import ./trial { TrialButtons }
 
 pub view Chapters() {
   <div id="story">
@@ -29,6 +30,7 @@ view Section(chapter: Chapter) {
         </ul>
       }
       if not @words.remark.is_empty() { <p class="remark">{@words.remark}</p> }
+      if chapter == :trial { <TrialButtons/> }
       if chapter == :site { <p class="label cue">"Scroll to begin ↓"</p> }
     </div>
   </section>

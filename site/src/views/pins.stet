@@ -1,14 +1,14 @@
 import ../geometry { Point }
 import ../picture/camera { Lens }
 import ../picture/path
-import ../story/threads { Thread, is_placed, threads_at }
-import ../story/timeline { Position }
+import ../story/reader { Reader }
+import ../story/threads { Thread, tied }
 import ../study/report { Letter, Report }
 
 const pin_height = 0.36
 
 // A pin takes its jug's color when its shard is placed.
-pub view Pins(report: Report, lens: Lens, position: Position) {
+pub view Pins(report: Report, lens: Lens, reader: Reader) {
   live feet = report.entries.map(entry => lens.on_floor(entry.at))
   live heads = @feet.map(foot => foot + lens.up * pin_height)
 
@@ -19,13 +19,13 @@ pub view Pins(report: Report, lens: Lens, position: Position) {
   for letter in Letter.all {
     <path
       class="threads jug-{letter.name}"
-      d={strung(threads_at(report, letter, position), @heads)}
+      d={strung(tied(report, reader, letter).map(join => Thread.of(report, reader, join)), @heads)}
     />
   }
   for id, head in @heads key id {
     <circle
       class="pin jug-{report.entries[id].jug.name}"
-      class.placed={is_placed(report, id, position)}
+      class.placed={reader.sees_placed(report, id)}
       data-shard={report.entries[id].number()}
       cx={head.x.round_to(1)}
       cy={head.y.round_to(1)}

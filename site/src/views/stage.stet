@@ -1,40 +1,52 @@
+import vectors { vec2 }
+import ../geometry { Point }
 import ../picture/camera { stage_height, stage_width }
-import ../picture/poses { Layout, poses_at }
-import ../picture/shots { camera_at }
-import ../picture/stands { mending_place }
+import ../picture/stands { stand_at }
 import ../reading
-import ../story/timeline { Chapter, eased, presence, progress }
+import ../story/timeline { Chapter, eased, is_trial_open, presence, progress }
 import ../study/report { Letter }
 import ./charts { CurveAxis, ThicknessAxis, TrayMarks }
 import ./model { Model }
 import ./pins { Pins }
 import ./shards { Shards }
+import ./trial { Grips, Shelf }
 
-// The picture that stays in place while the captions scroll past.
+// The picture stays in place while the captions scroll past.
 pub view Stage() {
-  live lens = camera_at(reading.dug.house, reading.position).lens()
-  live layout = Layout.of(reading.dug)
-  live placed = poses_at(reading.dug, @layout, @lens, reading.position)
-
   <div class="stage">
-    <svg
-      id="stage"
-      viewBox="0 0 {stage_width} {stage_height}"
-      role="img"
-      aria-label="A roofless house in white card, and the shards from its floor, as the captions describe them"
+    <div
+      class="frame"
+      on.pointermove={reading.carry(on_stage(event))}
+      on.pointerup={if event.button == 0 { reading.release(on_stage(event)) }}
+      on.pointercancel={reading.put_back()}
     >
-      <Model house={reading.dug.house} lens={@lens}/>
-      <Dusk/>
-      <During first={:thickness} last={:curve}><ThicknessAxis chart={@layout.charts}/></During>
-      <During first={:curve} last={:curve}>
-        <CurveAxis chart={@layout.charts} entries={reading.dug.entries}/>
-      </During>
-      <Shards entries={reading.dug.entries} poses={@placed}/>
-      <During first={:edge} last={:edge}><TrayMarks shown={@layout.tray}/></During>
-      <Pins report={reading.dug} lens={@lens} position={reading.position}/>
-      <During first={:joins} last={:jugs}><JugNames/></During>
-    </svg>
+      <Picture/>
+      if is_trial_open(reading.position) { <Grips/> }
+    </div>
   </div>
+}
+
+fn on_stage(event: PointerEvent) -> Point { vec2(event.x, event.y) * stage_width / event.width }
+
+view Picture() {
+  <svg
+    id="stage"
+    viewBox="0 0 {stage_width} {stage_height}"
+    role="img"
+    aria-label="A roofless house in white card, and the shards from its floor, as the captions describe them"
+  >
+    <Model house={reading.dug.house} lens={reading.lens}/>
+    <Dusk/>
+    <During first={:thickness} last={:curve}><ThicknessAxis chart={reading.layout.charts}/></During>
+    <During first={:curve} last={:curve}>
+      <CurveAxis chart={reading.layout.charts} entries={reading.dug.entries}/>
+    </During>
+    <During first={:joins} last={:jugs}><JugNames/></During>
+    <During first={:trial} last={:trial}><Shelf/></During>
+    <Pins report={reading.dug} lens={reading.lens} reader={reading.reader}/>
+    <Shards entries={reading.dug.entries} poses={reading.shard_poses}/>
+    <During first={:edge} last={:edge}><TrayMarks shown={reading.layout.tray}/></During>
+  </svg>
 }
 
 // Fades its children in for one chapter, and out after another.
@@ -62,7 +74,8 @@ view Dusk() {
 
 view JugNames() {
   for letter in Letter.all {
-    at = mending_place(letter)
-    <text class="name jug-{letter.name}" x={at.x} y={at.y + 128.0}>"Jug {letter.text}"</text>
+    stand = stand_at(reading.dug, letter, reading.position)
+    at = stand.at + vec2(0.0, 175.0 * stand.scale)
+    <text class="name jug-{letter.name}" x={at.x} y={at.y}>"Jug {letter.text}"</text>
   }
 }

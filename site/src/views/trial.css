@@ -1,0 +1,24 @@
+.slot circle { fill: none; stroke: var(--faint); stroke-opacity: 0.5; stroke-dasharray: 3 6; }
+.slot text { fill: var(--faint); text-anchor: middle; }
+.in-hand circle { stroke: var(--clay); stroke-opacity: 1; }
+.in-hand text { fill: var(--clay); }
+
+.grip {
+  position: absolute;
+  width: 14%;
+  aspect-ratio: 1;
+  translate: -50% -50%;
+  border-radius: 50%;
+  cursor: grab;
+  touch-action: none;
+}
+
+.grip:active { cursor: grabbing; }
+
+.controls { display: grid; grid-template-columns: auto 1fr; align-items: center; gap: 0.4rem 0.7rem; }
+[role="group"] { display: grid; grid-template-columns: repeat(3, 1fr); gap: 0.4rem; }
+button { padding-inline: 0.2rem; white-space: nowrap; }
+[aria-pressed="true"] { background: var(--clay); color: var(--night); }
+
+/* Room is kept for the verdict, so that the buttons don't move when it comes. */
+#verdict { min-height: 3em; margin: 0; color: var(--clay); font-style: italic; }

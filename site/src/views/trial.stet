@@ -1,0 +1,66 @@
+import ../picture/camera { stage_height, stage_width }
+import ../picture/trial { shelf_place }
+import ../reading
+import ../study/report { Letter }
+
+// A ring around each doubtful shard.
+pub view Shelf() {
+  for slot, piece in reading.dug.doubtful() key slot {
+    if reading.reader.fitted.has(piece) { continue }
+    at = shelf_place(slot)
+    <g class="slot" class.in-hand={reading.in_hand == piece}>
+      <circle cx={at.x} cy={at.y} r="60"/>
+      <text x={at.x} y={at.y + 66.0} dy="0.8em">"No. {reading.dug.entries[piece].number()}"</text>
+    </g>
+  }
+}
+
+// These follow the doubtful shards. They're HTML, because a finger on part of an SVG can't be kept
+// from scrolling the page.
+pub view Grips() {
+  for piece in reading.dug.doubtful() {
+    if reading.reader.fitted.has(piece) { continue }
+    at = reading.shard_poses[piece].at
+    <div
+      class="grip"
+      data-shard={reading.dug.entries[piece].number()}
+      style.left="{at.x / stage_width * 100.0}%"
+      style.top="{at.y / stage_height * 100.0}%"
+      on.pointerdown={if event.button == 0 { reading.pick_up(piece) }}
+      on.pointermove={}
+    ></div>
+  }
+}
+
+// The same trial, for someone who'd rather not drag.
+pub view TrialButtons() {
+  <div class="controls">
+    <span>"Try"</span>
+    <div role="group" aria-label="Doubtful piece">
+      for piece in reading.dug.doubtful() {
+        <button
+          class="small"
+          aria-pressed={reading.in_hand == piece}
+          disabled={reading.reader.fitted.has(piece)}
+          on.click={reading.choose(piece)}
+        >
+          "No. {reading.dug.entries[piece].number()}"
+        </button>
+      }
+    </div>
+    <span>"in"</span>
+    <div role="group" aria-label="Jug to try it in">
+      for jug in Letter.all {
+        <button
+          class="small"
+          aria-label="Try it in Jug {jug.text}"
+          disabled={reading.reader.has_closed(reading.dug, jug)}
+          on.click={reading.try_in(jug)}
+        >
+          "Jug {jug.text}"
+        </button>
+      }
+    </div>
+  </div>
+  <p id="verdict" role="status">{reading.reader.verdict(reading.dug)}</p>
+}

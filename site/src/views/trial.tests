@@ -1,0 +1,99 @@
+import test_tabs { BrowserTab, css, open_tab, wait }
+import ../helpers { center_of, scroll_to, shard }
+import ../study/report { excavate }
+
+with test_tabs
+
+// The numbers of the shards that are missing from jugs A, B and C in the first house.
+const missing = excavate(1).vessels.map(vessel => vessel.doubtful + 1)
+
+fn at_trial() -> BrowserTab {
+  tab = open_tab("/")
+  scroll_to(tab, 6100)
+  tab
+}
+
+fn verdict(tab: BrowserTab) -> Text { tab.texts(css("#verdict")).join("") }
+fn unplaced(tab: BrowserTab) -> Int { tab.count(css(".pin:not(.placed)")) }
+
+fn pick_up(tab: BrowserTab, number: Int) {
+  at = center_of(tab, shard(number))
+  tab.point_at(css(".grip[data-shard='{number}']"), 60.0, 60.0)
+  tab.pointer_down()
+  tab.point_at(css("#stage"), at.x, at.y - 20.0)
+}
+
+fn drop_at(tab: BrowserTab, x: F64, y: F64) {
+  tab.point_at(css("#stage"), x, y)
+  tab.pointer_up()
+  wait(500ms)
+}
+
+test "a shard is refused by the wrong jug, and then closes the right one" {
+  tab = at_trial()
+  threads = tab.attribute(css(".threads.jug-b"), "d") else ""
+  tab.click(css("button", text: "No. {missing[1]}"))
+  tab.click("Try it in Jug A")
+  expect verdict(tab).starts_with("No. {missing[1]} does not fit Jug A: 0 of")
+    and unplaced(tab) == 3
+  tab.click("Try it in Jug B")
+  expect verdict(tab).starts_with("No. {missing[1]} closes Jug B") and unplaced(tab) == 2
+  expect tab.is_disabled("Try it in Jug B")
+  expect (tab.attribute(css(".threads.jug-b"), "d") else "").size > threads.size
+}
+
+test "all three can be dragged into place" {
+  tab = at_trial()
+  for i, x in [175.0, 500.0, 825.0] {
+    pick_up(tab, missing[i])
+    drop_at(tab, x + 50.0, 220.0)
+    expect center_of(tab, shard(missing[i])).x.is_near(x, 15.0)
+  }
+
+  expect unplaced(tab) == 0
+}
+
+test "a shard goes back if it's dropped on nothing, or on a jug that's whole" {
+  tab = at_trial()
+  pick_up(tab, missing[0])
+  drop_at(tab, 175.0, 220.0)
+  resting = tab.attribute(shard(missing[1]), "transform")
+  for y in [700.0, 220.0] {
+    pick_up(tab, missing[1])
+    drop_at(tab, 175.0, y)
+    expect tab.attribute(shard(missing[1]), "transform") == resting and unplaced(tab) == 2
+  }
+}
+
+test "a finger can drag a shard, and loses nothing by being interrupted" {
+  tab = at_trial()
+  (grip, resting) =
+    (css(".grip[data-shard='{missing[2]}']"), tab.attribute(shard(missing[2]), "transform"))
+  for is_interrupted in [true, false] {
+    tab.finger_down(grip, 60.0, 60.0)
+    tab.finger_move(css("#stage"), 825.0, 220.0)
+    if is_interrupted { tab.cancel_touch() } else { tab.finger_up() }
+    wait(500ms)
+    expect (tab.attribute(shard(missing[2]), "transform") == resting) == is_interrupted
+  }
+
+  expect unplaced(tab) == 2
+}
+
+test "a button that's pressed early brings the trial into view" {
+  tab = open_tab("/")
+  scroll_to(tab, 5900)
+  tab.click("Try it in Jug A")
+  wait(500ms)
+  expect tab.bounding_box(css("#chapter-trial .caption")).y == 0.0
+    and verdict(tab).contains("Jug A")
+}
+
+test "another house has a fresh trial" {
+  tab = at_trial()
+  pick_up(tab, missing[0])
+  drop_at(tab, 175.0, 220.0)
+  tab.click("Another house")
+  scroll_to(tab, 6100)
+  expect unplaced(tab) == 3 and verdict(tab) == ""
+}
