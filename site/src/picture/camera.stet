@@ -39,3 +39,6 @@ pub fn Camera.lens(self) -> Lens {
 pub fn Lens.on_floor(self, point: Point) -> Point { @origin + @x * point.x + @y * point.y }
 
 pub fn Lens.project(self, point: Point3) -> Point { @on_floor(point.xy()) + @up * point.z }
+
+// Scale figures always face the viewer, and are about as tall as they'd be from halfway up.
+pub fn Lens.figure_size(self) -> Point { vec2(0.7, 0.7) * @zoom }

@@ -20,9 +20,9 @@ fn shot(house: House, chapter: Chapter) -> Camera {
     :finds => Camera.framing(hall, across, span(270.0, 860.0), 14.0, 46.0)
     :thickness | :curve | :edge => Camera.framing(whole, across, span(700.0, 885.0), 20.0, 30.0)
     :joins | :trial | :jugs => Camera.framing(hall, across, span(610.0, 875.0), 8.0, 42.0)
-    :sprays | :direction => Camera.framing(hall, across, span(300.0, 860.0), 2.0, 72.0)
-    :speed => Camera.framing(hall, across, span(290.0, 860.0), 16.0, 46.0)
-    :meeting => Camera.framing(hall, across, span(310.0, 860.0), 6.0, 36.0)
+    :sprays | :direction => Camera.framing(hall, across, span(130.0, 815.0), 2.0, 72.0)
+    :speed => Camera.framing(hall, across, span(230.0, 860.0), 18.0, 46.0)
+    :meeting => Camera.framing(hall, across, span(270.0, 880.0), 6.0, 50.0)
     :room => Camera.framing(with_sealed_room, span(190.0, 950.0), span(110.0, 830.0), 3.0, 58.0)
   }
 }

@@ -1,9 +1,13 @@
-// Where the three jugs hang in the air.
+// Where the three jugs are: in the air, then beside their sprays, and then in their carriers'
+// hands.
 import vectors { vec2 }
-import ../geometry { Point, full_turn }
+import ../geometry { Point, full_turn, mix }
 import ../past/shard { Shard }
-import ../story/timeline { Position, eased, progress }
-import ../study/report { Letter, Report }
+import ../story/timeline { Chapter, Position, eased, passage_at, progress }
+import ../study/report { Letter, Report, Vessel }
+import ../study/spray { Spray }
+import ./camera { Lens }
+import ./shots { camera_at }
 import ./sketch { Facing, Pose }
 
 pub const mending_scale = 0.74
@@ -14,11 +18,34 @@ pub data Stand { at: Point, scale: F64, facing: Facing }
 pub fn mending_place(letter: Letter) -> Point { vec2(175.0 + 325.0 * F64(Int(letter)), 225.0) }
 
 pub fn stand_at(report: Report, letter: Letter, position: Position) -> Stand {
+  (passage, lens) = (passage_at(position), camera_at(report.house, position).lens())
+  (from, from_scale) = place_and_scale(report.vessel(letter), passage.from, lens)
+  (to, to_scale) = place_and_scale(report.vessel(letter), passage.to, lens)
+  share = eased(passage.share)
   Stand {
-    at: mending_place(letter),
-    scale: mending_scale,
+    at: from.mix(to, share),
+    scale: mix(from_scale, to_scale, share),
     facing: Facing { spin: spin_at(report, letter, position), tilt: 0.2 },
   }
+}
+
+fn place_and_scale(vessel: Vessel, chapter: Chapter, lens: Lens) -> (Point, F64) {
+  spray = vessel.spray
+  match chapter {
+    :jugs => (mending_place(vessel.letter) + vec2(0.0, 70.0), 0.95)
+    :sprays | :direction => (lens.on_floor(spray.point(spray.length + 1.15)), lens.zoom * 0.003)
+    :speed | :meeting | :room => {
+      hands = lens.on_floor(spray.start) + carrier_size(spray, lens) * vec2(0.68, -1.3)
+      (hands, lens.zoom * 0.001)
+    }
+    else => (mending_place(vessel.letter), mending_scale)
+  }
+}
+
+// A carrier is mirrored if their spray runs to the left of the stage.
+pub fn carrier_size(spray: Spray, lens: Lens) -> Point {
+  runs_left = lens.on_floor(spray.point(1.0)).x < lens.on_floor(spray.start).x
+  lens.figure_size() * vec2(if runs_left { -1.0 } else { 1.0 }, 1.0)
 }
 
 // A jug turns its last gap to the reader, and once that's filled, turns on to show its handle.

@@ -58,9 +58,10 @@ pub fn eased(share: F64, start: F64 = 0.0, end: F64 = 1.0) -> F64 {
 
 const fade = change / 3
 
-// The opacity of something that belongs to the chapters from `first` to `last`.
-pub fn presence(position: Position, first: Chapter, last: Chapter) -> F64 {
-  ramp(position, first.arrival() - fade, fade) - ramp(position, last.departure(), fade)
+// The opacity of something that belongs to the chapters from `first` to `last`, or to the end.
+pub fn presence(position: Position, first: Chapter, last: Chapter?) -> F64 {
+  gone = last.map(chapter => ramp(position, chapter.departure(), fade)) else 0.0
+  ramp(position, first.arrival() - fade, fade) - gone
 }
 
 // A shard takes this many steps to fly to its jug, and its threads take this many to be tied.

@@ -1,4 +1,3 @@
-import vectors { vec2 }
 import ../past/house { House }
 import ../picture/camera { Lens }
 import ../picture/card { bystanders, cut_model }
@@ -10,7 +9,7 @@ pub view Model(house: House, lens: Lens) {
   <g class="model">
     for i, face in @faces key i { <path class="card-{face.tone.name}" d={face.path(lens)}/> }
     for i, feet in bystanders(house) key i {
-      <Figure at={lens.project(feet)} size={vec2(0.7, 0.7) * lens.zoom}/>
+      <Figure at={lens.project(feet)} size={lens.figure_size()}/>
     }
   </g>
 }

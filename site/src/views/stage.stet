@@ -9,6 +9,7 @@ import ./charts { CurveAxis, ThicknessAxis, TrayMarks }
 import ./model { Model }
 import ./pins { Pins }
 import ./shards { Shards }
+import ./sprays { Arrows, Carriers, Compass }
 import ./trial { Grips, Shelf }
 
 // The picture stays in place while the captions scroll past.
@@ -29,6 +30,9 @@ pub view Stage() {
 fn on_stage(event: PointerEvent) -> Point { vec2(event.x, event.y) * stage_width / event.width }
 
 view Picture() {
+  // The pins stand over the shards, until those have left the floor.
+  live is_pinned = reading.position < Chapter.thickness.arrival()
+
   <svg
     id="stage"
     viewBox="0 0 {stage_width} {stage_height}"
@@ -43,14 +47,26 @@ view Picture() {
     </During>
     <During first={:joins} last={:jugs}><JugNames/></During>
     <During first={:trial} last={:trial}><Shelf/></During>
-    <Pins report={reading.dug} lens={reading.lens} reader={reading.reader}/>
+    <During first={:sprays} last={:meeting}>
+      <Compass report={reading.dug} lens={reading.lens}/>
+    </During>
+    if not @is_pinned {
+      <Pins report={reading.dug} lens={reading.lens} reader={reading.reader}/>
+    }
+    <During first={:direction} last={:meeting}>
+      <Arrows report={reading.dug} lens={reading.lens}/>
+    </During>
+    <During first={:speed}><Carriers report={reading.dug} lens={reading.lens}/></During>
     <Shards entries={reading.dug.entries} poses={reading.shard_poses}/>
+    if @is_pinned {
+      <Pins report={reading.dug} lens={reading.lens} reader={reading.reader}/>
+    }
     <During first={:edge} last={:edge}><TrayMarks shown={reading.layout.tray}/></During>
   </svg>
 }
 
-// Fades its children in for one chapter, and out after another.
-view During(first: Chapter, last: Chapter, children: view()) {
+// Fades its children in for one chapter, and out after the last, if there is one.
+view During(first: Chapter, last: Chapter? = none, children: view()) {
   live opacity = presence(reading.position, first, last)
 
   if @opacity > 0.0 { <g opacity={@opacity}>children()</g> }

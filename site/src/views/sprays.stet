@@ -1,0 +1,54 @@
+import ../geometry { Point }
+import ../picture/camera { Lens }
+import ../picture/path
+import ../picture/stands { carrier_size }
+import ../study/report { Report }
+import ./figure { Figure }
+
+fn floor_line(lens: Lens, points: [Point]) -> Text {
+  path.line(points.map(point => lens.on_floor(point)))
+}
+
+fn arrow(lens: Lens, from: Point, to: Point) -> Text {
+  back = (from - to).normalize_or_zero() * 0.3
+  aside = back.perpendicular() * 0.5
+  floor_line(lens, [from, to]) + floor_line(lens, [to + back + aside, to, to + back - aside])
+}
+
+pub view Arrows(report: Report, lens: Lens) {
+  for vessel in report.vessels {
+    shape = arrow(lens, vessel.spray.start, vessel.spray.point(vessel.spray.length + 0.4))
+    <path class="casing" d={shape}/>
+    <path class="arrow jug-{vessel.letter.name}" d={shape}/>
+  }
+}
+
+// A north point and a scale bar, on the side of the hall that has the fewest finds.
+pub view Compass(report: Report, lens: Lens) {
+  house = report.house
+  center = house.hearth + Point { x: 0.0, y: 2.2 }
+  letter = lens.on_floor(center + house.north * 0.8)
+  bar = center + Point { x: 0.0, y: 1.4 }
+  half = Point { x: 0.5, y: 0.0 }
+
+  <path
+    id="north"
+    class="ink"
+    d={arrow(lens, center - house.north * 0.5, center + house.north * 0.5)}
+  />
+  <text x={letter.x} y={letter.y} dy="0.35em">"N"</text>
+  <path id="scale-bar" class="ink" d={floor_line(lens, [bar - half, bar + half])}/>
+  <text x={lens.on_floor(bar).x} y={lens.on_floor(bar).y} dy="1.2em">"1 m"</text>
+}
+
+pub view Carriers(report: Report, lens: Lens) {
+  for vessel in report.vessels {
+    <g class="jug-{vessel.letter.name}">
+      <Figure
+        at={lens.on_floor(vessel.spray.start)}
+        size={carrier_size(vessel.spray, lens)}
+        stance={:running}
+      />
+    </g>
+  }
+}

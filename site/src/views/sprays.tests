@@ -1,0 +1,68 @@
+// These measure the drawing, as a reader might with a ruler, and compare that with the captions.
+import test_tabs { BrowserTab, css, open_tab }
+import vectors { vec2 }
+import ../geometry { Span, angle_of, direction, mean_point }
+import ../helpers { number_at, numbers_in, scroll_to }
+import ../picture/shots { camera_at }
+import ../study/report { Letter, excavate }
+
+with test_tabs
+
+fn points_of(tab: BrowserTab, selector: Str) -> List<Point> {
+  numbers = numbers_in(tab.attribute(css(selector), "d") else "")
+  List.filled_by(numbers.size / 2, i => vec2(numbers[2 * i], numbers[2 * i + 1]))
+}
+
+// Takes a point of the drawing back to the plan.
+fn on_plan(lens: Lens, drawn: Point) -> Point {
+  offset = drawn - lens.origin
+  vec2(offset.cross(lens.y), lens.x.cross(offset)) / lens.x.cross(lens.y)
+}
+
+// The feet of the pins that have one jug's color.
+fn pins_of(tab: BrowserTab, lens: Lens, letter: Letter) -> List<Point> {
+  stems = points_of(tab, ".stems")
+  List
+    .filled_by(stems.size / 2, i => i)
+    .filter(i => tab.count(css(".pin.jug-{letter.name}[data-shard='{i + 1}']")) == 1)
+    .map(i => on_plan(lens, stems[2 * i]))
+}
+
+// Tries each tenth of a degree that leads away from the back wall, and keeps the closest fit.
+fn best_heading(pins: [Point]) -> Point {
+  center = mean_point(pins)
+  headings = List.filled_by(1800, tenth => direction((F64(tenth) / 10.0).to_radians()))
+  headings.min_by(heading => pins.sum(pin => (pin - center).cross(heading).powi(2)))
+    else panic("no headings")
+}
+
+fn quoted(tab: BrowserTab, chapter: Str, letter: Letter) -> List<F64> {
+  numbers_in(tab.texts(css("#chapter-{chapter} li"))[Int(letter)])
+}
+
+test "each jug's count, length, width, bearing and speed are those of its pins" {
+  set_time_limit(120s)
+  number = each(1, 2)
+  (tab, house) = (open_tab("/?house={number}"), excavate(number).house)
+  scroll_to(tab, 9100)
+  lens = camera_at(house, 9100).lens()
+  north = points_of(tab, "#north").map(point => on_plan(lens, point))
+  bar = points_of(tab, "#scale-bar").map(point => on_plan(lens, point))
+  expect (bar[1] - bar[0]).length().is_near(1.0, 0.01)
+
+  for letter in Letter.all {
+    pins = pins_of(tab, lens, letter)
+    heading = best_heading(pins)
+    length = Span.around(pins.map(pin => pin.dot(heading))).length()
+    width = Span.around(pins.map(pin => pin.cross(heading))).length()
+    bearing = (angle_of(heading) - angle_of(north[1] - north[0])).to_degrees().floor_mod(360.0)
+    expect quoted(tab, "jugs", letter)[0] == F64(pins.size)
+    expect quoted(tab, "sprays", letter)[0].is_near(length, 0.06)
+    expect quoted(tab, "sprays", letter)[1].is_near(width, 0.06)
+    expect quoted(tab, "direction", letter)[0].is_near(bearing, 0.7)
+    expect quoted(tab, "speed", letter)[0].is_near((4.905 * length).sqrt(), 0.06)
+
+    shaft = points_of(tab, ".arrow.jug-{letter.name}").map(point => on_plan(lens, point))
+    expect ((shaft[1] - shaft[0]).normalize_or_zero() - heading).length() < 0.005
+  }
+}
