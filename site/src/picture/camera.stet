@@ -2,6 +2,7 @@
 import vectors { vec2 }
 import ../geometry { Point, Point3, Span, direction, rectangle }
 import ../past/house { Room }
+import ./path
 
 pub const stage_width = 1000.0
 pub const stage_height = 900.0
@@ -42,3 +43,12 @@ pub fn Lens.project(self, point: Point3) -> Point { @on_floor(point.xy()) + @up 
 
 // Scale figures always face the viewer, and are about as tall as they'd be from halfway up.
 pub fn Lens.figure_size(self) -> Point { vec2(0.7, 0.7) * @zoom }
+
+// These write SVG paths for shapes that lie on the floor.
+pub fn Lens.floor_line(self, points: [Point]) -> Text {
+  path.line(points.map(point => @on_floor(point)))
+}
+
+pub fn Lens.floor_polygons(self, loops: [List<Point>]) -> Text {
+  path.polygons(loops.map(corners => corners.map(corner => @on_floor(corner))))
+}

@@ -23,6 +23,6 @@ fn shot(house: House, chapter: Chapter) -> Camera {
     :sprays | :direction => Camera.framing(hall, across, span(130.0, 815.0), 2.0, 72.0)
     :speed => Camera.framing(hall, across, span(230.0, 860.0), 18.0, 46.0)
     :meeting => Camera.framing(hall, across, span(270.0, 880.0), 6.0, 50.0)
-    :room => Camera.framing(with_sealed_room, span(190.0, 950.0), span(110.0, 830.0), 3.0, 58.0)
+    :room => Camera.framing(with_sealed_room, span(190.0, 955.0), span(70.0, 850.0), 0.0, 70.0)
   }
 }

@@ -1,6 +1,6 @@
 import ../reading
 import ../story/captions { caption }
-import ../story/timeline { Chapter, passage_at }
+import ../story/timeline { Chapter, eased, passage_at, progress }
 import ./trial { TrialButtons }
 
 pub view Chapters() {
@@ -12,8 +12,15 @@ pub view Chapters() {
 view Section(chapter: Chapter) {
   live words = caption(reading.dug, chapter)
 
+  // The last caption waits until the model is out of the way.
+  live opacity = if chapter == :room {
+    eased(progress(reading.position, :room), start: 0.75)
+  } else {
+    1.0
+  }
+
   <section id="chapter-{chapter.name}">
-    <div class="caption">
+    <div class="caption" style.opacity={@opacity}>
       if chapter == :site {
         <p class="label">"Report on House {reading.house_number}"</p>
         <h1>{@words.title}</h1>

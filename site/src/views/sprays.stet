@@ -1,18 +1,13 @@
 import ../geometry { Point }
 import ../picture/camera { Lens }
-import ../picture/path
 import ../picture/stands { carrier_size }
 import ../study/report { Report }
 import ./figure { Figure }
 
-fn floor_line(lens: Lens, points: [Point]) -> Text {
-  path.line(points.map(point => lens.on_floor(point)))
-}
-
 fn arrow(lens: Lens, from: Point, to: Point) -> Text {
   back = (from - to).normalize_or_zero() * 0.3
   aside = back.perpendicular() * 0.5
-  floor_line(lens, [from, to]) + floor_line(lens, [to + back + aside, to, to + back - aside])
+  lens.floor_line([from, to]) + lens.floor_line([to + back + aside, to, to + back - aside])
 }
 
 pub view Arrows(report: Report, lens: Lens) {
@@ -37,7 +32,7 @@ pub view Compass(report: Report, lens: Lens) {
     d={arrow(lens, center - house.north * 0.5, center + house.north * 0.5)}
   />
   <text x={letter.x} y={letter.y} dy="0.35em">"N"</text>
-  <path id="scale-bar" class="ink" d={floor_line(lens, [bar - half, bar + half])}/>
+  <path id="scale-bar" class="ink" d={lens.floor_line([bar - half, bar + half])}/>
   <text x={lens.on_floor(bar).x} y={lens.on_floor(bar).y} dy="1.2em">"1 m"</text>
 }
 

@@ -66,3 +66,32 @@ test "each jug's count, length, width, bearing and speed are those of its pins" 
     expect ((shaft[1] - shaft[0]).normalize_or_zero() - heading).length() < 0.005
   }
 }
+
+test "the meeting point is where the pins' own lines meet" {
+  set_time_limit(120s)
+  number = each(1, 2)
+  (tab, house) = (open_tab("/?house={number}"), excavate(number).house)
+  scroll_to(tab, 11_100)
+  lens = camera_at(house, 11_100).lens()
+  lines = Letter.all
+    .map(letter => pins_of(tab, lens, letter))
+    .map(pins => (mean_point(pins), best_heading(pins)))
+
+  // Every centimeter of floor that's near the back wall is tried.
+  grid = List.filled_by(1400 * 100, i => vec2(F64(i / 100), F64(i % 100 - 50)) / 100.0)
+  best = grid.min_by(point => lines.sum(line => (point - line.0).cross(line.1).powi(2)))
+    else panic("no grid")
+  widest = Span.around(lines.map(line => (best - line.0).cross(line.1).abs())).to
+  jambs = house.stores.flat_map(store => [store.center().x - 0.45, store.center().x + 0.45])
+
+  [_, miss, along, off, door] =
+    numbers_in(tab.texts(css("#chapter-meeting"))[0]) else panic("the caption has changed")
+  expect along.is_near(best.x, 0.06) and off.is_near(best.y.abs() * 100.0, 2.0)
+  expect miss.is_near(widest * 100.0 + 0.5, 1.2)
+  expect door.is_near(Span.around(jambs.map(x => (vec2(x, 0.0) - best).length())).from, 0.06)
+  expect (on_plan(lens, mean_point(points_of(tab, "#meeting"))) - best).length() < 0.02
+  for letter in Letter.all {
+    expect (on_plan(lens, points_of(tab, ".track.jug-{letter.name}")[1]) - best).length()
+      < widest + 0.02
+  }
+}

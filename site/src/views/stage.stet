@@ -6,6 +6,7 @@ import ../reading
 import ../story/timeline { Chapter, eased, is_trial_open, presence, progress }
 import ../study/report { Letter }
 import ./charts { CurveAxis, ThicknessAxis, TrayMarks }
+import ./ending { BackTracks, BlankStretch, Plan }
 import ./model { Model }
 import ./pins { Pins }
 import ./shards { Shards }
@@ -32,6 +33,7 @@ fn on_stage(event: PointerEvent) -> Point { vec2(event.x, event.y) * stage_width
 view Picture() {
   // The pins stand over the shards, until those have left the floor.
   live is_pinned = reading.position < Chapter.thickness.arrival()
+  live traced = progress(reading.position, :meeting)
 
   <svg
     id="stage"
@@ -39,7 +41,7 @@ view Picture() {
     role="img"
     aria-label="A roofless house in white card, and the shards from its floor, as the captions describe them"
   >
-    <Model house={reading.dug.house} lens={reading.lens}/>
+    <Site/>
     <Dusk/>
     <During first={:thickness} last={:curve}><ThicknessAxis chart={reading.layout.charts}/></During>
     <During first={:curve} last={:curve}>
@@ -56,6 +58,12 @@ view Picture() {
     <During first={:direction} last={:meeting}>
       <Arrows report={reading.dug} lens={reading.lens}/>
     </During>
+    <During first={:meeting} last={:meeting}>
+      <BlankStretch report={reading.dug} lens={reading.lens}/>
+    </During>
+    if @traced > 0.0 {
+      <BackTracks report={reading.dug} lens={reading.lens} share={@traced}/>
+    }
     <During first={:speed}><Carriers report={reading.dug} lens={reading.lens}/></During>
     <Shards entries={reading.dug.entries} poses={reading.shard_poses}/>
     if @is_pinned {
@@ -63,6 +71,23 @@ view Picture() {
     }
     <During first={:edge} last={:edge}><TrayMarks shown={reading.layout.tray}/></During>
   </svg>
+}
+
+// The model, which in the end is lifted off its plan.
+view Site() {
+  live lift = progress(reading.position, :room)
+
+  if @lift > 0.0 {
+    <Plan house={reading.dug.house} lens={reading.lens} share={@lift}/>
+  }
+  if @lift < 1.0 {
+    <g
+      transform="translate(0 {-2200.0 * @lift * @lift})"
+      opacity={1.0 - eased(@lift, start: 0.55, end: 0.8)}
+    >
+      <Model house={reading.dug.house} lens={reading.lens}/>
+    </g>
+  }
 }
 
 // Fades its children in for one chapter, and out after the last, if there is one.
