@@ -62,3 +62,5 @@ button { font-family: var(--font-sans); }
 
   main { font-size: clamp(0.9rem, 2vh, 1.35rem); line-height: 1.35; }
 }
+
+:root:has(:modal) { overflow: hidden; }

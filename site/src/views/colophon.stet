@@ -1,8 +1,10 @@
 import ../reading { HouseNumber }
 import ../study/spray { friction }
+import ./register { Register }
 
 pub view Colophon() {
   var wanted: HouseNumber? = none
+  var is_register_open = false
 
   <footer>
     <p class="label">"Note on method"</p>
@@ -11,10 +13,12 @@ pub view Colophon() {
       "were shuffled and then matched by their edges alone. Each path is the long axis of one "
       "jug's pins. The speeds assume a friction of {friction} between clay and floor."
     </p>
+    <button on.click={@is_register_open = true}>"Open the register of finds"</button>
     <p>"There are other houses."</p>
     <form on.submit={if @wanted is some(number) { reading.open_house(number) }}>
       <label>"House number" <input inputmode="numeric" value={edit @wanted}/></label>
       <button class="primary" disabled={@wanted is none}>"Dig"</button>
     </form>
   </footer>
+  if @is_register_open { <Register on.close={@is_register_open = false}/> }
 }

@@ -1,0 +1,39 @@
+import test_tabs { BrowserTab, css, open_tab }
+import ../geometry { Span }
+import ../helpers { numbers_in }
+
+with test_tabs
+
+fn all_rows(tab: BrowserTab) -> List<Text> {
+  var rows = tab.texts(css("tbody tr"))
+  while tab.is_enabled("Next page") {
+    tab.click("Next page")
+    rows += tab.texts(css("tbody tr"))
+  }
+
+  rows
+}
+
+fn values(rows: [Text], position: Int) -> List<F64> { rows.map(row => numbers_in(row)[position]) }
+
+fn ends(numbers: [F64]) -> List<F64> { [Span.around(numbers).from, Span.around(numbers).to] }
+
+test "the captions' counts, weights and ranges add up from the register" {
+  tab = open_tab("/?house=5")
+  tab.click("Open the register of finds")
+  rows = all_rows(tab)
+  tab.click("Close")
+
+  texts = tab.texts(css(".text")).map(text => numbers_in(text))
+  expect texts[1] == [F64(rows.size), values(rows, 3).sum()]
+  expect texts[2] == ends(values(rows, 4))
+  expect texts[3] == ends(values(rows, 5))
+  for i, letter in ["A", "B", "C"] {
+    own = rows.filter(row => row.contains(letter))
+    expect numbers_in(tab.texts(css("#chapter-jugs li"))[i])
+      == [F64(own.size), values(own, 3).sum()]
+  }
+
+  // Each join takes two of the edges.
+  expect numbers_in(tab.texts(css("#chapter-edge .remark"))[0]) == [2.0 * texts[7][0]]
+}
