@@ -1,5 +1,5 @@
 // Where the camera stands in each chapter.
-import ../geometry { span }
+import ../geometry { mix, span }
 import ../past/house { House, Room }
 import ../story/timeline { Chapter, Position, eased, passage_at }
 import ./camera { Camera }
@@ -14,15 +14,18 @@ pub fn camera_at(house: House, position: Position) -> Camera {
 fn shot(house: House, chapter: Chapter) -> Camera {
   (whole, hall) = (board(house), house.hall)
   with_sealed_room = Room { x: hall.x, y: span(house.sealed.y.from, hall.y.to) }
+  middle = mix(hall.center().x, house.sealed.center().x, 0.55)
+  scattered = Room { x: span(middle - 4.5, middle + 4.5), y: hall.y }
+  near_wall = Room { x: scattered.x.inset(0.5), y: span(0.0, 6.5) }
   across = span(20.0, 980.0)
   match chapter {
     :site => Camera.framing(whole, across, span(130.0, 880.0), 26.0, 38.0)
-    :finds => Camera.framing(hall, across, span(270.0, 860.0), 14.0, 46.0)
+    :finds => Camera.framing(scattered, across, span(250.0, 860.0), 14.0, 46.0)
     :thickness | :curve | :edge => Camera.framing(whole, across, span(700.0, 885.0), 20.0, 30.0)
     :joins | :trial | :jugs => Camera.framing(hall, across, span(610.0, 875.0), 8.0, 42.0)
     :sprays | :direction => Camera.framing(hall, across, span(130.0, 815.0), 2.0, 72.0)
-    :speed => Camera.framing(hall, across, span(230.0, 860.0), 18.0, 46.0)
-    :meeting => Camera.framing(hall, across, span(270.0, 880.0), 6.0, 50.0)
+    :speed => Camera.framing(scattered, across, span(220.0, 870.0), 14.0, 46.0)
+    :meeting => Camera.framing(near_wall, across, span(290.0, 830.0), 5.0, 50.0)
     :room => Camera.framing(with_sealed_room, span(190.0, 955.0), span(70.0, 850.0), 0.0, 70.0)
   }
 }

@@ -33,7 +33,7 @@ fn place_and_scale(vessel: Vessel, chapter: Chapter, lens: Lens) -> (Point, F64)
   spray = vessel.spray
   match chapter {
     :jugs => (mending_place(vessel.letter) + vec2(0.0, 70.0), 0.95)
-    :sprays | :direction => (lens.on_floor(spray.point(spray.length + 1.15)), lens.zoom * 0.003)
+    :sprays | :direction => (lens.on_floor(spray.point(spray.length + 1.25)), lens.zoom * 0.003)
     :speed | :meeting | :room => {
       hands = lens.on_floor(spray.start) + carrier_size(spray, lens) * vec2(0.68, -1.3)
       (hands, lens.zoom * 0.001)
@@ -42,9 +42,9 @@ fn place_and_scale(vessel: Vessel, chapter: Chapter, lens: Lens) -> (Point, F64)
   }
 }
 
-// A carrier is mirrored if their spray runs to the left of the stage.
+// A carrier is mirrored if their spray runs to the left, as the camera sees it from the right.
 pub fn carrier_size(spray: Spray, lens: Lens) -> Point {
-  runs_left = lens.on_floor(spray.point(1.0)).x < lens.on_floor(spray.start).x
+  runs_left = spray.heading.x < 0.15
   lens.figure_size() * vec2(if runs_left { -1.0 } else { 1.0 }, 1.0)
 }
 

@@ -3,6 +3,9 @@ import ../geometry { Span }
 import ../study/report { Letter, Report, Vessel }
 import ./timeline { Chapter }
 
+// This space keeps a number on the same line as its unit.
+const tie = "\u{a0}"
+
 // `by_jug` has a line for each jug, which goes between the two texts.
 pub data Caption { title: Text, text: Text, by_jug: List<(Letter, Text)> = [], remark: Text = "" }
 
@@ -55,7 +58,7 @@ fn thickness(report: Report) -> Caption {
   range = Span.around(report.entries.map(entry => entry.thickness))
   Caption {
     title: "By thickness",
-    text: "The shards run from {range.from.to_fixed(1)} to {range.to.to_fixed(1)} mm thick, which is too wide a range for one pot.",
+    text: "The shards run from {range.from.to_fixed(1)} to {range.to.to_fixed(1)}{tie}mm thick, which is too wide a range for one pot.",
     remark: "But every pot thickens toward its base, so this settles little.",
   }
 }
@@ -64,7 +67,7 @@ fn curve(report: Report) -> Caption {
   range = Span.around(report.entries.map(entry => F64(entry.curve)))
   Caption {
     title: "By curve",
-    text: "A shard keeps the curve of its pot. The radii here run from {range.from.to_fixed(0)} to {range.to.to_fixed(0)} mm. Set against thickness, they suggest three heaps.",
+    text: "A shard keeps the curve of its pot. The radii here run from {range.from.to_fixed(0)} to {range.to.to_fixed(0)}{tie}mm. Set against thickness, they suggest three heaps.",
     remark: "Necks and bases stray. The heaps are only a guess.",
   }
 }
@@ -95,7 +98,7 @@ fn sprays(report: Report) -> Caption {
     text: "The threads have sorted the floor. A jug that falls from a shelf leaves a round patch. These are not round.",
     by_jug: for_each_jug(
       report,
-      vessel => "{vessel.spray.length.to_fixed(1)} m long, {vessel.spray.width.to_fixed(1)} m wide",
+      vessel => "{vessel.spray.length.to_fixed(1)}{tie}m long, {vessel.spray.width.to_fixed(1)}{tie}m wide",
     ),
   }
 }
@@ -122,8 +125,8 @@ fn meeting(report: Report) -> Caption {
   door = report.house.distance_to_door(report.meeting)
   Caption {
     title: "From what",
-    text: "Extended backward, all three paths pass within {(miss * 100.0).ceil().to_fixed(0)} cm of one point. It is {report.meeting.x.to_fixed(1)} m along the back wall, and {(report.meeting.y.abs() * 100.0).to_fixed(0)} cm from its face.",
-    remark: "The wall there is blank. The nearest door is {door.to_fixed(1)} m away.",
+    text: "Extended backward, all three paths pass within {(miss * 100.0).ceil().to_fixed(0)}{tie}cm of one point. It is {report.meeting.x.to_fixed(1)}{tie}m along the back wall, and {(report.meeting.y.abs() * 100.0).to_fixed(0)}{tie}cm from its face.",
+    remark: "The wall there is blank. The nearest door is {door.to_fixed(1)}{tie}m away.",
   }
 }
 
@@ -131,7 +134,7 @@ fn for_each_jug(report: Report, line: fn(Vessel) -> Text) -> List<(Letter, Text)
   report.vessels.map(vessel => (vessel.letter, line(vessel)))
 }
 
-fn grams(weight: Int) -> Text { "{weight.with_commas()} g" }
+fn grams(weight: Int) -> Text { "{weight.with_commas()}{tie}g" }
 
 const winds: List<Text> = [
   "north", "northeast", "east", "southeast", "south", "southwest", "west", "northwest",
