@@ -20,7 +20,7 @@ const wall_clearance = 0.7
 pub fn invent_dig(edit rng: Rng) -> Dig {
   house = build_house(edit rng)
   pattern = choose_pattern(edit rng)
-  thicknesses = rng.sample([5.4, 6.4, 7.4], 3)
+  thicknesses = rng.sample([5.2, 6.4, 7.6], 3)
   fright = vec2(house.sealed.center().x + wobble(edit rng, 0.25), 0.0)
   away = angle_of(vec2(house.hall.center().x, house.hall.y.to) - fright)
 

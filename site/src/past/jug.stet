@@ -29,9 +29,9 @@ pub fn Spot.normal(self) -> Point3 {
 
 // Radii are in millimeters, and the rest are in belly radii.
 pub table Form | belly: F64 | body: F64 | neck: F64 | neck_radius: F64 {
-  slender      | 92.0       | 1.3       | 0.95      | 38.0
-  round        | 120.0      | 1.08      | 0.8       | 44.0
-  squat        | 150.0      | 0.92      | 0.52      | 54.0
+  slender      | 84.0       | 1.2       | 1.1       | 35.0
+  round        | 116.0      | 1.02      | 0.8       | 44.0
+  squat        | 150.0      | 0.96      | 0.52      | 54.0
 }
 
 pub data Jug { rings: List<Ring>, belly: F64, thickness: F64 }
@@ -118,7 +118,7 @@ pub fn Jug.level_at(self, share: F64) -> F64 {
 }
 
 // A thrown pot is thickest at the bottom.
-pub fn Jug.thickness_at(self, ring: Ring) -> F64 { @thickness - 0.6 * ring.height / @belly }
+pub fn Jug.thickness_at(self, ring: Ring) -> F64 { @thickness - 0.5 * ring.height / @belly }
 
 // Where the handle meets the shoulder and the neck, on the chart.
 pub fn Jug.handle_roots(self) -> (Point, Point) {
