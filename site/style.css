@@ -51,6 +51,11 @@ button { font-family: var(--font-sans); }
 .jug-b { color: #e2506a; }
 .jug-c { color: #22a47f; }
 
+/* A phone on its side has more width to spare than height. */
+@media (max-height: 30rem) {
+  :root { --column: 46vw; --bar: 2.5rem; }
+}
+
 /* In a tall window, the stage is above the captions. */
 @media (max-aspect-ratio: 1/1) {
   :root {

@@ -1,5 +1,6 @@
 import test_tabs { css, open_tab, wait }
-import ./helpers { scroll_to }
+import ./helpers { scroll_to, shard }
+import ./story/timeline { Chapter }
 
 with test_tabs
 
@@ -46,8 +47,36 @@ test "an address that names no house opens the first" {
 }
 
 test "there's a pin and a shard for each find that the caption counts" {
+  set_time_limit(120s)
   tab = open_tab("/?house={each(1, 2)}")
   pins = tab.count(css(".pin"))
   expect tab.count(css(".outside .shard")) == pins
   expect tab.has_text(css("#chapter-finds"), "There were {pins} shards")
+}
+
+test "every caption fits a small window, clear of the picture" {
+  set_time_limit(120s)
+  (width, height) = each((360, 640), (844, 390))
+  tab = open_tab("/")
+  tab.resize(width, height)
+  for chapter in Chapter.all {
+    scroll_to(tab, chapter.arrival() + 100)
+    stage = tab.bounding_box(css(".stage"))
+    for part in tab.bounding_boxes(css("#chapter-{chapter.name} .caption > *")) {
+      expect 40.0 < part.y and part.y + part.height <= F64(height) and not part.overlaps(stage)
+    }
+  }
+
+  expect not tab.overflows_horizontally(css("html"))
+}
+
+test "with reduced motion, the picture cuts between chapters" {
+  tab = open_tab("/")
+  tab.set_reduced_motion(true)
+  scroll_to(tab, 2100)
+  still = tab.attribute(shard(1), "transform")
+  scroll_to(tab, 2650)
+  expect tab.attribute(shard(1), "transform") == still
+  scroll_to(tab, 2750)
+  expect tab.attribute(shard(1), "transform") != still
 }

@@ -7,7 +7,7 @@ import ./picture/shots { camera_at }
 import ./picture/sketch { Pose }
 import ./picture/trial { jug_at }
 import ./story/reader { Reader }
-import ./story/timeline { Chapter, eased, is_trial_open, story_length }
+import ./story/timeline { Chapter, eased, is_trial_open, passage_at, story_length }
 import ./study/report { Letter, excavate }
 
 const last_house = 999_999
@@ -45,7 +45,11 @@ task follow_scroll {
   await page.watch_rect("#story", found => {
     if found is some(story) and story.height > 0.0 {
       steps = -story.y / story.height * F64(story_length)
-      @reader.scroll_to(steps.round().to_int_clamped(low: 0, high: story_length))
+      scrolled = steps.round().to_int_clamped(low: 0, high: story_length)
+
+      // For someone who wants less motion, the picture cuts from one chapter to the next.
+      is_still = Window.matches_media("(prefers-reduced-motion: reduce)")
+      @reader.scroll_to(if is_still { passage_at(scrolled).nearer().arrival() } else { scrolled })
     }
   })
 }

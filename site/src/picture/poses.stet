@@ -3,7 +3,7 @@ import vectors { vec2 }
 import ../geometry { direction, full_turn, wrapped }
 import ../story/reader { Reader }
 import ../story/timeline { Chapter, Position, eased, flight, passage_at }
-import ../study/report { Entry, Report }
+import ../study/report { Entry, Letter, Report }
 import ./camera { Lens }
 import ./charts { Charts }
 import ./sketch { Pose }
@@ -33,13 +33,15 @@ pub fn Layout.of(report: Report) -> Layout {
 
 pub fn poses_at(report: Report, layout: Layout, lens: Lens, reader: Reader) -> List<Pose> {
   position = reader.position
+  stands = Letter.all.map(letter => stand_at(report, letter, position))
   report.entries.map(entry => {
     lands = reader.landing(report, entry.id)
     loose = handled(report, reader, entry, layout.loose(entry, lens, position))
     share = flight(position, lands)
     if share == 0.0 { return loose }
 
-    seated = stand_at(report, entry.jug, position).seat(entry.shard)
+    seated = stands[Int(entry.jug)].seat(entry.shard)
+    if share == 1.0 { return seated }
     loose.turned_toward(stand_at(report, entry.jug, lands).facing.spin).mix(seated, share)
   })
 }

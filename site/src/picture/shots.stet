@@ -25,7 +25,7 @@ fn shot(house: House, chapter: Chapter) -> Camera {
     :joins | :trial | :jugs => Camera.framing(hall, across, span(610.0, 875.0), 8.0, 42.0)
     :sprays | :direction => Camera.framing(hall, across, span(130.0, 815.0), 2.0, 72.0)
     :speed => Camera.framing(scattered, across, span(220.0, 870.0), 14.0, 46.0)
-    :meeting => Camera.framing(near_wall, across, span(290.0, 830.0), 5.0, 50.0)
+    :meeting => Camera.framing(near_wall, across, span(250.0, 760.0), 5.0, 50.0)
     :room => Camera.framing(with_sealed_room, span(190.0, 955.0), span(70.0, 850.0), 0.0, 70.0)
   }
 }

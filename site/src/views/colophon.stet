@@ -16,7 +16,12 @@ pub view Colophon() {
     <button on.click={@is_register_open = true}>"Open the register of finds"</button>
     <p>"There are other houses."</p>
     <form on.submit={if @wanted is some(number) { reading.open_house(number) }}>
-      <label>"House number" <input inputmode="numeric" value={edit @wanted}/></label>
+      <input
+        aria-label="House number"
+        placeholder="House number"
+        inputmode="numeric"
+        value={edit @wanted}
+      />
       <button class="primary" disabled={@wanted is none}>"Dig"</button>
     </form>
   </footer>

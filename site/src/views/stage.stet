@@ -102,7 +102,7 @@ view Dusk() {
   live depth = eased(progress(reading.position, :joins), end: 0.6)
     - eased(progress(reading.position, :sprays), end: 0.6)
 
-  <linearGradient id="dusk" gradientUnits="userSpaceOnUse" x1="0" x2="0" y1="490" y2="640">
+  <linearGradient id="dusk" gradientUnits="userSpaceOnUse" x1="0" x2="0" y1="515" y2="640">
     <stop offset="0"/>
     <stop offset="0.3" stop-opacity="0.85"/>
     <stop offset="0.75" stop-opacity="0.15"/>
