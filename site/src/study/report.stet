@@ -11,7 +11,7 @@ import ./mending { building_order, interleaved }
 import ./refit { Edge, Join, Refit, group_labels }
 import ./spray { Pin, Spray, fastest_walk, meeting_point }
 
-// The jugs are lettered from the thinnest to the thickest.
+// The jugs are lettered by where their shards lay, from left to right.
 pub table Letter | text: Str {
   a              | "A"
   b              | "B"
@@ -117,11 +117,11 @@ fn register(id: Int, find: Find) -> Entry {
   }
 }
 
-// The ids in each set of shards that join up, thinnest set first.
+// The ids in each set of shards that join up, leftmost set first.
 fn joined_groups(entries: [Entry], joins: [Join]) -> List<List<Int>> {
   labels = group_labels(entries.size, joins)
   groups = entries.map(entry => entry.id).group_by(id => labels[id]).values()
-  groups.sorted_by(ids => ids.sum(id => entries[id].thickness) / F64(ids.size))
+  groups.sorted_by(ids => ids.sum(id => entries[id].at.x) / F64(ids.size))
 }
 
 fn guess_heaps(edit entries: List<Entry>) {

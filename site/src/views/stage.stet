@@ -49,7 +49,7 @@ view Picture() {
     </During>
     <During first={:joins} last={:jugs}><JugNames/></During>
     <During first={:trial} last={:trial}><Shelf/></During>
-    <During first={:sprays} last={:meeting}>
+    <During first={:sprays} last={:direction}>
       <Compass report={reading.dug} lens={reading.lens}/>
     </During>
     if not @is_pinned {
@@ -116,7 +116,7 @@ view Dusk() {
 view JugNames() {
   for letter in Letter.all {
     stand = stand_at(reading.dug, letter, reading.position)
-    at = stand.at + vec2(0.0, 175.0 * stand.scale)
+    at = stand.at + vec2(0.0, 183.0 * stand.scale)
     <text class="name jug-{letter.name}" x={at.x} y={at.y}>"Jug {letter.text}"</text>
   }
 }
