@@ -86,9 +86,9 @@ pub fn carry(to: Point) {
   if @reader.carried is not none { @reader.carry(to) }
 }
 
-// This ends a drag. It's also a tap on a jug, after a tap on a shard.
+// This ends a drag. It's also a tap on a jug, which tries the shard that's in hand.
 pub fn release(at: Point) {
-  if not is_trial_open(@position) or @reader.chosen is none { return }
+  if not is_trial_open(@position) { return }
   if jug_at(at) is some(jug) { try_in(jug) } else { put_back() }
 }
 

@@ -11,7 +11,7 @@ import ./model { Model }
 import ./pins { Pins }
 import ./shards { Shards }
 import ./sprays { Arrows, Carriers, Compass }
-import ./trial { Grips, Shelf }
+import ./trial { Grips, InHand, Shelf }
 
 // The picture stays in place while the captions scroll past.
 pub view Stage() {
@@ -69,6 +69,7 @@ view Picture() {
     if @is_pinned {
       <Pins report={reading.dug} lens={reading.lens} reader={reading.reader}/>
     }
+    <During first={:trial} last={:trial}><InHand/></During>
     <During first={:edge} last={:edge}><TrayMarks shown={reading.layout.tray}/></During>
   </svg>
 }

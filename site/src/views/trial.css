@@ -3,6 +3,8 @@
 .in-hand circle { stroke: var(--clay); stroke-opacity: 1; }
 .in-hand text { fill: var(--clay); }
 
+#in-hand { fill: none; stroke: #fff; stroke-width: 3.5; stroke-linejoin: round; }
+
 .grip {
   position: absolute;
   width: 14%;

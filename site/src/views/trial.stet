@@ -1,4 +1,5 @@
 import ../picture/camera { stage_height, stage_width }
+import ../picture/path
 import ../picture/trial { shelf_place }
 import ../reading
 import ../study/report { Letter }
@@ -13,6 +14,19 @@ pub view Shelf() {
       <text x={at.x} y={at.y + 66.0} dy="0.8em">"No. {reading.dug.entries[piece].number()}"</text>
     </g>
   }
+}
+
+// A bright edge keeps the shard that's in hand from being lost against a jug.
+pub view InHand() {
+  piece = reading.in_hand else return
+  entry = reading.dug.entries.get(piece) else return
+  pose = reading.shard_poses[piece]
+
+  <path
+    id="in-hand"
+    d={path.polygons(pose.facing.visible(entry.shard.outline, :outside))}
+    transform={pose.transform(entry.shard)}
+  />
 }
 
 // These follow the doubtful shards. They're HTML, because a finger on part of an SVG can't be kept

@@ -97,3 +97,16 @@ test "another house has a fresh trial" {
   scroll_to(tab, 6100)
   expect unplaced(tab) == 3 and verdict(tab) == ""
 }
+
+test "a shard that's clicked is outlined, and a click on a jug then tries it" {
+  tab = at_trial()
+  tab.click(css(".grip[data-shard='{missing[2]}']"))
+  wait(500ms)
+  expect tab.attribute(css("#in-hand"), "d") == tab.attribute(shard(missing[2], part: ".clay"), "d")
+  for _ in 0..2 {
+    tab.point_at(css("#stage"), 825.0, 150.0)
+    tab.pointer_down()
+    tab.pointer_up()
+    expect verdict(tab).starts_with("No. {missing[2]} closes Jug C") and unplaced(tab) == 2
+  }
+}
