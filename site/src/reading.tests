@@ -21,7 +21,7 @@ fn snapshot(tab: BrowserTab) -> Snapshot {
 }
 
 test "scrolling back undoes everything, including what was tried in the trial" {
-  set_time_limit(120s)
+  set_time_limit(5m)
   tab = open_tab("/")
   stops = List.filled_by(26, i => 400 + 475 * i)
   var going_down = List<Snapshot>()

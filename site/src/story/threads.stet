@@ -5,6 +5,13 @@ import ./timeline { tying }
 
 // The joins in one jug that have a thread so far.
 pub fn tied(report: Report, reader: Reader, jug: Letter) -> List<Join> {
+  // A thread is only ever seen between two shards that join, and that are both in their places.
+  claim every join in result {
+    report.joins.has(join)
+      and reader.sees_placed(report, join.first)
+      and reader.sees_placed(report, join.second)
+  }
+
   report.joins.filter(join => {
     report.entries[join.first].jug == jug
       and reader.sees_placed(report, join.first)

@@ -22,6 +22,9 @@ test "threads come gradually, until there's one for each join that the caption c
   expect thread_count(tab) > 0 and tab.count(css(".pin.placed")) == pins / 3
   scroll_to(tab, 6100)
   expect tab.count(css(".pin.placed")) == pins - 3
+  report = excavate(1)
+  untied = report.doubtful().sum(piece => report.refit.edges_of(piece).size)
+  expect thread_count(tab) == report.joins.size - untied
   scroll_to(tab, 7100)
   expect tab.count(css(".pin.placed")) == pins
   expect tab.has_text(css("#chapter-jugs"), "After {thread_count(tab)} joins")

@@ -1,6 +1,7 @@
 import test_tabs { BrowserTab, css, open_tab }
 import ../geometry { Span }
 import ../helpers { numbers_in }
+import ../study/report { excavate }
 
 with test_tabs
 
@@ -32,6 +33,10 @@ test "the captions' counts, weights and ranges add up from the register" {
     own = rows.filter(row => row.contains(letter))
     expect numbers_in(tab.texts(css("#chapter-jugs li"))[i])
       == [F64(own.size), values(own, 3).sum()]
+  }
+
+  for entry in excavate(5).entries {
+    expect numbers_in(rows[entry.id])[..3] == [F64(entry.id + 1), entry.at.x, entry.at.y]
   }
 
   // Each join takes two of the edges.
