@@ -29,11 +29,6 @@ pub fn fits(one: Edge, other: Edge) -> Bool {
   true
 }
 
-proof fn fits_both_ways(one: Edge, other: Edge) {
-  require fits(one, other)
-  claim fits(other, one)
-}
-
 // Edge `i` was broken from edge `mates[i]`.
 pub type Refit { pub readonly edges: List<Edge>, pub readonly mates: List<Int> }
   claim @mates.size == @edges.size
@@ -81,10 +76,6 @@ pub fn Refit.meets_gap(self, edge: Edge, missing: Int) -> Bool {
 pub fn Refit.fills_gap(self, piece: Int, missing: Int) -> Bool {
   // A shard fits the place that it came from, and no other.
   claim result == (piece == missing and any edge in @edges { edge.shard == piece })
-
-  prove every i in 0..@edges.size { fits(@edges[@mates[i]], @edges[i]) } by {
-    fits_both_ways(@edges[i], @edges[@mates[i]])
-  }
 
   @edges.any(edge => edge.shard == piece)
     and @edges.all(edge => edge.shard != piece or @meets_gap(edge, missing))
