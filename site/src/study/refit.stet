@@ -29,6 +29,11 @@ pub fn fits(one: Edge, other: Edge) -> Bool {
   true
 }
 
+proof fn fits_both_ways(one: Edge, other: Edge) {
+  require are_mirrored(one, other)
+  claim fits(other, one)
+}
+
 // Edge `i` was broken from edge `mates[i]`.
 pub type Refit { pub readonly edges: List<Edge>, pub readonly mates: List<Int> }
   claim @mates.size == @edges.size
@@ -81,23 +86,45 @@ pub fn Refit.fills_gap(self, piece: Int, missing: Int) -> Bool {
     and @edges.all(edge => edge.shard != piece or @meets_gap(edge, missing))
 }
 
-// Two shards that were broken from each other.
+// Two shards that were broken from each other. They make one join, however many breaks they share.
 pub data Join { first: Size, second: Size }
 
-// There's one for each pair of edges.
+pub spec fn Refit.share_a_break(self, one: Int, other: Int) -> Bool {
+  any i in 0..@edges.size { @edges[i].shard == one and @edges[@mates[i]].shard == other }
+}
+
+// Whether these are the joins that the edges make, each listed once.
+pub spec fn Refit.makes(self, joins: [Join]) -> Bool {
+  none_made_up = every join in joins { @share_a_break(join.first, join.second) }
+  none_missed = every i in 0..@edges.size {
+    are_joined(joins, @edges[i].shard, @edges[@mates[i]].shard)
+  }
+
+  none_twice = every i, join in joins { join.first < join.second and not joins[..i].has(join) }
+  none_made_up and none_missed and none_twice
+}
+
+pub spec fn are_joined(joins: [Join], one: Size, other: Size) -> Bool {
+  joins.has(Join { first: one, second: other }) or joins.has(Join { first: other, second: one })
+}
+
 pub fn Refit.joins(self) -> List<Join> {
-  // No join is made up.
-  claim every join in result {
-    any i in 0..@edges.size {
-      @edges[i].shard == join.first and @edges[@mates[i]].shard == join.second
-    }
+  claim @makes(result)
+
+  // Each break is met from both sides, so it's enough to take it from the lower shard.
+  prove every i in 0..@edges.size { @mates[@mates[i]] == i } by {
+    fits_both_ways(@edges[i], @edges[@mates[i]])
   }
 
   var joins = List<Join>()
   for i, mate in @mates {
-    if i < mate {
-      joins.push(Join { first: @edges[i].shard, second: @edges[mate].shard })
+    invariant every done in 0..i {
+      (first, second) = (@edges[done].shard, @edges[@mates[done]].shard)
+      if first < second { joins.has(Join { first, second }) }
     }
+
+    join = Join { first: @edges[i].shard, second: @edges[mate].shard }
+    if join.first < join.second and not joins.has(join) { joins.push(join) }
   }
 
   joins

@@ -19,3 +19,8 @@ test "an edge with no mate, or with two, is refused" {
   expect Refit.of(row[..3]) is none
   expect Refit.of(row.list() + [edge(3, 50, [1, 2])]) is none
 }
+
+test "two shards that meet along two breaks make one join, whichever is listed first" {
+  edges = [edge(0, 50, [1, 2]), edge(1, 50, [-2, -1]), edge(1, 70, [3, 0]), edge(0, 70, [0, -3])]
+  expect Refit.of(edges)?.joins() == [Join { first: 0, second: 1 }]
+}

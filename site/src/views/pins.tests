@@ -43,3 +43,11 @@ test "a thread runs between the pins of two shards that join" {
       .any(thread => thread == heads[0] + heads[1] or thread == heads[1] + heads[0])
   }
 }
+
+test "two shards that meet along two breaks get one thread, and count as one join" {
+  tab = open_tab("/?house=5816")
+  scroll_to(tab, 7100)
+  expect tab.has_text(css("#chapter-edge"), "470 edges")
+  expect tab.has_text(css("#chapter-jugs"), "After 234 joins")
+  expect thread_count(tab) == 234
+}

@@ -39,6 +39,6 @@ test "the captions' counts, weights and ranges add up from the register" {
     expect numbers_in(rows[entry.id])[..3] == [F64(entry.id + 1), entry.at.x, entry.at.y]
   }
 
-  // Each join takes two of the edges.
+  // No two shards of this house share a second break, so each join takes two of the edges.
   expect numbers_in(tab.texts(css("#chapter-edge .remark"))[0]) == [2.0 * texts[7][0]]
 }
