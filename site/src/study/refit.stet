@@ -130,6 +130,11 @@ pub fn Refit.joins(self) -> List<Join> {
   joins
 }
 
+// Whether no join is pulled apart when each shard is put in the pile `piles[shard]`.
+pub spec fn parts_no_join(piles: [Int], joins: [Join]) -> Bool {
+  every join in joins { piles.get(join.first) == piles.get(join.second) }
+}
+
 // Gives each of `count` shards a label, which it shares with all that it's joined to.
 pub fn group_labels(count: Size, joins: [Join]) -> List<Int> {
   require every join in joins { join.first < count and join.second < count }
@@ -137,6 +142,17 @@ pub fn group_labels(count: Size, joins: [Join]) -> List<Int> {
 
   // A thread never runs from one jug to another.
   claim every join in joins { result[join.first] == result[join.second] }
+
+  // Shards only share a label if they hang together: they can't be parted without undoing a join.
+  claim every piles: List<Int> {
+    if piles.size == count and parts_no_join(piles, joins) {
+      every one in 0..count {
+        every other in 0..count {
+          if result[one] == result[other] { piles[one] == piles[other] }
+        }
+      }
+    }
+  }
 
   var labels: List<Int> = List.filled_by(count, shard => shard)
   for join in joins {

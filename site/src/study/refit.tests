@@ -24,3 +24,8 @@ test "two shards that meet along two breaks make one join, whichever is listed f
   edges = [edge(0, 50, [1, 2]), edge(1, 50, [-2, -1]), edge(1, 70, [3, 0]), edge(0, 70, [0, -3])]
   expect Refit.of(edges)?.joins() == [Join { first: 0, second: 1 }]
 }
+
+test "a join between two groups merges them whole, and leaves the others apart" {
+  joins = [(0, 1), (2, 3), (4, 5), (1, 3)].map(((first, second)) => Join { first, second })
+  expect group_labels(7, joins) == [0, 0, 0, 0, 4, 4, 6]
+}
