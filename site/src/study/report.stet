@@ -1,14 +1,14 @@
 // All that the page says about a house. It's worked out from the finds, which don't say what jug
 // they came from or who was carrying it.
 import random
-import ../geometry { Point }
+import ../geometry { Point, mean_point }
 import ../past/dig { Dig, Find, invent_dig }
 import ../past/house { House }
 import ../past/shard { Shard }
 import ./heaps { heap_distances, heaps_of_jugs, nearest }
 import ./measure
 import ./mending { building_order, interleaved }
-import ./refit { Edge, Join, Refit, group_labels }
+import ./refit { Edge, Join, Refit, group_labels, parts_no_join }
 import ./spray { Pin, Spray, fastest_walk, meeting_point }
 
 // The jugs are lettered by where their shards lay, from left to right.
@@ -40,13 +40,50 @@ pub fn Entry.number(self) -> Int { @id + 1 }
 
 pub data Vessel { key letter: Letter, shards: List<Int>, doubtful: Int, spray: Spray }
 
-pub data Report {
-  house: House,
-  entries: List<Entry>,
-  refit: Refit,
-  joins: List<Join>,
-  vessels: List<Vessel>,
-  meeting: Point,
+// Only this file can make or change a report, so its claims hold for any house that's shown.
+pub type Report {
+  pub readonly house: House,
+  pub readonly entries: List<Entry>,
+  pub readonly refit: Refit,
+  pub readonly joins: List<Join>,
+  pub readonly vessels: List<Vessel>,
+  pub readonly meeting: Point,
+}
+  claim every id, entry in @entries { entry.id == id }
+  claim @refit.makes(@joins)
+  claim are_grouped(@entries.map(entry => entry.jug), @joins)
+  claim @vessels.size == 3 and every i, vessel in @vessels { Int(vessel.letter) == i }
+  // Each shard is listed once by its own jug's vessel, and by no other.
+  claim every vessel in @vessels { lists_its_shards(vessel, @entries.map(entry => entry.jug)) }
+
+// Both shards of a join have the same jug, and no jug can be parted without undoing a join.
+pub spec fn are_grouped(jugs: [Letter], joins: [Join]) -> Bool {
+  stay_within = every join in joins {
+    join.first < jugs.size and join.second < jugs.size and jugs[join.first] == jugs[join.second]
+  }
+
+  hang_together = every piles: List<Int> {
+    if piles.size == jugs.size and parts_no_join(piles, joins) {
+      every one in 0..jugs.size {
+        every other in 0..jugs.size {
+          if jugs[one] == jugs[other] { piles[one] == piles[other] }
+        }
+      }
+    }
+  }
+
+  stay_within and hang_together
+}
+
+pub spec fn lists_its_shards(vessel: Vessel, jugs: [Letter]) -> Bool {
+  shards = vessel.shards
+  none_foreign = every id in shards { jugs.get(id) == vessel.letter }
+  none_missed = every id, jug in jugs {
+    if jug == vessel.letter { shards.has(id) }
+  }
+
+  none_twice = every i in 1..shards.size { shards[i - 1] < shards[i] }
+  none_foreign and none_missed and none_twice and shards.has(vessel.doubtful)
 }
 
 pub fn Report.vessel(self, letter: Letter) -> read Vessel { @vessels[Int(letter)] }
@@ -81,15 +118,15 @@ fn study(dig: Dig) -> Report? {
   refit = try Refit.of(measure_edges(dig.finds))
   joins = refit.joins()
   var entries = List.filled_by(dig.finds.size, id => register(id, dig.finds[id]))
-  groups = joined_groups(entries, joins)
-  if groups.size != 3 { return none }
-
-  for letter in Letter.all {
-    for id in groups[Int(letter)] { entries[id].jug = letter }
-  }
+  jugs = try letter_jugs(entries.map(entry => entry.at), joins)
+  for id, jug in jugs { entries[id].jug = jug }
 
   guess_heaps(edit entries)
-  vessels = Letter.all.filter_map(letter => describe(letter, entries))
+  vessels: List<Vessel> = [
+    try describe(:a, entries),
+    try describe(:b, entries),
+    try describe(:c, entries),
+  ]
   for turn, id in try mending_order(vessels, entries, joins) { entries[id].turn = turn }
 
   meeting = try meeting_point(vessels.map(vessel => vessel.spray))
@@ -117,11 +154,16 @@ fn register(id: Int, find: Find) -> Entry {
   }
 }
 
-// The ids in each set of shards that join up, leftmost set first.
-fn joined_groups(entries: [Entry], joins: [Join]) -> List<List<Int>> {
-  labels = group_labels(entries.size, joins)
-  groups = entries.map(entry => entry.id).group_by(id => labels[id]).values()
-  groups.sorted_by(ids => ids.sum(id => entries[id].at.x) / F64(ids.size))
+// Each shard's jug, given its pin. Gives none unless the shards join up into just three sets.
+fn letter_jugs(pins: [Point], joins: [Join]) -> List<Letter>? {
+  claim if result is some(jugs) { jugs.size == pins.size and are_grouped(jugs, joins) }
+
+  labels = group_labels(pins.size, joins)
+  groups = List.filled_by(pins.size, id => id).group_by(id => labels[id])
+  [left, middle, _] = groups.keys()
+      .sorted_by(label => mean_point(groups[label].map(id => pins[id])).x)
+    else return none
+  labels.map(label => if label == left { Letter.a } else if label == middle { :b } else { :c })
 }
 
 fn guess_heaps(edit entries: List<Entry>) {
@@ -137,7 +179,14 @@ fn guess_heaps(edit entries: List<Entry>) {
 }
 
 fn describe(letter: Letter, entries: [Entry]) -> Vessel? {
-  shards = entries.filter_map(entry => if entry.jug == letter { entry.id } else { none })
+  claim if result is some(vessel) {
+    vessel.letter == letter and lists_its_shards(vessel, entries.map(entry => entry.jug))
+  }
+
+  var shards = List<Int>()
+  for id, entry in entries {
+    if entry.jug == letter { shards.push(id) }
+  }
 
   // Only a gap in the belly can be turned to face the reader.
   belly = shards.filter(id => is_from_belly(entries[id].shard))

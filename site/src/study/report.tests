@@ -22,6 +22,37 @@ test "shards that are joined by their measurements really did touch" {
   }
 }
 
+// Whether two shards had a break of 12 mm or more in common, going by where they were on the jug.
+fn did_touch(one: Shard, other: Shard) -> Bool {
+  one.breaks.any(line => {
+    (start, end) = (line[0].position(), line[line.size - 1].position())
+    (end - start).length() >= 11.95 and other.breaks.any(facing => {
+      (facing[0].position() - end).length() < 1e-6
+        and (facing[facing.size - 1].position() - start).length() < 1e-6
+    })
+  })
+}
+
+test "the joins are just the pairs of shards that touched along a break that can be measured" {
+  report = excavate(each(1, 42, 5816))
+  var touching = List<(Int, Int)>()
+  for one in report.entries {
+    for other in report.entries[one.id + 1..] {
+      if did_touch(one.shard, other.shard) { touching.push((one.id, other.id)) }
+    }
+  }
+
+  expect report.joins.map(join => (Int(join.first), Int(join.second))).sorted() == touching
+}
+
+test "jugs are lettered from left to right, and there have to be three" {
+  pins = [9.0, 1.0, 4.0, 3.0, 6.0].map(x => vec2(x, -x))
+  joins = [(0, 1), (2, 3), (3, 4)].map(((first, second)) => Join { first, second })
+  expect letter_jugs(pins, joins[..2]) == [Letter.b, :b, :a, :a, :c]
+  expect letter_jugs(pins, joins[..1]) is none
+  expect letter_jugs(pins, joins) is none
+}
+
 test "each jug has one handle, and each shard is put back once, against one that's there" {
   report = excavate(each(0..8))
   for vessel in report.vessels {
