@@ -37,6 +37,7 @@ pub data Entry {
 }
 
 pub fn Entry.number(self) -> Int { @id + 1 }
+pub fn Entry.pin(self) -> Pin { Pin { at: @at, weight: @weight } }
 
 pub data Vessel { key letter: Letter, shards: List<Int>, doubtful: Int, spray: Spray }
 
@@ -50,11 +51,21 @@ pub type Report {
   pub readonly meeting: Point,
 }
   claim every id, entry in @entries { entry.id == id }
+  // The edges are those of the shards that are shown, and every shard has one.
+  claim @refit.edges == measure_edges(@entries.map(entry => entry.shard))
+  claim every id in 0..@entries.size {
+    any edge in @refit.edges { edge.shard == id }
+  }
   claim @refit.makes(@joins)
   claim are_grouped(@entries.map(entry => entry.jug), @joins)
   claim @vessels.size == 3 and every i, vessel in @vessels { Int(vessel.letter) == i }
   // Each shard is listed once by its own jug's vessel, and by no other.
   claim every vessel in @vessels { lists_its_shards(vessel, @entries.map(entry => entry.jug)) }
+  // A spray is read from its own jug's pins, and the meeting point from the sprays.
+  claim every vessel in @vessels {
+    identical(vessel.spray, spray_of(vessel.shards, @entries.map(entry => entry.pin())))
+  }
+  claim identical(some(@meeting), meeting_point(@vessels.map(vessel => vessel.spray)))
 
 // Both shards of a join have the same jug, and no jug can be parted without undoing a join.
 pub spec fn are_grouped(jugs: [Letter], joins: [Join]) -> Bool {
@@ -115,7 +126,16 @@ fn flees(spray: Spray, point: Point) -> Bool {
 
 // Gives none unless the finds make just three jugs, whose paths meet.
 fn study(dig: Dig) -> Report? {
-  refit = try Refit.of(measure_edges(dig.finds))
+  // No find is left out, added or moved.
+  claim if result is some(report) {
+    report.entries.size == dig.finds.size and every id, find in dig.finds {
+      identical(report.entries[id].shard, find.shard) and identical(report.entries[id].at, find.at)
+    }
+  }
+
+  refit = try Refit.of(measure_edges(dig.finds.map(find => find.shard)))
+  if not dig.finds.size.all_below(id => refit.edges.any(edge => edge.shard == id)) { return none }
+
   joins = refit.joins()
   var entries = List.filled_by(dig.finds.size, id => register(id, dig.finds[id]))
   jugs = try letter_jugs(entries.map(entry => entry.at), joins)
@@ -127,16 +147,19 @@ fn study(dig: Dig) -> Report? {
     try describe(:b, entries),
     try describe(:c, entries),
   ]
+  spec pins = entries.map(entry => entry.pin())
+  prove every vessel in vessels { identical(vessel.spray, spray_of(vessel.shards, pins)) }
   for turn, id in try mending_order(vessels, entries, joins) { entries[id].turn = turn }
+  prove identical(entries.map(entry => entry.pin()), pins)
 
   meeting = try meeting_point(vessels.map(vessel => vessel.spray))
   Report { house: dig.house, entries, refit, joins, vessels, meeting }
 }
 
-fn measure_edges(finds: [Find]) -> List<Edge> {
+fn measure_edges(shards: [Shard]) -> List<Edge> {
   var edges = List<Edge>()
-  for id, find in finds {
-    edges.append(find.shard.breaks.filter_map(line => measure.edge(id, line)))
+  for id, shard in shards {
+    edges.append(shard.breaks.filter_map(line => measure.edge(id, line)))
   }
 
   edges
@@ -183,6 +206,10 @@ fn describe(letter: Letter, entries: [Entry]) -> Vessel? {
     vessel.letter == letter and lists_its_shards(vessel, entries.map(entry => entry.jug))
   }
 
+  claim if result is some(vessel) {
+    identical(vessel.spray, spray_of(vessel.shards, entries.map(entry => entry.pin())))
+  }
+
   var shards = List<Int>()
   for id, entry in entries {
     if entry.jug == letter { shards.push(id) }
@@ -191,9 +218,10 @@ fn describe(letter: Letter, entries: [Entry]) -> Vessel? {
   // Only a gap in the belly can be turned to face the reader.
   belly = shards.filter(id => is_from_belly(entries[id].shard))
   doubtful = try belly.max_by(id => entries[id].doubt)
-  spray = Spray.of(shards.map(id => Pin { at: entries[id].at, weight: entries[id].weight }))
-  Vessel { letter, shards, doubtful, spray }
+  Vessel { letter, shards, doubtful, spray: spray_of(shards, entries.map(entry => entry.pin())) }
 }
+
+pub fn spray_of(shards: [Int], pins: [Pin]) -> Spray { Spray.of(shards.map(id => pins[id])) }
 
 fn is_from_belly(shard: Shard) -> Bool {
   shard.handle.is_empty()

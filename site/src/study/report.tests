@@ -84,6 +84,16 @@ test "finds with a shard missing or repeated are refused" {
   expect study(Dig { ..dig, finds: dig.finds + [dig.finds[0]] }) is none
 }
 
+test "a lone shard with no edge to measure doesn't pass for a jug" {
+  var rng = random.new(1)
+  dig = invent_dig(edit rng)
+  report = study(dig) else panic("this dig makes three jugs")
+  two_jugs = (report.vessel(:a).shards + report.vessel(:b).shards).map(id => dig.finds[id])
+  var lone = dig.finds[report.vessel(:c).doubtful]
+  lone.shard.breaks = []
+  expect study(Dig { ..dig, finds: two_jugs + [lone] }) is none
+}
+
 test "a seed always makes the same house, and the next makes another" {
   expect excavate(7) == excavate(7)
   expect excavate(7).house.hall != excavate(8).house.hall
