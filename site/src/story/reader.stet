@@ -57,7 +57,6 @@ pub fn Reader.has_closed(self, report: Report, jug: Letter) -> Bool {
 // The edges decide whether it fits.
 pub fn Reader.try_piece(edit self, report: Report, piece: Int, jug: Letter) {
   spec belongs = piece == report.vessel(jug).doubtful
-    and any edge in report.refit.edges { edge.shard == piece }
 
   // The right shard is always taken, once, and a wrong one never is.
   claim if belongs and is_trial_open(@position) and not (old @fitted).has(piece) {
@@ -65,6 +64,9 @@ pub fn Reader.try_piece(edit self, report: Report, piece: Int, jug: Letter) {
   } else {
     @fitted == old @fitted
   }
+
+  // No shard ever closes a jug that it wasn't broken from.
+  claim @fitted == old @fitted or report.entries.get(piece)?.jug == jug
 
   @carried = none
   if not is_trial_open(@position) or @fitted.has(piece) or @has_closed(report, jug) { return }

@@ -44,6 +44,24 @@ test "a thread runs between the pins of two shards that join" {
   }
 }
 
+test "the threads that are drawn are all of the joins, each once and in its jug's color" {
+  (tab, report) = (open_tab("/?house=42"), excavate(42))
+  scroll_to(tab, 8100)
+  stems = numbers_in(tab.attribute(css(".stems"), "d") else "")
+  heads = stems.chunks(4).map(stem => stem[2..].list())
+  var drawn = List<(Int, Int)>()
+  for letter in Letter.all {
+    for thread in thread_ends(tab, letter).chunks(4) {
+      ids = thread.chunks(2)
+        .map(end => heads.find_where(head => head == end) else panic("a thread ends at no pin"))
+      expect ids.all(id => report.entries[id].jug == letter)
+      drawn.push((min(ids[0], ids[1]), max(ids[0], ids[1])))
+    }
+  }
+
+  expect drawn.sorted() == report.joins.map(join => (Int(join.first), Int(join.second))).sorted()
+}
+
 test "two shards that meet along two breaks get one thread, and count as one join" {
   tab = open_tab("/?house=5816")
   scroll_to(tab, 7100)
