@@ -7,7 +7,9 @@ import ./picture/shots { camera_at }
 import ./picture/sketch { Pose }
 import ./picture/trial { jug_at }
 import ./story/reader { Reader }
-import ./story/timeline { Chapter, eased, is_trial_open, passage_at, story_length }
+import ./story/timeline {
+  Chapter, Position, eased, is_trial_open, passage_at, presence, story_length,
+}
 import ./study/report { Letter, excavate }
 
 const last_house = 999_999
@@ -20,22 +22,26 @@ pub live dug = excavate(@house_number)
 pub var reader = Reader(0)
 pub live position = @reader.position
 
-// After a move in the trial, the shards glide from where they were.
-data Glide { from: List<Pose>, share: F64 }
+// When a move in the trial is made or undone, the doubtful shards glide from where they were.
+data Glide { from: List<(Int, Pose)>, share: F64 }
 const glide_milliseconds = 320.0
 var glide: Glide? = none
 
 pub live layout = Layout.of(@dug)
 pub live lens = camera_at(@dug.house, @position).lens()
 pub live shard_poses = gliding(poses_at(@dug, @layout, @lens, @reader), @glide)
+live doubtful_poses = @dug.doubtful().map(id => (id, @shard_poses[id]))
+live is_shelf_shown = presence(@position, :trial, :trial) > 0.0
 
-fn gliding(targets: List<Pose>, motion: Glide?) -> List<Pose> {
-  Glide { from, share } = motion else return targets
-  List.filled_by(
-    targets.size,
-    id => (from.get(id) else targets[id]).turned_toward(targets[id].facing.spin)
-      .mix(targets[id], eased(share)),
-  )
+fn gliding(take poses: List<Pose>, motion: Glide?) -> List<Pose> {
+  Glide { from, share } = motion else return poses
+  for (id, start) in from {
+    // Another house may have been opened in mid-glide.
+    target = poses.get(id) else continue
+    poses[id] = start.turned_toward(target.facing.spin).mix(target, eased(share))
+  }
+
+  poses
 }
 
 task follow_scroll {
@@ -49,9 +55,21 @@ task follow_scroll {
 
       // For someone who wants less motion, the picture cuts from one chapter to the next.
       is_still = Window.matches_media("(prefers-reduced-motion: reduce)")
-      @reader.scroll_to(if is_still { passage_at(scrolled).nearer().arrival() } else { scrolled })
+      move_to(if is_still { passage_at(scrolled).nearer().arrival() } else { scrolled })
     }
   })
+}
+
+fn move_to(next: Position) {
+  has_tried = @reader.attempt is not none or not @reader.fitted.is_empty()
+  before = @doubtful_poses
+  @reader.scroll_to(next)
+  if not @is_shelf_shown {
+    glide_from.stop()
+    @glide = none
+  } else if has_tried and next < Chapter.trial.arrival() {
+    glide_from(before)
+  }
 }
 
 pub fn open_house(number: HouseNumber) {
@@ -101,21 +119,21 @@ pub fn put_back() {
 // The trial's buttons can be reached before its picture has arrived, so they bring it.
 fn begin_move() {
   if is_trial_open(@position) {
-    glide_from(@shard_poses)
+    glide_from(@doubtful_poses)
   } else {
     Window.scroll_to("chapter-trial")
     @reader.scroll_to(Chapter.trial.arrival())
   }
 }
 
-action glide_from(from: List<Pose>) {
+action glide_from(from: List<(Int, Pose)>) {
   restart if running
 
   @glide = Glide { from, share: 0.0 }
   start = await Window.next_frame()
   loop {
     share = ((await Window.next_frame()) - start) / glide_milliseconds
-    if share >= 1.0 or not is_trial_open(@position) { break }
+    if share >= 1.0 { break }
     @glide = Glide { from, share }
   }
 

@@ -46,6 +46,51 @@ fn try_each_jug(tab: BrowserTab) {
   expect snapshot(tab).boxes != untouched.boxes
 }
 
+// In house 42, this fits one shard and leaves another held up to the wrong gap.
+fn fit_one_and_miss_one(tab: BrowserTab) {
+  tab.click(css("button", text: "No. 68"))
+  tab.click("Try it in Jug C")
+  expect tab.has_text(css("#verdict"), "No. 68 closes Jug C")
+  tab.click(css("button", text: "No. {excavate(42).vessel(:b).doubtful + 1}"))
+  tab.click("Try it in Jug A")
+  expect tab.has_text(css("#verdict"), "does not fit Jug A")
+}
+
+// A glide is over in 320 ms.
+fn settled_at(tab: BrowserTab, position: Int) -> Snapshot {
+  scroll_to(tab, position)
+  wait(300ms)
+  snapshot(tab)
+}
+
+test "a try is undone as soon as the page is scrolled back out of the trial" {
+  set_time_limit(5m)
+  tab = open_tab("/?house=42")
+  stops = [5800, 5900, 5990]
+  going_down = stops.map(stop => settled_at(tab, stop))
+  untried = settled_at(tab, 6100)
+  for i, stop in stops {
+    fit_one_and_miss_one(tab)
+    expect settled_at(tab, stop) == going_down[i]
+    expect settled_at(tab, 6100) == untried
+  }
+}
+
+test "a fitted shard glides back to the shelf, unless the shelf has been scrolled out of sight" {
+  set_time_limit(120s)
+  tab = open_tab("/?house=42")
+  for (stop, glides) in [(5990, true), (5700, false)] {
+    scroll_to(tab, stop)
+    resting = [68, 1].map(number => tab.attribute(shard(number), "transform"))
+    scroll_to(tab, 6100)
+    fit_one_and_miss_one(tab)
+    wait(200ms)
+    scroll_to(tab, stop)
+    expect (tab.attribute(shard(68), "transform") != resting[0]) == glides
+    expect tab.attribute(shard(1), "transform") == resting[1]
+  }
+}
+
 test "scrolling away in the middle of a drag puts the shard back" {
   tab = open_tab("/")
   scroll_to(tab, 6100)

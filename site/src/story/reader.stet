@@ -1,7 +1,7 @@
 // All that the reader has done: how far they've scrolled, and what they've tried in the trial.
 import ../geometry { Point }
 import ../study/report { Letter, Report }
-import ./timeline { Position, early_landing, is_near_trial, is_trial_open, landing }
+import ./timeline { Chapter, Position, early_landing, is_trial_open, is_try_kept, landing }
 
 pub data Attempt { piece: Int, jug: Letter }
 
@@ -15,7 +15,7 @@ pub type Reader {
   pub readonly attempt: Attempt? = none,
 }
   // Away from the trial, a reader is a position and nothing more.
-  claim is_near_trial(@position)
+  claim is_try_kept(@position)
     or (@fitted.is_empty() and @chosen is none and @carried is none and @attempt is none)
 
 pub fn Reader.new(position: Position) -> Reader { Reader { position } }
@@ -24,9 +24,10 @@ pub fn Reader.scroll_to(edit self, position: Position) {
   claim @position == position
 
   // Scrolling back undoes everything: it's just as if the page had been opened there.
-  claim is_near_trial(position) or identical(self, Reader(position))
+  claim is_try_kept(position) or identical(self, Reader(position))
+  claim if position < Chapter.trial.arrival() { identical(self, Reader(position)) }
 
-  if not is_near_trial(position) { self = Reader(position) }
+  if not is_try_kept(position) { self = Reader(position) }
   if not is_trial_open(position) { @carried = none }
   @position = position
 }

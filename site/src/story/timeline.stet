@@ -104,19 +104,18 @@ pub fn flight(position: Position, landing: Int) -> F64 {
 
 pub fn tying(position: Position, landing: Int) -> F64 { ramp(position, landing, tying_length) }
 
-// A shard that the reader fits is treated as if it had landed just before the trial, so scrolling
-// back takes it out again like any other.
+// A shard that the reader fits is treated as if it had landed just before the trial, so it's in
+// place and tied at once.
 pub const early_landing = Chapter.trial.arrival() - tying_length
 
 pub fn is_trial_open(position: Position) -> Bool {
   Chapter.trial.arrival() <= position <= Chapter.trial.departure()
 }
 
-// Beyond this, nothing that the reader did in the trial would show.
-pub fn is_near_trial(position: Position) -> Bool {
-  claim if result {
-    Chapter.joins.departure() < position < Chapter.jugs.arrival()
-  }
+// A try is kept from the start of the trial until the story has placed the doubtful shards itself.
+pub fn is_try_kept(position: Position) -> Bool {
+  claim if result { Chapter.trial.arrival() <= position < Chapter.jugs.arrival() }
+  claim if is_trial_open(position) { result }
 
-  Chapter.trial.arrival() - fade < position < Chapter.trial.departure() + 2 * flight_length
+  Chapter.trial.arrival() <= position < Chapter.trial.departure() + 2 * flight_length
 }
