@@ -76,6 +76,26 @@ test "a try is undone as soon as the page is scrolled back out of the trial" {
   }
 }
 
+test "past the trial, scrolling back retraces the way down, until the try is forgotten" {
+  set_time_limit(5m)
+  tab = open_tab("/?house=42")
+  stops = [6100, 6400, 6500, 6670]
+  untried = stops.map(stop => settled_at(tab, stop))
+  beyond = settled_at(tab, 6680)
+
+  scroll_to(tab, 6100)
+  fit_one_and_miss_one(tab)
+  going_down = stops.map(stop => settled_at(tab, stop))
+  for i, stop in reverse stops { expect settled_at(tab, stop) == going_down[i] }
+
+  // By the end, only the verdict and the buttons remember.
+  expect going_down[2].boxes != untried[2].boxes
+  expect going_down[3].boxes == untried[3].boxes and going_down[3].words != untried[3].words
+
+  expect settled_at(tab, 6680) == beyond
+  for i, stop in reverse stops { expect settled_at(tab, stop) == untried[i] }
+}
+
 test "a fitted shard glides back to the shelf, unless the shelf has been scrolled out of sight" {
   set_time_limit(120s)
   tab = open_tab("/?house=42")

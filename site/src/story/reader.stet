@@ -17,6 +17,7 @@ pub type Reader {
   // Away from the trial, a reader is a position and nothing more.
   claim is_try_kept(@position)
     or (@fitted.is_empty() and @chosen is none and @carried is none and @attempt is none)
+  claim is_trial_open(@position) or @carried is none
 
 pub fn Reader.new(position: Position) -> Reader { Reader { position } }
 
@@ -26,6 +27,11 @@ pub fn Reader.scroll_to(edit self, position: Position) {
   // Scrolling back undoes everything: it's just as if the page had been opened there.
   claim is_try_kept(position) or identical(self, Reader(position))
   claim if position < Chapter.trial.arrival() { identical(self, Reader(position)) }
+
+  // Until then, scrolling ends a drag at most, and leaves the try as it is.
+  claim if is_try_kept(position) {
+    @fitted == old @fitted and @chosen == old @chosen and @attempt == old @attempt
+  }
 
   if not is_try_kept(position) { self = Reader(position) }
   if not is_trial_open(position) { @carried = none }
@@ -39,6 +45,9 @@ pub fn Reader.piece_in_hand(self, report: Report) -> Int? {
 }
 
 pub fn Reader.choose(edit self, piece: Int) {
+  claim is_trial_open(old @position) or identical(self, old self)
+  claim @fitted == old @fitted
+
   if not is_trial_open(@position) or @fitted.has(piece) { return }
   @chosen = piece
   @carried = none
@@ -46,6 +55,8 @@ pub fn Reader.choose(edit self, piece: Int) {
 }
 
 pub fn Reader.carry(edit self, to: Point) {
+  claim identical(self, Reader { ..old self, carried: @carried })
+
   if is_trial_open(@position) and @chosen is not none { @carried = to }
 }
 
@@ -68,6 +79,7 @@ pub fn Reader.try_piece(edit self, report: Report, piece: Int, jug: Letter) {
 
   // No shard ever closes a jug that it wasn't broken from.
   claim @fitted == old @fitted or report.entries.get(piece)?.jug == jug
+  claim is_trial_open(old @position) or identical(self, old self)
 
   @carried = none
   if not is_trial_open(@position) or @fitted.has(piece) or @has_closed(report, jug) { return }
@@ -89,6 +101,13 @@ pub fn Reader.landing(self, report: Report, id: Int) -> Int {
 
 pub fn Reader.sees_placed(self, report: Report, id: Int) -> Bool {
   @landing(report, id) <= @position
+}
+
+// A try places the shards that were fitted, and makes no other early or late.
+pub proof fn try_places_only_its_own(reader: Reader, report: Report, id: Int) {
+  require 0 <= id < report.entries.size
+  claim reader.sees_placed(report, id)
+    == (reader.fitted.has(id) or Reader(reader.position).sees_placed(report, id))
 }
 
 // What the page says about the last attempt.

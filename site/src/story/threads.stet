@@ -24,6 +24,8 @@ pub fn tied(report: Report, reader: Reader, jug: Letter) -> List<Join> {
     every join in report.joins { result.has(join) == (report.entries[join.second].jug == jug) }
   }
 
+  prove every join in report.joins { report.joins.count_of(join) == 1 }
+
   report.joins.filter(join => {
     report.entries[join.first].jug == jug
       and reader.sees_placed(report, join.first)

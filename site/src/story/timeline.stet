@@ -77,6 +77,9 @@ pub fn landing(turn: Int, count: Int) -> Int {
   claim Chapter.edge.departure() <= result - flight_length
   claim result + tying_length <= Chapter.jugs.arrival()
 
+  // All are tied while a try is still kept, so nothing moves when that's forgotten.
+  claim result + tying_length <= last_with_try
+
   // The last three wait until the reader has had a try, and all the others are in place by then.
   claim if turn >= count - 3 {
     result - flight_length >= Chapter.trial.departure()
@@ -113,9 +116,11 @@ pub fn is_trial_open(position: Position) -> Bool {
 }
 
 // A try is kept from the start of the trial until the story has placed the doubtful shards itself.
+pub const last_with_try = Chapter.trial.departure() + 2 * flight_length - 1
+
 pub fn is_try_kept(position: Position) -> Bool {
   claim if result { Chapter.trial.arrival() <= position < Chapter.jugs.arrival() }
   claim if is_trial_open(position) { result }
 
-  Chapter.trial.arrival() <= position < Chapter.trial.departure() + 2 * flight_length
+  Chapter.trial.arrival() <= position <= last_with_try
 }
