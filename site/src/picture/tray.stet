@@ -23,7 +23,7 @@ data Longest { edge: Edge, line: List<Spot> }
 
 pub fn Tray.of(entries: [Entry]) -> Tray {
   longest = entries.map(longest_break)
-  groups = paired(longest.map(found => found.edge).sorted_by(edge => -edge.length))
+  groups = paired(longest.map(found => found.edge).sorted_by(edge => (-edge.length, profile(edge))))
   var poses = entries.map(entry => presenting(entry, longest[entry.id].line, 1.0))
   for group in groups {
     if group is [_, right] {
@@ -53,6 +53,12 @@ fn longest_break(entry: Entry) -> Longest {
     line => measure.edge(entry.id, line).map(edge => Longest { edge, line })
   )
   measured.max_by(found => found.edge.length) else panic("every shard in a report has a join")
+}
+
+// This is the same for both sides of a break, so another that's as long can't come between them.
+fn profile(edge: Edge) -> List<Int> {
+  other_side = edge.kinks.reversed().map(kink => -kink)
+  if other_side < edge.kinks { other_side } else { edge.kinks }
 }
 
 fn paired(edges: [Edge]) -> List<List<Int>> {

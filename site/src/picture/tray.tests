@@ -15,3 +15,14 @@ test "the tray has each shard once, longest break first, and its pairs are true 
     expect tray.poses[pair.ids[0]].at.x < tray.poses[pair.ids[1]].at.x
   }
 }
+
+test "two shards with the same longest break are side by side, even if a third's is as long" {
+  report = excavate(each(4, 679, 6951))
+  longest =
+    report.entries.filter_map(entry => report.refit.edges_of(entry.id).max_by(edge => edge.length))
+  exhibits = Tray.of(report.entries).exhibits
+  for one in longest {
+    other = longest.first_where(edge => fits(one, edge)) else continue
+    expect exhibits.any(exhibit => exhibit.ids.has(one.shard) and exhibit.ids.has(other.shard))
+  }
+}
