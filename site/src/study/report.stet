@@ -106,10 +106,27 @@ pub fn Report.doubtful(self) -> List<Int> { @vessels.map(vessel => vessel.doubtf
 pub fn excavate(seed: Int) -> Report {
   claim result.bears_out_story()
 
+  // These share no helper or constant with that check, so it can't be loosened unnoticed.
+  claim is_before_sealed_room(result.meeting, result.house)
+  claim every vessel in result.vessels { was_running_from(vessel.spray, result.meeting) }
+
   var rng = random.new(seed)
   loop {
     if study(invent_dig(edit rng)) is some(report) and report.bears_out_story() { return report }
   }
+}
+
+// The point is within 25 cm of the back wall, and the room reaches 30 cm past it on both sides.
+pub spec fn is_before_sealed_room(point: Point, house: House) -> Bool {
+  house.sealed.x.from + 0.3 <= point.x <= house.sealed.x.to - 0.3 and -0.25 < point.y < 0.25
+}
+
+// The speed is over a walk's, and the path passes within 15 cm of the point, over a meter back.
+pub spec fn was_running_from(spray: Spray, point: Point) -> Bool {
+  (x, y) = (point.x - spray.start.x, point.y - spray.start.y)
+  (2.0 * 0.25 * 9.81 * spray.length).sqrt() > 2.1
+    and x * spray.heading.x + y * spray.heading.y < -1.0
+    and (x * spray.heading.y - y * spray.heading.x).abs() < 0.15
 }
 
 // All three carriers ran, and their paths lead back to the wall of the sealed room.

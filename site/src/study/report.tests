@@ -77,6 +77,19 @@ test "the meeting point follows the pins, and not the house" {
   expect before.bears_out_story() and not after.bears_out_story()
 }
 
+test "the story isn't borne out if one carrier walks, runs at the wall or comes from elsewhere" {
+  var report = excavate(1)
+  edit spray = report.vessels[each(0..3)].spray
+  match each(0..4) {
+    0 => spray = Spray { ..spray, length: 0.89, width: 0.1 }
+    1 => spray.heading = -spray.heading
+    2 => spray.start = report.meeting + spray.heading * 2.0 + spray.heading.perpendicular() * 0.16
+    else => spray.start = report.meeting + spray.heading * 0.9
+  }
+
+  expect not report.bears_out_story()
+}
+
 test "finds with a shard missing or repeated are refused" {
   var rng = random.new(1)
   dig = invent_dig(edit rng)
