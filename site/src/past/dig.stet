@@ -39,14 +39,16 @@ pub fn invent_dig(edit rng: Rng) -> Dig {
   Dig { house, finds }
 }
 
-// Drops a jug again and again, until its shards stay in the hall and point back at the fright.
+// Drops a jug again and again, until its shards stay in the hall, in a long spray that points back
+// at the fright.
 fn fall(edit rng: Rng, weights: [Int], fright: Point, bearing: F64, hall: Room) -> List<Pin> {
   (x, y) = (hall.x.inset(wall_clearance), hall.y.inset(wall_clearance))
   loop {
     heading = direction(bearing + wobble(edit rng, 0.05))
     pins = slide(edit rng, weights, fright, heading)
     is_indoors = pins.all(pin => x.has(pin.at.x) and y.has(pin.at.y))
-    if is_indoors and Spray.of(pins).distance_aside(fright) < 0.08 { return pins }
+    spray = Spray.of(pins)
+    if is_indoors and spray.is_long() and spray.distance_aside(fright) < 0.08 { return pins }
   }
 }
 

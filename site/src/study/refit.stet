@@ -72,6 +72,17 @@ fn only_mate(edge: Edge, edges: [Edge]) -> Int? {
 
 pub fn Refit.edges_of(self, shard: Int) -> List<Edge> { @edges.filter(edge => edge.shard == shard) }
 
+// Whether some break is the longest of both its shards.
+pub fn Refit.has_shared_longest_break(self) -> Bool {
+  @mates.size.any_below(i => @is_longest_of_shard(i) and @is_longest_of_shard(@mates[i]))
+}
+
+fn Refit.is_longest_of_shard(self, i: Int) -> Bool {
+  not @edges.size.any_below(
+    j => j != i and @edges[j].shard == @edges[i].shard and @edges[j].length >= @edges[i].length
+  )
+}
+
 // Whether an edge meets any side of the gap that's left when the shard `missing` is taken out.
 pub fn Refit.meets_gap(self, edge: Edge, missing: Int) -> Bool {
   @edges.size.any_below(i => @edges[i].shard == missing and fits(@edges[@mates[i]], edge))

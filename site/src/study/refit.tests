@@ -29,3 +29,8 @@ test "a join between two groups merges them whole, and leaves the others apart" 
   joins = [(0, 1), (2, 3), (4, 5), (1, 3)].map(((first, second)) => Join { first, second })
   expect group_labels(7, joins) == [0, 0, 0, 0, 4, 4, 6]
 }
+
+test "a break that only ties for a shard's longest doesn't count as shared" {
+  expect Refit.of(row)?.has_shared_longest_break() == false
+  expect Refit.of(row[..2])?.has_shared_longest_break() == true
+}

@@ -9,7 +9,7 @@ import ./heaps { heap_distances, heaps_of_jugs, nearest }
 import ./measure
 import ./mending { building_order, interleaved }
 import ./refit { Edge, Join, Refit, group_labels, parts_no_join }
-import ./spray { Pin, Spray, fastest_walk, meeting_point }
+import ./spray { Pin, Spray, fastest_walk, heavier_lie_nearer, heavy_stopped_first, meeting_point }
 
 // The jugs are lettered by where their shards lay, from left to right.
 pub table Letter | text: Str {
@@ -110,6 +110,16 @@ pub fn excavate(seed: Int) -> Report {
   claim is_before_sealed_room(result.meeting, result.house)
   claim every vessel in result.vessels { was_running_from(vessel.spray, result.meeting) }
 
+  // The captions say these in words, whatever the house.
+  claim every vessel in result.vessels { vessel.spray.length >= 2.0 * vessel.spray.width }
+  claim every vessel in result.vessels {
+    heavier_lie_nearer(vessel.shards.map(id => result.entries[id].pin()), result.meeting)
+  }
+
+  claim any i, mate in result.refit.mates {
+    is_longest(i, result.refit.edges) and is_longest(mate, result.refit.edges)
+  }
+
   var rng = random.new(seed)
   loop {
     if study(invent_dig(edit rng)) is some(report) and report.bears_out_story() { return report }
@@ -129,10 +139,22 @@ pub spec fn was_running_from(spray: Spray, point: Point) -> Bool {
     and (x * spray.heading.y - y * spray.heading.x).abs() < 0.15
 }
 
-// All three carriers ran, and their paths lead back to the wall of the sealed room.
+// Edge `i` is longer than any other of its shard's.
+pub spec fn is_longest(i: Int, edges: [Edge]) -> Bool {
+  edges.get(i) is some(edge) and every j, other in edges {
+    j == i or other.shard != edge.shard or other.length < edge.length
+  }
+}
+
+// All three carriers ran, their paths lead back to the wall of the sealed room, and the finds look
+// as the captions say that they do.
 pub fn Report.bears_out_story(self) -> Bool {
   is_at_wall = @house.sealed.x.inset(0.3).has(@meeting.x) and @meeting.y.abs() < 0.25
-  is_at_wall and @vessels.size == 3 and @vessels.all(vessel => flees(vessel.spray, @meeting))
+  is_at_wall and @refit.has_shared_longest_break() and @vessels.all(vessel => {
+    flees(vessel.spray, @meeting)
+      and vessel.spray.is_long()
+      and heavy_stopped_first(vessel.shards.map(id => @entries[id].pin()), @meeting)
+  })
 }
 
 fn flees(spray: Spray, point: Point) -> Bool {

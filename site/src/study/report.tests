@@ -90,6 +90,24 @@ test "the story isn't borne out if one carrier walks, runs at the wall or comes 
   expect not report.bears_out_story()
 }
 
+test "the story isn't borne out by a roundish spray, or by one whose weights lie anyhow" {
+  report = excavate(1)
+  jug = each(0..3)
+  var roundish = copy report
+  roundish.vessels[jug].spray.width = report.vessels[jug].spray.length / 1.99
+  expect not roundish.bears_out_story()
+
+  var jumbled = copy report
+  for id in report.vessels[jug].shards { jumbled.entries[id].weight = id }
+  expect not jumbled.bears_out_story()
+}
+
+test "the houses whose sprays were once the roundest now have long ones" {
+  for vessel in excavate(each(451, 8041, 8224)).vessels {
+    expect vessel.spray.length >= 2.0 * vessel.spray.width
+  }
+}
+
 test "finds with a shard missing or repeated are refused" {
   var rng = random.new(1)
   dig = invent_dig(edit rng)

@@ -50,6 +50,34 @@ pub fn Spray.distance_aside(self, point: Point) -> F64 { (point - @start).cross(
 // The speed, in meters a second, that would slide a shard to the far end of the spray.
 pub fn Spray.speed(self) -> F64 { (2.0 * friction * gravity * @length).sqrt() }
 
+pub fn Spray.is_long(self) -> Bool { @length >= 2.0 * @width }
+
+// Of two shards that differ in weight, the heavier lies nearer more than three times in four.
+pub spec fn heavier_lie_nearer(pins: [Pin], point: Point) -> Bool {
+  pairs = pins.sum(heavy => pins.count(light => heavy.weight > light.weight))
+  in_order = pins.sum(heavy => pins.count(light => {
+    heavy.weight > light.weight and (heavy.at - point).length() < (light.at - point).length()
+  }))
+
+  4 * in_order > 3 * pairs
+}
+
+// Spray.of takes this for granted when it picks a heading, so here it's measured without one.
+pub fn heavy_stopped_first(pins: [Pin], from: Point) -> Bool {
+  claim result == heavier_lie_nearer(pins, from)
+
+  var pairs = 0, in_order = 0
+  for heavy in pins {
+    distance = (heavy.at - from).length()
+    pairs += pins.count(light => heavy.weight > light.weight)
+    in_order += pins.count(
+      light => heavy.weight > light.weight and distance < (light.at - from).length()
+    )
+  }
+
+  4 * in_order > 3 * pairs
+}
+
 // Whole degrees, clockwise from north.
 pub fn Spray.bearing(self, north: Point) -> Int {
   (angle_of(@heading) - angle_of(north)).to_degrees().round().to_int_clamped().floor_mod(360)

@@ -31,3 +31,16 @@ test "paths meet where they cross, or else as near to all of them as can be" {
   expect meeting_point([across, path(vec2(0.0, 3.0), vec2(-1.0, 0.0))]) is none
   expect meeting_point([]) is none
 }
+
+test "heavy pieces stopped first if over three pairs in four are in order" {
+  from = Point.zero()
+  in_order = [pin(1.0, 0.0, 40), pin(2.0, 0.0, 30), pin(3.0, 0.0, 10), pin(4.0, 0.0, 20)]
+  expect heavy_stopped_first(in_order, from)
+  expect not heavy_stopped_first(in_order, vec2(5.0, 0.0))
+
+  // One great weight at the near end sets the heading, though the rest lie the wrong way around.
+  lopsided = [pin(1.0, 0.0, 900), pin(2.0, 0.0, 10), pin(3.0, 0.0, 20), pin(4.0, 0.0, 30)]
+  expect is_at(Spray.of(lopsided).heading, 1.0, 0.0) and not heavy_stopped_first(lopsided, from)
+  expect not heavy_stopped_first([pin(1.0, 0.0, 20), pin(2.0, 0.0, 20)], from)
+  expect not heavy_stopped_first([], from)
+}
