@@ -111,6 +111,18 @@ test "a fitted shard glides back to the shelf, unless the shelf has been scrolle
   }
 }
 
+test "with reduced motion, a try lasts just as long as the trial's picture" {
+  set_time_limit(120s)
+  tab = open_tab("/?house=42")
+  tab.set_reduced_motion(true)
+  (earlier, untried) = (settled_at(tab, 5650), settled_at(tab, 6100))
+  fit_one_and_miss_one(tab)
+  tried = settled_at(tab, 6100)
+  expect tried != untried and settled_at(tab, 5750) == tried
+  expect settled_at(tab, 5650) == earlier
+  expect settled_at(tab, 6100) == untried
+}
+
 test "scrolling away in the middle of a drag puts the shard back" {
   tab = open_tab("/")
   scroll_to(tab, 6100)
