@@ -69,7 +69,10 @@ fn check_scrolling_on(report: Report, take reader: Reader) {
   layout = Layout.of(report)
   tried = report.doubtful().filter(id => reader.fitted.has(id) or reader.attempt?.piece == id)
   var before = List<Pose>()
-  for position in 6376..=6676 by 2 {
+
+  // A shard that's in mid-drag would go straight back to the shelf.
+  reader.let_go()
+  for position in 6374..=6676 by 2 {
     reader.scroll_to(position)
 
     // The story has tied its last thread by 6625.
