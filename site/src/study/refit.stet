@@ -29,11 +29,6 @@ pub fn fits(one: Edge, other: Edge) -> Bool {
   true
 }
 
-proof fn fits_both_ways(one: Edge, other: Edge) {
-  require are_mirrored(one, other)
-  claim fits(other, one)
-}
-
 // Edge `i` was broken from edge `mates[i]`.
 pub type Refit { pub readonly edges: List<Edge>, pub readonly mates: List<Int> }
   claim @mates.size == @edges.size
@@ -123,9 +118,7 @@ pub fn Refit.joins(self) -> List<Join> {
   claim @makes(result)
 
   // Each break is met from both sides, so it's enough to take it from the lower shard.
-  prove every i in 0..@edges.size { @mates[@mates[i]] == i } by {
-    fits_both_ways(@edges[i], @edges[@mates[i]])
-  }
+  prove every i in 0..@edges.size { @mates[@mates[i]] == i }
 
   var joins = List<Join>()
   for i, mate in @mates {
