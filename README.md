@@ -17,37 +17,75 @@ It's written in Stet, whose pages are experimental, and it has only been tried i
 
 ## The rules, and how they're kept
 
-The proofs are about calls that return. Nothing is proved about panics in general, or about what the
-views draw.
+The proofs are about calls that return. Nothing is proved about panics in general, about the wording
+of the captions, or about what the views draw. A position counts steps of scrolling, at 1,000 to a
+chapter.
 
 **The shards really are broken from those jugs.** This is tested. The pieces cover each jug once,
 each break lies along just one other, and shards that are joined did touch.
 
-**Each shard fits in exactly one place.** Shards have no labels, and are matched by their edges.
-- Proved: in any house that's shown, each measured edge fits one other and no more. A shard fills
-  its own gap and no other. No join is made up, and joined shards are grouped together.
+**Each shard fits in exactly one place.** Shards have no labels, and are matched by their edges. A
+*join* is a pair of shards, however many breaks they share, so house 5816 has 470 edges and 234 joins.
+- Proved of any house that's shown: every shard has a measured edge, and each such edge fits one
+  other and no more. A shard fills its own gap and no other. The joins are just the pairs whose edges
+  fit, each once.
+- Proved too: both shards of a join have the same jug, and no jug can be parted without undoing a
+  join. There are three jugs, none is empty, and each shard is listed once, by its own.
 - Proved: while the trial is open, it takes the right shard, once, and never takes a wrong one.
-- Only tested: measuring the edges, that no join is missed, and that the groups are the three jugs.
+- Only tested: measuring the edges, and that the three groups are the jugs that were broken.
 - Breaks under 12 mm aren't measured. Edges decide a shard's jug and its neighbors, but it's drawn
   on that jug from the shape that it was cut with.
 
 **Every figure is worked out from the finds.** The study is given the house and its shuffled finds,
-and nothing about the carriers. This is tested. Page tests measure the pins as they're drawn, fit
-their own lines and meeting point, add up the register, and compare all that with the captions. The
-speeds assume a friction of 0.25, as the page says. The distance to a door also uses the house.
+and nothing about the carriers.
+- Proved: the study leaves out, adds and moves no find. Each spray is read from its own jug's pins,
+  and the meeting point from the three sprays.
+- Only tested: the arithmetic itself, the weights and curves, and that the captions quote them. Page
+  tests measure the pins as they're drawn, fit their own lines and meeting point, add up the
+  register, and compare all that with the captions.
+- The speeds assume a friction of 0.25, as the page says. The distance to a door also uses the house.
 
-**All three were running, from the wall of a room with no door.** The running and the meeting point
-are checked for every house as it's made, and a dig that fails is invented again. The sprays are
-drawn again until they point back at that wall, too. That this ends, and that the room has no door,
-are only tested.
+**All three were running, from the wall of a room with no door.** The following are checked for
+every house as it's made, and a dig that fails is invented again. It's proved that no dig that breaks
+one gets past that check, by claims that have their own copies of the limits.
+- Each speed is over 2.1 meters a second.
+- Each path passes within 15 cm of the meeting point, over a meter behind its spray.
+- That point is within 25 cm of the back wall, and the room reaches 30 cm past it on both sides.
+- The sprays "are not round": each is at least twice as long as it's wide.
+- "Heavy pieces stop first": of two shards of one jug that differ in weight, the heavier lies nearer
+  to the meeting point more than three times in four.
+- "Some shards find their neighbors": some break is the longest of both its shards.
 
-**Each match ties a thread.** It's proved that a join is only given a thread once both of its shards
-are in place. That every join gets one, between the right pins, is tested.
+A spray is also drawn again until it's long and points back at that wall. It's only tested that these
+retries end, that the room has no door, and that the tray puts such neighbors side by side.
 
-**Scrolling back undoes everything exactly.** The picture follows from the house, the scroll
-position and what was tried in the trial. It's proved that away from the trial, the record of the
-reader is the position alone. So a try lasts only until you scroll away from it, in either
-direction. A page test compares every shape's box at 26 places, going down and coming back.
+**What else the captions say in words** is only tested, as that pots thicken toward the base, that
+necks and bases stray, or that the wall is blank. story/captions.tests measures 13 statements in
+generated houses. Nothing checks a matter of opinion, such as "no obvious pattern".
+
+**Each match ties a thread.** It's proved that a join has no thread until both of its shards are in
+place, and just one from then on, between those shards and among their jug's threads. All are fully
+tied by plate 7. That they're drawn between the right pins, in the right color, is tested.
+
+**Scrolling back undoes everything exactly.** The picture follows from the house, the position and
+what was tried in the trial. A try lasts as follows, and once it's forgotten, it doesn't come back.
+
+| Position | What holds |
+|-|-|
+| Before 6000 | It's forgotten, and the page is as it was on the way down. If the shelf is still in sight, a shard that was moved takes a third of a second to glide back. |
+| 6000 to 6375 | The trial is open, and scrolling leaves a try as it is. |
+| 6376 to 6674 | It's kept, so that a fitted shard needn't come out for the story to put it in. A drag ends, and a button scrolls back to the trial before it acts. The try shows only in its own shards, their pins and threads, the shelf, the buttons and the verdict, and from 6625 only in those last two. |
+| From 6675 | It's forgotten, which moves nothing. |
+
+With reduced motion, the position is that of the chapter whose picture is shown.
+- Proved: in the first and last rows, the record of the reader is the position alone. In the two
+  between, scrolling keeps what was fitted, chosen and tried. Nothing can be chosen, carried or tried
+  unless the trial is open. A try places the shards that were fitted, and makes no other early or
+  late. The story's own landings are all tied by 6674.
+- Only tested: that the picture follows from that record, the glide, and the rest of the table. Page
+  tests compare every shape's box and all the words, going down and coming back, at 26 places along
+  the story and at 8 around the trial with a try made. Generated tries are followed through the third
+  row.
 
 ## The code
 
