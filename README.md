@@ -51,6 +51,7 @@ one gets past that check, by claims that have their own copies of the limits.
 - Each speed is over 2.1 meters a second.
 - Each path passes within 15 cm of the meeting point, over a meter behind its spray.
 - That point is within 25 cm of the back wall, and the room reaches 30 cm past it on both sides.
+- Thickness "settles little": some shard's is within another jug's range.
 - The sprays "are not round": each is at least twice as long as it's wide.
 - "Heavy pieces stop first": of two shards of one jug that differ in weight, the heavier lies nearer
   to the meeting point more than three times in four.

@@ -154,3 +154,7 @@ test "what the captions say in words is true of any house" (number: AnyHouse) {
   set_time_limit(120s)
   expect untrue_words(excavate(number)) == []
 }
+
+test "a dig whose jugs could be told apart by thickness alone is invented again" {
+  expect untrue_words(excavate(each(685_994, 766_814))) == []
+}

@@ -111,6 +111,7 @@ pub fn excavate(seed: Int) -> Report {
   claim every vessel in result.vessels { was_running_from(vessel.spray, result.meeting) }
 
   // The captions say these in words, whatever the house.
+  claim any entry in result.entries { might_be_anothers(entry, result.entries) }
   claim every vessel in result.vessels { vessel.spray.length >= 2.0 * vessel.spray.width }
   claim every vessel in result.vessels {
     heavier_lie_nearer(vessel.shards.map(id => result.entries[id].pin()), result.meeting)
@@ -139,6 +140,17 @@ pub spec fn was_running_from(spray: Spray, point: Point) -> Bool {
     and (x * spray.heading.y - y * spray.heading.x).abs() < 0.15
 }
 
+// Some other jug has a shard that's as thin as this one, and one that's as thick.
+pub spec fn might_be_anothers(entry: Entry, entries: [Entry]) -> Bool {
+  any thin in entries {
+    any thick in entries {
+      thin.jug == thick.jug
+        and thin.jug != entry.jug
+        and thin.thickness <= entry.thickness <= thick.thickness
+    }
+  }
+}
+
 // Edge `i` is longer than any other of its shard's.
 pub spec fn is_longest(i: Int, edges: [Edge]) -> Bool {
   edges.get(i) is some(edge) and every j, other in edges {
@@ -150,11 +162,20 @@ pub spec fn is_longest(i: Int, edges: [Edge]) -> Bool {
 // as the captions say that they do.
 pub fn Report.bears_out_story(self) -> Bool {
   is_at_wall = @house.sealed.x.inset(0.3).has(@meeting.x) and @meeting.y.abs() < 0.25
-  is_at_wall and @refit.has_shared_longest_break() and @vessels.all(vessel => {
+  suits_charts = thicknesses_overlap(@entries) and @refit.has_shared_longest_break()
+  is_at_wall and suits_charts and @vessels.all(vessel => {
     flees(vessel.spray, @meeting)
       and vessel.spray.is_long()
       and heavy_stopped_first(vessel.shards.map(id => @entries[id].pin()), @meeting)
   })
+}
+
+fn thicknesses_overlap(entries: [Entry]) -> Bool {
+  entries.any(entry => Letter.all.any(jug => {
+    jug != entry.jug
+      and entries.any(other => other.jug == jug and other.thickness <= entry.thickness)
+      and entries.any(other => other.jug == jug and entry.thickness <= other.thickness)
+  }))
 }
 
 fn flees(spray: Spray, point: Point) -> Bool {
