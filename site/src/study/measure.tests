@@ -1,5 +1,7 @@
+import random
 import vectors { vec2, vec3 }
-import ../past/jug { Ring }
+import ../past/jug { Form, Jug, Ring, throw_jug }
+import ../past/shard { shatter }
 
 // A place on a ball whose radius is 100 mm.
 fn on_ball(angle: F64, height: F64) -> Spot {
@@ -47,6 +49,41 @@ test "a shard is weighed with its handle" {
   // It's 100 mm long and 17 mm across, which is 22.7 ml.
   handle = [vec3(0.0, 0.0, 40.0), vec3(0.0, 30.0, 80.0), vec3(0.0, 60.0, 40.0)]
   expect weight(Shard { ..collar(), handle }) - weight(collar()) == 41
+}
+
+// The angle that a shard takes up at one level of its jug.
+fn angle_covered(shard: Shard, level: F64) -> F64 {
+  var covered = 0.0
+  for i, from in shard.outline {
+    to = shard.outline[(i + 1) % shard.outline.size]
+    if (from.ring.level > level) == (to.ring.level > level) { continue }
+    share = (level - from.ring.level) / (to.ring.level - from.ring.level)
+    angle = from.angle + (to.angle - from.angle) * share
+    covered += if to.ring.level > level { angle } else { -angle }
+  }
+
+  covered
+}
+
+// Slices the whole jug into thin hoops, and adds up the shard's part of each.
+fn cubic_millimeters(shard: Shard, jug: Jug) -> F64 {
+  step = jug.rim().level / 2000.0
+  wall = List.filled_by(2000, i => (F64(i) + 0.5) * step).sum(level => {
+    angle_covered(shard, level) * step * jug.spot(vec2(0.0, level)).ring.radius.powi(2)
+  })
+
+  var handle = 0.0
+  for i in 1..shard.handle.size { handle += (shard.handle[i] - shard.handle[i - 1]).length() }
+  wall * shard.thickness + handle * 227.0
+}
+
+test "every shard weighs what its part of the jug did" (seed: u32, form: Form) {
+  var rng = random.new(seed)
+  jug = throw_jug(edit rng, form, 6.0)
+  for shard in shatter(edit rng, jug, [], 30) {
+    grams = cubic_millimeters(shard, jug) * 0.0018
+    expect F64(weight(shard)).is_near(grams, 0.5 + grams * 0.02)
+  }
 }
 
 test "a break reads as its own mirror image from the other side" {
