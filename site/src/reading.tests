@@ -99,15 +99,16 @@ test "past the trial, scrolling back retraces the way down, until the try is for
 test "a fitted shard glides back to the shelf, unless the shelf has been scrolled out of sight" {
   set_time_limit(120s)
   tab = open_tab("/?house=42")
+  untouched = css(".outside > :first-child")
   for (stop, glides) in [(5990, true), (5700, false)] {
     scroll_to(tab, stop)
-    resting = [68, 1].map(number => tab.attribute(shard(number), "transform"))
+    resting = [shard(68), untouched].map(target => tab.attribute(target, "transform"))
     scroll_to(tab, 6100)
     fit_one_and_miss_one(tab)
     wait(200ms)
     scroll_to(tab, stop)
     expect (tab.attribute(shard(68), "transform") != resting[0]) == glides
-    expect tab.attribute(shard(1), "transform") == resting[1]
+    expect tab.attribute(untouched, "transform") == resting[1]
   }
 }
 

@@ -125,6 +125,8 @@ pub fn Jug.handle_roots(self) -> (Point, Point) {
   (vec2(0.0, @level_at(0.66)), vec2(0.0, @level_at(0.89)))
 }
 
+pub const handle_width = 17.0
+
 // The line along the middle of the handle.
 pub fn Jug.handle(self) -> List<Point3> {
   (lower, upper) = @handle_roots()

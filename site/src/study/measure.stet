@@ -1,6 +1,8 @@
 // What calipers and scales say about one shard.
-import ../geometry { Point3 }
-import ../past/jug { Spot }
+import math { pi }
+import vectors { vec2 }
+import ../geometry { Point3, signed_area }
+import ../past/jug { Spot, handle_width }
 import ../past/shard { Shard }
 import ./refit { Edge }
 
@@ -10,14 +12,28 @@ const grams_per_cubic_millimeter = 0.0018
 const shortest_edge = 120
 
 pub fn weight(shard: Shard) -> Int {
-  middle = shard.middle.position()
-  spokes = shard.outline.map(spot => spot.position() - middle)
-  var area = 0.0
-  for i, spoke in spokes {
-    area += spoke.cross(spokes[(i + 1) % spokes.size]).length() / 2.0
+  volume = area(shard.outline) * shard.thickness + handle_volume(shard.handle)
+  (volume * grams_per_cubic_millimeter).round().to_int_clamped()
+}
+
+// Redraws the outline on an equal-area map, where y is the area of wall below it for each radian.
+// A spout is only that wall stretched, so it adds no clay.
+fn area(outline: [Spot]) -> F64 {
+  var mapped = outline.map(spot => vec2(spot.angle, 0.0))
+  upward = List.filled_by(outline.size, i => i).sorted_by(i => outline[i].ring.level)
+  for i in 1..upward.size {
+    (below, above) = (outline[upward[i - 1]].ring, outline[upward[i]].ring)
+    slant = (above.radius - below.radius).hypot(above.height - below.height)
+    mapped[upward[i]].y = mapped[upward[i - 1]].y + slant * (below.radius + above.radius) / 2.0
   }
 
-  (area * shard.thickness * grams_per_cubic_millimeter).round().to_int_clamped()
+  signed_area(mapped)
+}
+
+fn handle_volume(line: [Point3]) -> F64 {
+  var length = 0.0
+  for i in 1..line.size { length += (line[i] - line[i - 1]).length() }
+  length * pi * (handle_width / 2.0).powi(2)
 }
 
 // The radius, in millimeters, of the ball that the shard might have come from.

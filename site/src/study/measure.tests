@@ -6,9 +6,10 @@ import ../past/shard { shatter }
 // A place on a ball whose radius is 100 mm.
 fn on_ball(angle: F64, height: F64) -> Spot {
   radius = (100.0 * 100.0 - height * height).sqrt()
+  level = ((100.0 + height) / radius).ln()
   Spot {
     angle,
-    ring: Ring { level: 0.0, radius, height, normal: vec2(radius, height) / 100.0, lip: 0.0 },
+    ring: Ring { level, radius, height, normal: vec2(radius, height) / 100.0, lip: 0.0 },
   }
 }
 

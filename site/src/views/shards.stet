@@ -1,3 +1,4 @@
+import ../past/jug { handle_width }
 import ../picture/path
 import ../picture/sketch { Pose, Surface }
 import ../study/report { Entry }
@@ -71,7 +72,7 @@ view Handle(entry: Entry, pose: Pose, is_near: Bool) {
   if (pose.facing.spin.cos() > 0.0) == is_near {
     line = path.line(pose.facing.project(entry.shard.handle))
     <g class="handle" transform={pose.transform(entry.shard)}>
-      <path d={line} stroke="#8f5230" stroke-width="17"/>
+      <path d={line} stroke="#8f5230" stroke-width={handle_width}/>
       <path d={line} stroke="#d8965d" stroke-width="11"/>
     </g>
   }
