@@ -69,3 +69,11 @@ test "two shards that meet along two breaks get one thread, and count as one joi
   expect tab.has_text(css("#chapter-jugs"), "After 234 joins")
   expect thread_count(tab) == 234
 }
+
+test "every thread has two different pins for its ends" {
+  tab = open_tab("/?house=65")
+  scroll_to(tab, 8100)
+  for letter in Letter.all {
+    for thread in thread_ends(tab, letter).chunks(4) { expect thread[..2] != thread[2..] }
+  }
+}
