@@ -25,7 +25,7 @@ chapter.
 each break lies along just one other, and shards that are joined did touch.
 
 **Each shard fits in exactly one place.** Shards have no labels, and are matched by their edges. A
-*join* is a pair of shards, however many breaks they share, so house 5816 has 470 edges and 234 joins.
+*join* is a pair of shards, however many breaks they share, so house 13013 has 438 edges and 218 joins.
 - Proved of any house that's shown: every shard has a measured edge, and each such edge fits one
   other and no more. A shard fills its own gap and no other. The joins are just the pairs whose edges
   fit, each once.

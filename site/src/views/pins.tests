@@ -63,11 +63,11 @@ test "the threads that are drawn are all of the joins, each once and in its jug'
 }
 
 test "two shards that meet along two breaks get one thread, and count as one join" {
-  tab = open_tab("/?house=5816")
+  tab = open_tab("/?house=13013")
   scroll_to(tab, 7100)
-  expect tab.has_text(css("#chapter-edge"), "470 edges")
-  expect tab.has_text(css("#chapter-jugs"), "After 234 joins")
-  expect thread_count(tab) == 234
+  expect tab.has_text(css("#chapter-edge"), "438 edges")
+  expect tab.has_text(css("#chapter-jugs"), "After 218 joins")
+  expect thread_count(tab) == 218
 }
 
 test "every thread has two different pins for its ends" {
