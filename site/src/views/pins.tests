@@ -77,3 +77,10 @@ test "every thread has two different pins for its ends" {
     for thread in thread_ends(tab, letter).chunks(4) { expect thread[..2] != thread[2..] }
   }
 }
+
+test "on a phone, the pins that give the meeting point are all in sight" {
+  tab = open_tab("/?house={each(177, 6478)}")
+  tab.resize(390, 844)
+  scroll_to(tab, 11_100)
+  for pin in tab.bounding_boxes(css(".pin")) { expect 0.0 < pin.x and pin.x + pin.width < 390.0 }
+}
