@@ -16,6 +16,22 @@ test "every shard stays on the stage from start to finish" {
   }
 }
 
+test "every plate shows all the pins, and the whole of each shard" (seed: u32) {
+  set_time_limit(5m)
+  report = excavate(seed)
+  layout = Layout.of(report)
+  for chapter in Chapter.all {
+    lens = camera_at(report.house, chapter.arrival()).lens()
+    for id, pose in poses_at(report, layout, lens, Reader(chapter.arrival())) {
+      entry = report.entries[id]
+      outline = entry.shard.outline.map(spot => pose.place(entry.shard, spot))
+      for point in outline + [lens.on_floor(entry.at)] {
+        expect 0.0 < point.x < stage_width and 0.0 < point.y < stage_height
+      }
+    }
+  }
+}
+
 test "no shard jumps from one step of the scroll to the next" {
   set_time_limit(120s)
   report = excavate(1)
