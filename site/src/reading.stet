@@ -28,7 +28,7 @@ const glide_milliseconds = 320.0
 var glide: Glide? = none
 
 pub live layout = Layout.of(@dug)
-pub live lens = camera_at(@dug.house, @position).lens()
+pub live lens = camera_at(@dug, @position).lens()
 pub live shard_poses = gliding(poses_at(@dug, @layout, @lens, @reader), @glide)
 live doubtful_poses = @dug.doubtful().map(id => (id, @shard_poses[id]))
 live is_shelf_shown = presence(@position, :trial, :trial) > 0.0

@@ -21,6 +21,20 @@ pub fn Camera.framing(area: Room, x: Span, y: Span, yaw: F64, pitch: F64) -> Cam
   Camera { ..unit, zoom: min(x.length() / width, y.length() / height) }
 }
 
+// Draws back, if it has to, until each point of the plan is `margin` meters inside the stage.
+pub fn Camera.showing(self, points: [Point], margin: F64) -> Camera {
+  unit = Camera { ..self, at: Point.zero(), zoom: 1.0 }.lens()
+  var zoom = @zoom
+  for point in points {
+    offset = unit.on_floor(point)
+    room_x = if offset.x < 0.0 { @at.x } else { stage_width - @at.x }
+    room_y = if offset.y < 0.0 { @at.y } else { stage_height - @at.y }
+    zoom = min(zoom, min(room_x / (offset.x.abs() + margin), room_y / (offset.y.abs() + margin)))
+  }
+
+  Camera { ..self, zoom }
+}
+
 // Where the plan's origin is drawn, and how a meter along each axis moves from there.
 pub data Lens { origin: Point, x: Point, y: Point, up: Point, zoom: F64 }
 

@@ -84,6 +84,6 @@ fn waiting(report: Report, entry: Entry) -> Pose {
     other => if other.heap == entry.heap and not doubtful.has(other.id) { other.turn } else { none }
   )
   share = F64(turns.count(turn => turn < entry.turn)) / F64(turns.size)
-  offset = direction((0.33 + 0.87 * share) * full_turn) * vec2(143.0, 172.0) - vec2(0.0, 25.0)
+  offset = direction((0.33 + 0.87 * share) * full_turn) * vec2(133.0, 165.0) - vec2(0.0, 18.0)
   Pose.flat(entry.shard, mending_place(entry.heap) + offset, 0.27)
 }

@@ -9,7 +9,7 @@ test "every shard stays on the stage from start to finish" {
   report = excavate(999_999 - 331 * each(0..30))
   layout = Layout.of(report)
   for position in 0..story_length by 125 {
-    lens = camera_at(report.house, position).lens()
+    lens = camera_at(report, position).lens()
     for pose in poses_at(report, layout, lens, Reader(position)) {
       expect 0.0 < pose.at.x < stage_width and 0.0 < pose.at.y < stage_height
     }
@@ -21,7 +21,7 @@ test "every plate shows all the pins, and the whole of each shard" (seed: u32) {
   report = excavate(seed)
   layout = Layout.of(report)
   for chapter in Chapter.all {
-    lens = camera_at(report.house, chapter.arrival()).lens()
+    lens = camera_at(report, chapter.arrival()).lens()
     for id, pose in poses_at(report, layout, lens, Reader(chapter.arrival())) {
       entry = report.entries[id]
       outline = entry.shard.outline.map(spot => pose.place(entry.shard, spot))
@@ -38,7 +38,7 @@ test "no shard jumps from one step of the scroll to the next" {
   layout = Layout.of(report)
   var before = List<Pose>()
   for position in 0..story_length by 2 {
-    after = poses_at(report, layout, camera_at(report.house, position).lens(), Reader(position))
+    after = poses_at(report, layout, camera_at(report, position).lens(), Reader(position))
     expect before.size.all_below(id => (after[id].at - before[id].at).length() < 25.0)
     before = after
   }
@@ -48,7 +48,7 @@ test "no shard jumps from one step of the scroll to the next" {
 data Scene { poses: List<Pose>, placed: List<Bool>, threads: List<Thread> }
 
 fn scene(report: Report, layout: Layout, reader: Reader, without: [Int]) -> Scene {
-  poses = poses_at(report, layout, camera_at(report.house, reader.position).lens(), reader)
+  poses = poses_at(report, layout, camera_at(report, reader.position).lens(), reader)
   ids = report.entries.map(entry => entry.id).filter(id => not without.has(id))
   joins = Letter.all
     .flat_map(jug => tied(report, reader, jug))
@@ -96,7 +96,7 @@ fn check_scrolling_on(report: Report, take reader: Reader) {
     expect scene(report, layout, reader, excused)
       == scene(report, layout, Reader(position), excused)
 
-    after = poses_at(report, layout, camera_at(report.house, position).lens(), reader)
+    after = poses_at(report, layout, camera_at(report, position).lens(), reader)
     expect before.size.all_below(id => (after[id].at - before[id].at).length() < 25.0)
     for id in reader.fitted {
       entry = report.entries[id]

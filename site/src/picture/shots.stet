@@ -2,16 +2,26 @@
 import ../geometry { mix, span }
 import ../past/house { House, Room }
 import ../story/timeline { Chapter, Position, eased, passage_at }
+import ../study/report { Report }
 import ./camera { Camera }
 import ./card { board }
+import ./stands { beyond }
 
-pub fn camera_at(house: House, position: Position) -> Camera {
+pub fn camera_at(report: Report, position: Position) -> Camera {
   passage = passage_at(position)
-  from = shot(house, passage.from)
-  from + (shot(house, passage.to) - from) * eased(passage.share)
+  from = shot(report, passage.from)
+  from + (shot(report, passage.to) - from) * eased(passage.share)
 }
 
-fn shot(house: House, chapter: Chapter) -> Camera {
+fn shot(report: Report, chapter: Chapter) -> Camera {
+  camera = usual_shot(report.house, chapter).showing(report.entries.map(entry => entry.at), 0.4)
+  match chapter {
+    :sprays | :direction => camera.showing(report.vessels.map(vessel => beyond(vessel.spray)), 0.6)
+    else => camera
+  }
+}
+
+fn usual_shot(house: House, chapter: Chapter) -> Camera {
   (whole, hall) = (board(house), house.hall)
   with_sealed_room = Room { x: hall.x, y: span(house.sealed.y.from, hall.y.to) }
   middle = mix(hall.center().x, house.sealed.center().x, 0.55)

@@ -18,7 +18,7 @@ pub data Stand { at: Point, scale: F64, facing: Facing }
 pub fn mending_place(letter: Letter) -> Point { vec2(175.0 + 325.0 * F64(Int(letter)), 225.0) }
 
 pub fn stand_at(report: Report, letter: Letter, position: Position) -> Stand {
-  (passage, lens) = (passage_at(position), camera_at(report.house, position).lens())
+  (passage, lens) = (passage_at(position), camera_at(report, position).lens())
   (from, from_scale) = place_and_scale(report.vessel(letter), passage.from, lens)
   (to, to_scale) = place_and_scale(report.vessel(letter), passage.to, lens)
   share = eased(passage.share)
@@ -33,7 +33,7 @@ fn place_and_scale(vessel: Vessel, chapter: Chapter, lens: Lens) -> (Point, F64)
   spray = vessel.spray
   match chapter {
     :jugs => (mending_place(vessel.letter) + vec2(0.0, 70.0), 0.95)
-    :sprays | :direction => (lens.on_floor(spray.point(spray.length + 1.25)), lens.zoom * 0.003)
+    :sprays | :direction => (lens.on_floor(beyond(spray)), lens.zoom * 0.003)
     :speed | :meeting | :room => {
       hands = lens.on_floor(spray.start) + carrier_size(spray, lens) * vec2(0.68, -1.3)
       (hands, lens.zoom * 0.001)
@@ -41,6 +41,9 @@ fn place_and_scale(vessel: Vessel, chapter: Chapter, lens: Lens) -> (Point, F64)
     else => (mending_place(vessel.letter), mending_scale)
   }
 }
+
+// Where a jug stands on the plan, while it labels its spray.
+pub fn beyond(spray: Spray) -> Point { spray.point(spray.length + 1.25) }
 
 // A carrier is mirrored if their spray runs to the left, as the camera sees it from the right.
 pub fn carrier_size(spray: Spray, lens: Lens) -> Point {

@@ -43,9 +43,9 @@ fn quoted(tab: BrowserTab, chapter: Str, letter: Letter) -> List<F64> {
 test "each jug's count, length, width, bearing and speed are those of its pins" {
   set_time_limit(120s)
   number = each(1, 2)
-  (tab, house) = (open_tab("/?house={number}"), excavate(number).house)
+  (tab, report) = (open_tab("/?house={number}"), excavate(number))
   scroll_to(tab, 9100)
-  lens = camera_at(house, 9100).lens()
+  lens = camera_at(report, 9100).lens()
   north = points_of(tab, "#north").map(point => on_plan(lens, point))
   bar = points_of(tab, "#scale-bar").map(point => on_plan(lens, point))
   expect (bar[1] - bar[0]).length().is_near(1.0, 0.01)
@@ -70,9 +70,9 @@ test "each jug's count, length, width, bearing and speed are those of its pins" 
 test "the meeting point is where the pins' own lines meet" {
   set_time_limit(120s)
   number = each(1, 2)
-  (tab, house) = (open_tab("/?house={number}"), excavate(number).house)
+  (tab, report) = (open_tab("/?house={number}"), excavate(number))
   scroll_to(tab, 11_100)
-  lens = camera_at(house, 11_100).lens()
+  lens = camera_at(report, 11_100).lens()
   lines = Letter.all
     .map(letter => pins_of(tab, lens, letter))
     .map(pins => (mean_point(pins), best_heading(pins)))
@@ -82,7 +82,7 @@ test "the meeting point is where the pins' own lines meet" {
   best = grid.min_by(point => lines.sum(line => (point - line.0).cross(line.1).powi(2)))
     else panic("no grid")
   widest = Span.around(lines.map(line => (best - line.0).cross(line.1).abs())).to
-  jambs = house.stores.flat_map(store => [store.center().x - 0.45, store.center().x + 0.45])
+  jambs = report.house.stores.flat_map(store => [store.center().x - 0.45, store.center().x + 0.45])
 
   [_, miss, along, off, door] =
     numbers_in(tab.texts(css("#chapter-meeting"))[0]) else panic("the caption has changed")
