@@ -140,6 +140,17 @@ test "scrolling away in the middle of a drag puts the shard back" {
   expect tab.attribute(shard(number), "transform") == resting
 }
 
+test "turning a phone on its side keeps the plate, and the shard that was fitted" {
+  tab = open_tab("/?house=42")
+  tab.resize(390, 844)
+  scroll_to(tab, 6100)
+  tab.click("Try it in Jug C")
+  tab.resize(844, 390)
+  wait(100ms)
+  expect tab.name_of(css("nav [aria-current]")) == "Three doubtful pieces"
+  expect tab.has_text(css("#verdict"), "No. 68 closes Jug C")
+}
+
 test "the caption counts the shards whose heap wasn't their jug" {
   (tab, report) = (open_tab("/?house=2"), excavate(2))
   right = report.vessels.sum(
