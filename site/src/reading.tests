@@ -151,6 +151,41 @@ test "turning a phone on its side keeps the plate, and the shard that was fitted
   expect tab.has_text(css("#verdict"), "No. 68 closes Jug C")
 }
 
+type Side = Int where 320 <= it <= 2000
+
+test "the picture and the caption stay, however the window is resized" (
+  stop: Position,
+  sizes: [(Side, Side); 2],
+) {
+  set_time_limit(5m)
+  tab = open_tab("/")
+  scroll_to(tab, stop)
+  (drawn, steps) = (drawing(tab), steps_scrolled(tab))
+  for (width, height) in sizes {
+    tab.resize(width, height)
+    wait(100ms)
+    expect drawing(tab) == drawn
+
+    // In the shortest window, a pixel is two steps.
+    expect steps_scrolled(tab).is_near(steps, 2.0)
+  }
+}
+
+// This counts as far as the last caption, since the note below that has no fixed height.
+fn steps_scrolled(tab: BrowserTab) -> F64 {
+  story = tab.bounding_box(css("#story"))
+  min(-story.y / story.height * 13_000.0, 12_375.0)
+}
+
+// These are in the stage's own units, so they're the same in any window.
+fn drawing(tab: BrowserTab) -> List<Text?> {
+  [
+    tab.attribute(css(".stems"), "d"),
+    tab.attribute(css(".threads.jug-a"), "d"),
+    tab.attribute(css(".outside > :last-child"), "transform"),
+  ]
+}
+
 test "the caption counts the shards whose heap wasn't their jug" {
   (tab, report) = (open_tab("/?house=2"), excavate(2))
   right = report.vessels.sum(
