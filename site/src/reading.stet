@@ -48,16 +48,33 @@ task follow_scroll {
   restart on @house_number
 
   @reader = Reader(0)
+  var height: F64? = none, top: F64? = none, share = 0.0
   await page.watch_rect("#story", found => {
-    if found is some(story) and story.height > 0.0 {
-      steps = -story.y / story.height * F64(story_length)
-      scrolled = steps.round().to_int_clamped(low: 0, high: story_length)
+    story = found else return
+    whole = page.rect("html") else panic("the story is in a page")
+    if story.height == 0.0 { return }
 
-      // For someone who wants less motion, the picture cuts from one chapter to the next.
-      is_still = Window.matches_media("(prefers-reduced-motion: reduce)")
-      move_to(if is_still { passage_at(scrolled).nearer().arrival() } else { scrolled })
+    if height is not none and height != story.height {
+      // The story's height follows the window's, so the same place is now a different scroll.
+      kept = max((story.y - whole.y + share * story.height).round(), 0.0)
+      Window.scroll("html", 0, kept.to_int_clamped())
+      top = kept
+    } else if top != -whole.y {
+      top = -whole.y
+      share = -story.y / story.height
+      move_to(position_at(share))
     }
+
+    height = story.height
   })
+}
+
+fn position_at(share: F64) -> Position {
+  scrolled = (share * F64(story_length)).round().to_int_clamped(low: 0, high: story_length)
+
+  // For someone who wants less motion, the picture cuts from one chapter to the next.
+  is_still = Window.matches_media("(prefers-reduced-motion: reduce)")
+  if is_still { passage_at(scrolled).nearer().arrival() } else { scrolled }
 }
 
 fn move_to(next: Position) {

@@ -1,3 +1,4 @@
+import random
 import test_tabs { BoundingBox, BrowserTab, css, open_tab, wait }
 import ./helpers { numbers_in, scroll_to, shard }
 
@@ -151,23 +152,21 @@ test "turning a phone on its side keeps the plate, and the shard that was fitted
   expect tab.has_text(css("#verdict"), "No. 68 closes Jug C")
 }
 
-type Side = Int where 320 <= it <= 2000
-
-test "the picture and the caption stay, however the window is resized" (
-  stop: Position,
-  sizes: [(Side, Side); 2],
-) {
+test "the picture and the caption stay, however the window is resized" {
   set_time_limit(5m)
   tab = open_tab("/")
-  scroll_to(tab, stop)
-  (drawn, steps) = (drawing(tab), steps_scrolled(tab))
-  for (width, height) in sizes {
-    tab.resize(width, height)
-    wait(100ms)
-    expect drawing(tab) == drawn
+  var rng = random.new(1)
+  for _ in 0..20 {
+    scroll_to(tab, rng.between(0, story_length))
+    (drawn, steps) = (drawing(tab), steps_scrolled(tab))
+    for _ in 0..2 {
+      tab.resize(rng.between(320, 2000), rng.between(320, 2000))
+      wait(100ms)
+      expect drawing(tab) == drawn
 
-    // In the shortest window, a pixel is two steps.
-    expect steps_scrolled(tab).is_near(steps, 2.0)
+      // In the shortest window, a pixel is two steps.
+      expect steps_scrolled(tab).is_near(steps, 2.0)
+    }
   }
 }
 
