@@ -110,3 +110,25 @@ test "a shard that's clicked is outlined, and a click on a jug then tries it" {
     expect verdict(tab).starts_with("No. {missing[2]} closes Jug C") and unplaced(tab) == 2
   }
 }
+
+test "a drag that misses its shard tries no other" {
+  tab = at_trial()
+
+  // This is on the number under the last shard.
+  tab.point_at(css("#stage"), 670.0, 512.0)
+  tab.pointer_down()
+  drop_at(tab, 175.0, 220.0)
+  expect verdict(tab) == ""
+}
+
+test "a second finger doesn't drop the shard that the first is carrying" {
+  tab = at_trial()
+  tab.finger_down(css(".grip[data-shard='{missing[2]}']"), 60.0, 60.0)
+  tab.finger_move(css("#stage"), 825.0, 220.0)
+  tab.finger_down(css("#stage"), 175.0, 220.0, finger: 2)
+  tab.finger_up(finger: 2)
+  wait(500ms)
+  expect verdict(tab) == "" and center_of(tab, shard(missing[2])).x.is_near(825.0, 15.0)
+  tab.finger_up()
+  expect verdict(tab).starts_with("No. {missing[2]} closes Jug C")
+}
