@@ -132,3 +132,61 @@ test "a second finger doesn't drop the shard that the first is carrying" {
   tab.finger_up()
   expect verdict(tab).starts_with("No. {missing[2]} closes Jug C")
 }
+
+type Place = piece(Int) | jug(Letter) | floor | caption
+
+fn point_to(tab: BrowserTab, place: Place) {
+  match place {
+    :piece(number) => tab.point_at(css(".grip[data-shard='{number}']"), 60.0, 60.0)
+    :jug(letter) => tab.point_at(css("#stage"), 175.0 + 325.0 * F64(Int(letter)), 150.0)
+    :floor => tab.point_at(css("#stage"), 500.0, 750.0)
+    :caption => tab.point_at(css("#chapter-trial .caption"), 100.0, 100.0)
+  }
+}
+
+type Meanwhile = nothing | finger_on_jug | finger_on_shard | finger_canceled | scroll_away_and_back
+
+fn interrupt(tab: BrowserTab, meanwhile: Meanwhile) {
+  match meanwhile {
+    :nothing => {}
+    :finger_on_jug | :finger_canceled => {
+      tab.finger_down(css("#stage"), 500.0, 150.0)
+      if meanwhile == :finger_canceled { tab.cancel_touch() } else { tab.finger_up() }
+    }
+    :finger_on_shard => tab.tap(css(".grip[data-shard='{missing[1]}']"))
+    :scroll_away_and_back => start_over(tab)
+  }
+}
+
+fn start_over(tab: BrowserTab) {
+  scroll_to(tab, 5700)
+  scroll_to(tab, 6100)
+}
+
+fn has_tried(tab: BrowserTab, number: Int, jug: Letter) -> Bool {
+  verdict(tab).starts_with("No. {number} ") and verdict(tab).contains("Jug {jug.text}")
+}
+
+test "only a drag from a shard to a jug, or a click on a jug, makes a try" {
+  set_time_limit(5m)
+  tab = at_trial()
+  from = each(Place.piece(missing[2]), Place.jug(:a), Place.floor, Place.caption)
+  for meanwhile in Meanwhile.all.filter(kind => kind == :nothing or from is :piece(_)) {
+    for to in [Place.jug(:a), :jug(:c), :floor, :caption] {
+      start_over(tab)
+      shelved = tab.bounding_boxes(css(".grip"))
+      point_to(tab, from)
+      tab.pointer_down()
+      interrupt(tab, meanwhile)
+      point_to(tab, to)
+      tab.pointer_up()
+      wait(400ms)
+      expect match (from, to) {
+        (:piece(number), :jug(jug)) if meanwhile != :scroll_away_and_back =>
+          has_tried(tab, number, jug)
+        (:jug(jug), _) if to == from => has_tried(tab, missing.sorted()[0], jug)
+        else => verdict(tab) == "" and tab.bounding_boxes(css(".grip")) == shelved
+      }
+    }
+  }
+}
