@@ -111,24 +111,42 @@ pub fn try_in(jug: Letter) {
   @reader.try_piece(@dug, piece, jug)
 }
 
-pub fn pick_up(piece: Int) {
+// The one pointer that the trial is following, and the jug that it was pressed on, if any.
+data Press { pointer: Int, jug: Letter? }
+var pressed: Press? = none
+
+// While one pointer carries a shard, any other is ignored.
+live is_carrying = @reader.carried is not none
+
+pub fn press(pointer: Int, at: Point) {
+  if not @is_carrying { @pressed = Press { pointer, jug: jug_at(at) } }
+}
+
+pub fn pick_up(pointer: Int, piece: Int) {
+  if @is_carrying { return }
+  @pressed = Press { pointer, jug: none }
   at = @shard_poses[piece].at
   choose(piece)
   @reader.carry(at)
 }
 
-pub fn carry(to: Point) {
-  if @reader.carried is not none { @reader.carry(to) }
+pub fn carry(pointer: Int, to: Point) {
+  if @is_carrying and @pressed?.pointer == pointer { @reader.carry(to) }
 }
 
-// This ends a drag. It's also a tap on a jug, which tries the shard that's in hand.
-pub fn release(at: Point) {
-  if not is_trial_open(@position) { return }
-  if jug_at(at) is some(jug) { try_in(jug) } else { put_back() }
+// This ends a drag, or a tap on a jug, which tries the shard that's in hand.
+pub fn release(pointer: Int, at: Point) {
+  if @pressed?.pointer == pointer and is_trial_open(@position) and jug_at(at) is some(jug) {
+    if @is_carrying or @pressed?.jug == jug { try_in(jug) }
+  }
+
+  let_go(pointer)
 }
 
-pub fn put_back() {
-  if @reader.carried is none { return }
+pub fn let_go(pointer: Int) {
+  if @pressed?.pointer != pointer { return }
+  @pressed = none
+  if not @is_carrying { return }
   begin_move()
   @reader.let_go()
 }

@@ -18,9 +18,10 @@ pub view Stage() {
   <div class="stage">
     <div
       class="frame"
-      on.pointermove={reading.carry(on_stage(event))}
-      on.pointerup={if event.button == 0 { reading.release(on_stage(event)) }}
-      on.pointercancel={reading.put_back()}
+      on.pointerdown={if event.button == 0 { reading.press(event.id, on_stage(event)) }}
+      on.pointermove={reading.carry(event.id, on_stage(event))}
+      on.pointerup={reading.release(event.id, on_stage(event))}
+      on.pointercancel={reading.let_go(event.id)}
     >
       <Picture/>
       if is_trial_open(reading.position) { <Grips/> }

@@ -40,7 +40,11 @@ pub view Grips() {
       data-shard={reading.dug.entries[piece].number()}
       style.left="{at.x / stage_width * 100.0}%"
       style.top="{at.y / stage_height * 100.0}%"
-      on.pointerdown={if event.button == 0 { reading.pick_up(piece) }}
+      on.pointerdown={
+        // The stage would capture the pointer, and the cursor would no longer be a hand.
+        event.stop_propagation()
+        if event.button == 0 { reading.pick_up(event.id, piece) }
+      }
       on.pointermove={}
     ></div>
   }
