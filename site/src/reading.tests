@@ -141,6 +141,21 @@ test "scrolling away in the middle of a drag puts the shard back" {
   expect tab.attribute(shard(number), "transform") == resting
 }
 
+test "a shard that's scrolled out of the reader's hand glides back" {
+  tab = open_tab("/?house=42")
+  scroll_to(tab, 5990)
+  resting = tab.attribute(shard(68), "transform")
+  scroll_to(tab, 6100)
+  tab.hover(css(".grip[data-shard='68']"))
+  tab.pointer_down()
+  tab.point_at(css("#stage"), 800.0, 750.0)
+  wait(400ms)
+  scroll_to(tab, 5990)
+  expect tab.attribute(shard(68), "transform") != resting
+  wait(400ms)
+  expect tab.attribute(shard(68), "transform") == resting
+}
+
 test "turning a phone on its side keeps the plate, and the shard that was fitted" {
   tab = open_tab("/?house=42")
   tab.resize(390, 844)
