@@ -1,6 +1,6 @@
 import random
 import test_tabs { BoundingBox, BrowserTab, css, open_tab, wait }
-import ./helpers { numbers_in, scroll_to, shard }
+import ./helpers { center_of, numbers_in, scroll_to, shard }
 
 with test_tabs
 
@@ -154,6 +154,28 @@ test "a shard that's scrolled out of the reader's hand glides back" {
   expect tab.attribute(shard(68), "transform") != resting
   wait(400ms)
   expect tab.attribute(shard(68), "transform") == resting
+}
+
+test "wherever the reader has put a shard, it doesn't jump as the trial is left" {
+  set_time_limit(120s)
+  tab = open_tab("/?house=42")
+  stop = each(5990, 6385)
+
+  // It's taken to a wrong jug or its own, and then dropped or still held.
+  for (x, is_dropped) in [(175.0, true), (825.0, true), (825.0, false)] {
+    scroll_to(tab, 6100)
+    tab.hover(css(".grip[data-shard='68']"))
+    tab.pointer_down()
+    tab.point_at(css("#stage"), x, 220.0)
+    if is_dropped { tab.pointer_up() }
+    wait(400ms)
+    start = center_of(tab, shard(68))
+    scroll_to(tab, stop)
+    at_once = (center_of(tab, shard(68)) - start).length()
+    wait(400ms)
+    expect at_once < max(25.0, (center_of(tab, shard(68)) - start).length() / 2.0)
+    scroll_to(tab, 5700)
+  }
 }
 
 test "turning a phone on its side keeps the plate, and the shard that was fitted" {
