@@ -78,13 +78,13 @@ fn position_at(share: F64) -> Position {
 }
 
 fn move_to(next: Position) {
-  has_tried = @reader.attempt is not none or not @reader.fitted.is_empty()
+  moves = (@reader.fitted, @reader.carried, @reader.attempt)
   before = @doubtful_poses
   @reader.scroll_to(next)
   if not @is_shelf_shown {
     glide_from.stop()
     @glide = none
-  } else if has_tried and next < Chapter.trial.arrival() {
+  } else if moves != (@reader.fitted, @reader.carried, @reader.attempt) {
     glide_from(before)
   }
 }
