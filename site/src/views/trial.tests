@@ -1,4 +1,4 @@
-import test_tabs { BrowserTab, css, open_tab, wait }
+import test_tabs { BrowserTab, css, open_tab, role, wait }
 import ../helpers { center_of, scroll_to, shard }
 import ../study/report { excavate }
 
@@ -109,6 +109,13 @@ test "a shard that's clicked is outlined, and a click on a jug then tries it" {
     tab.pointer_up()
     expect verdict(tab).starts_with("No. {missing[2]} closes Jug C") and unplaced(tab) == 2
   }
+}
+
+test "pointing at a doubtful shard gives its measurements" {
+  tab = at_trial()
+  tab.hover(css(".grip[data-shard='{missing[1]}']"))
+  wait(500ms)
+  expect tab.texts(role(:tooltip)).first() == tab.attribute(shard(missing[1]), "data-tip")
 }
 
 test "a drag that misses its shard tries no other" {
