@@ -48,17 +48,20 @@ view Shading() {
   </defs>
 }
 
+pub fn details(entry: Entry) -> Text {
+  "No. {entry.number()}: {entry.weight} g, {entry.thickness.to_fixed(1)} mm thick, radius {entry.curve} mm"
+}
+
 view Piece(entry: Entry, pose: Pose, surface: Surface) {
   live facing = pose.facing
   live clay = path.polygons(@facing.visible(entry.shard.outline, surface))
   live paint = path.polygons(entry.shard.paint.flat_map(shape => @facing.visible(shape, :outside)))
-  live details = "No. {entry.number()}: {entry.weight} g, {entry.thickness.to_fixed(1)} mm thick, radius {entry.curve} mm"
 
   if not @clay.is_empty() {
     <g
       class="shard"
       data-shard={entry.number()}
-      data-tip={@details}
+      data-tip={details(entry)}
       transform={pose.transform(entry.shard)}
     >
       <path class="clay" d={@clay}/>

@@ -1,26 +1,26 @@
 import test_tabs { css, open_tab, role, wait }
 import ../helpers { scroll_to }
+import ../picture/poses { Layout, poses_at }
+import ../picture/shots { camera_at }
+import ../story/reader { Reader }
 import ../story/timeline { Chapter }
+import ../study/report { excavate }
 
 test "at every plate, pointing at a shard gives measurements" with test_tabs {
   set_time_limit(5m)
-  tab = open_tab("/")
-  frame = tab.bounding_box(css(".frame"))
+  (tab, report) = (open_tab("/"), excavate(1))
+  (layout, scale) = (Layout.of(report), tab.bounding_box(css(".frame")).width / 1000.0)
   for chapter in Chapter.all {
-    scroll_to(tab, chapter.arrival() + 100)
+    position = chapter.arrival() + 100
+    scroll_to(tab, position)
+    poses = poses_at(report, layout, camera_at(report, position).lens(), Reader(position))
 
-    // The last to be drawn are on top. One that's seen edge-on may miss the middle of its own box.
-    boxes =
-      tab.bounding_boxes(css(".outside .clay")).filter(box => 0.6 < box.width / box.height < 1.6)
-    for box in boxes[boxes.size - 4..] {
+    // Another shard may be in front, so the tooltip can be any shard's.
+    for id in report.doubtful() + [0] {
       tab.hover(css("main > header"))
       wait(500ms)
       expect tab.texts(role(:tooltip)).is_empty()
-      tab.point_at(
-        css(".frame"),
-        box.x + box.width / 2.0 - frame.x,
-        box.y + box.height / 2.0 - frame.y,
-      )
+      tab.point_at(css(".frame"), poses[id].at.x * scale, poses[id].at.y * scale)
       wait(500ms)
       expect tab.texts(role(:tooltip)) is [tip] and tip.contains("mm thick")
     }

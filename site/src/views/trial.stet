@@ -3,6 +3,7 @@ import ../picture/path
 import ../picture/trial { shelf_place }
 import ../reading
 import ../study/report { Letter }
+import ./shards { details }
 
 // A ring around each doubtful shard.
 pub view Shelf() {
@@ -38,6 +39,7 @@ pub view Grips() {
     <div
       class="grip"
       data-shard={reading.dug.entries[piece].number()}
+      data-tip={if reading.reader.carried is none { details(reading.dug.entries[piece]) }}
       style.left="{at.x / stage_width * 100.0}%"
       style.top="{at.y / stage_height * 100.0}%"
       on.pointerdown={
