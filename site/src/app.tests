@@ -80,3 +80,24 @@ test "with reduced motion, the picture cuts between chapters" {
   scroll_to(tab, 2750)
   expect tab.attribute(shard(1), "transform") != still
 }
+
+test "closing a jug from the keyboard keeps the focus in the trial" {
+  tab = open_tab("/?house=42")
+  scroll_to(tab, 6100)
+  tab.press_in("Try it in Jug C", "enter")
+  wait(400ms)
+  expect tab.has_text(css("#verdict"), "closes Jug C")
+  expect tab.count(css("#chapter-trial :focus")) == 1
+}
+
+test "after digging a house from the keyboard, the space bar doesn't skip to its ending" {
+  tab = open_tab("/")
+  scroll_to(tab, 13_000)
+  tab.type("House number", "7")
+  tab.press("enter")
+  wait(100ms)
+  tab.press("space")
+  wait(500ms)
+  expect tab.address() == "/?house=7"
+  expect tab.bounding_box(css("#chapter-thickness")).y > 0.0
+}
