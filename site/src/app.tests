@@ -1,4 +1,4 @@
-import test_tabs { css, open_tab, wait }
+import test_tabs { BoundingBox, BrowserTab, css, open_tab, wait }
 import ./helpers { scroll_to, shard }
 import ./story/timeline { Chapter }
 
@@ -100,4 +100,30 @@ test "after digging a house from the keyboard, the space bar doesn't skip to its
   wait(500ms)
   expect tab.address() == "/?house=7"
   expect tab.bounding_box(css("#chapter-thickness")).y > 0.0
+}
+
+test "whichever button is pressed from the keyboard, the focus stays in sight" {
+  set_time_limit(5m)
+  tab = open_tab("/?house=42")
+  buttons = [css("main > header button")].list()
+    + Chapter.all.map(chapter => css("nav > :nth-child({Int(chapter) + 1})"))
+    + [3, 2, 1].map(i => css("[aria-label='Doubtful piece'] > :nth-child({i})"))
+    + ["Try it in Jug A", "Try it in Jug B", "Try it in Jug C", "Open the register of finds", "Dig"]
+  expect buttons.size == tab.count(css("button"))
+  for button in buttons {
+    if button == "Dig" { tab.type("House number", "7") }
+    tab.press_in(button, "enter")
+    wait(400ms)
+    expect has_focus_in_sight(tab)
+
+    // This closes anything that it opened.
+    tab.press("escape")
+    wait(400ms)
+    expect has_focus_in_sight(tab)
+  }
+}
+
+fn has_focus_in_sight(tab: BrowserTab) -> Bool {
+  window = BoundingBox { x: 0.0, y: 0.0, width: 1280.0, height: 800.0 }
+  tab.count(css(":focus")) == 1 and tab.bounding_box(css(":focus")).overlaps(window)
 }
