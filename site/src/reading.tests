@@ -138,6 +138,7 @@ test "scrolling away in the middle of a drag puts the shard back" {
   scroll_to(tab, 5950)
   tab.pointer_up()
   scroll_to(tab, 6100)
+  wait(300ms)
   expect tab.attribute(shard(number), "transform") == resting
 }
 
