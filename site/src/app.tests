@@ -88,6 +88,18 @@ test "closing a jug from the keyboard keeps the focus in the trial" {
   wait(400ms)
   expect tab.has_text(css("#verdict"), "closes Jug C")
   expect tab.count(css("#chapter-trial :focus")) == 1
+  tab.press("tab")
+  expect tab.is_focused(css("button", text: "No. 83")) and tab.has_text(css("#verdict"), "closes")
+}
+
+test "in a tall window, tabbing back to the trial doesn't leave its button under the picture" {
+  tab = open_tab("/")
+  tab.resize(390, 664)
+  scroll_to(tab, 13_000)
+  tab.press_in("Open the register of finds", "shift+tab")
+  wait(100ms)
+  expect tab.is_focused("Try it in Jug C") and has_focus_in_sight(tab)
+  expect not tab.bounding_box(css(":focus")).overlaps(tab.bounding_box(css(".stage")))
 }
 
 test "after digging a house from the keyboard, the space bar doesn't skip to its ending" {

@@ -23,7 +23,7 @@ view Section(chapter: Chapter) {
     <div class="caption" style.opacity={@opacity}>
       if chapter == :site {
         <p class="label">"Report on House {reading.house_number}"</p>
-        <h1>{@words.title}</h1>
+        <h1 id="title" tabindex="-1">{@words.title}</h1>
       } else {
         <p class="label">"Plate {Int(chapter)}"</p>
         <h2>{@words.title}</h2>

@@ -6,6 +6,12 @@ pub view Colophon() {
   var wanted: HouseNumber? = none
   var is_register_open = false
 
+  fn dig() {
+    number = @wanted else return
+    Window.focus("title")
+    reading.open_house(number)
+  }
+
   <footer>
     <p class="label">"Note on method"</p>
     <p>
@@ -15,7 +21,7 @@ pub view Colophon() {
     </p>
     <button on.click={@is_register_open = true}>"Open the register of finds"</button>
     <p>"There are other houses."</p>
-    <form on.submit={if @wanted is some(number) { reading.open_house(number) }}>
+    <form on.submit={dig()}>
       <input
         aria-label="House number"
         placeholder="House number"

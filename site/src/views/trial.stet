@@ -52,16 +52,24 @@ pub view Grips() {
   }
 }
 
-// The same trial, for someone who'd rather not drag.
+// The same trial, for someone who'd rather not drag. A button that's spent is only marked as
+// disabled, so that it can keep the focus.
 pub view TrialButtons() {
+  fn try_in(jug: Letter) {
+    tried = reading.in_hand
+    reading.try_in(jug)
+    if reading.in_hand is some(next) and next != tried { Window.focus("piece-{next}") }
+  }
+
   <div class="controls">
     <span>"Try"</span>
     <div role="group" aria-label="Doubtful piece">
       for piece in reading.dug.doubtful() {
         <button
+          id="piece-{piece}"
           class="small"
           aria-pressed={reading.in_hand == piece}
-          disabled={reading.reader.fitted.has(piece)}
+          aria-disabled={reading.reader.fitted.has(piece)}
           on.click={reading.choose(piece)}
         >
           "No. {reading.dug.entries[piece].number()}"
@@ -74,8 +82,8 @@ pub view TrialButtons() {
         <button
           class="small"
           aria-label="Try it in Jug {jug.text}"
-          disabled={reading.reader.has_closed(reading.dug, jug)}
-          on.click={reading.try_in(jug)}
+          aria-disabled={reading.reader.has_closed(reading.dug, jug)}
+          on.click={try_in(jug)}
         >
           "Jug {jug.text}"
         </button>
