@@ -70,6 +70,13 @@ test "every caption fits a small window, clear of the picture" {
   expect not tab.overflows_horizontally(css("html"))
 }
 
+test "a small phone on its side shows the cue to scroll" {
+  tab = open_tab("/")
+  tab.resize(667, 331)
+  cue = tab.bounding_box(css(".cue"))
+  expect cue.y + cue.height <= 331.0
+}
+
 test "with reduced motion, the picture cuts between chapters" {
   tab = open_tab("/")
   tab.set_reduced_motion(true)
