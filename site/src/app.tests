@@ -54,9 +54,10 @@ test "there's a pin and a shard for each find that the caption counts" {
   expect tab.has_text(css("#chapter-finds"), "There were {pins} shards")
 }
 
+// These include the smallest phone, both ways up, and the tightest window of each other layout.
 test "every caption fits a small window, clear of the picture" {
-  set_time_limit(120s)
-  (width, height) = each((360, 640), (844, 390))
+  set_time_limit(5m)
+  (width, height) = each((360, 640), (844, 390), (320, 550), (568, 320), (550, 550), (568, 481))
   tab = open_tab("/")
   tab.resize(width, height)
   for chapter in Chapter.all {
