@@ -56,13 +56,13 @@ button { font-family: var(--font-sans); }
   :root { --column: 46vw; --bar: 2.5rem; }
 }
 
-/* In a tall window, the stage is above the captions. */
+/* In a tall window, the stage is above the captions, and gives way if they'd be cut off. */
 @media (max-aspect-ratio: 1/1) {
   :root {
     --column: 100%;
     --margin: 5.5vw;
     --bar: 2.8rem;
-    --stage-bottom: calc(var(--bar) + min(105vw, 50svh));
+    --stage-bottom: calc(var(--bar) + min(105vw, 50svh, max(100svh - 21rem, 35svh)));
   }
 
   main { font-size: clamp(0.9rem, 2vh, 1.35rem); line-height: 1.35; }

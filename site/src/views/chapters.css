@@ -39,6 +39,13 @@ nav button { display: flex; align-items: center; width: 28px; height: 24px; min-
 nav button::before { content: ""; width: 10px; height: 2px; background: #66615a; }
 nav button:hover::before, nav [aria-current]::before { width: 22px; background: var(--clay); }
 
+@media (max-height: 30rem) {
+  .caption { gap: 0.5em; padding-bottom: 0.5rem; }
+  h1 { font-size: 1.7em; }
+  h2 { font-size: 1.45em; }
+  .cue { margin-top: 0.4em; }
+}
+
 @media (max-aspect-ratio: 1/1) {
   .caption {
     top: var(--stage-bottom);
