@@ -1,7 +1,7 @@
 // All that the reader has done: how far they've scrolled, and what they've tried in the trial.
 import ../geometry { Point }
 import ../study/report { Letter, Report }
-import ./timeline { Chapter, Position, early_landing, is_trial_open, is_try_kept, landing }
+import ./timeline { Chapter, Position, early_landing, flight, is_trial_open, is_try_kept, landing }
 
 pub data Attempt { piece: Int, jug: Letter }
 
@@ -18,6 +18,7 @@ pub type Reader {
   claim is_try_kept(@position)
     or (@fitted.is_empty() and @chosen is none and @carried is none and @attempt is none)
   claim is_trial_open(@position) or @carried is none
+  claim if @chosen is some(piece) { not @fitted.has(piece) }
 
 pub fn Reader.new(position: Position) -> Reader { Reader { position } }
 
@@ -40,13 +41,21 @@ pub fn Reader.scroll_to(edit self, position: Position) {
 
 // The shard that would be tried next. It's none once they're all fitted.
 pub fn Reader.piece_in_hand(self, report: Report) -> Int? {
+  claim @chosen is none or result == @chosen
+  claim if result is some(piece) {
+    not @fitted.has(piece)
+  } else {
+    every vessel in report.vessels { @fitted.has(vessel.doubtful) }
+  }
+
   if @chosen is some(piece) { return piece }
   report.doubtful().first_where(piece => not @fitted.has(piece))
 }
 
 pub fn Reader.choose(edit self, piece: Int) {
   claim is_trial_open(old @position) or identical(self, old self)
-  claim @fitted == old @fitted
+  claim @fitted == old @fitted and @position == old @position
+  claim if is_trial_open(@position) and not @fitted.has(piece) { @chosen == piece }
 
   if not is_trial_open(@position) or @fitted.has(piece) { return }
   @chosen = piece
@@ -60,7 +69,11 @@ pub fn Reader.carry(edit self, to: Point) {
   if is_trial_open(@position) and @chosen is not none { @carried = to }
 }
 
-pub fn Reader.let_go(edit self) { @carried = none }
+pub fn Reader.let_go(edit self) {
+  claim identical(self, Reader { ..old self, carried: none })
+
+  @carried = none
+}
 
 pub fn Reader.has_closed(self, report: Report, jug: Letter) -> Bool {
   @fitted.has(report.vessel(jug).doubtful)
@@ -80,6 +93,7 @@ pub fn Reader.try_piece(edit self, report: Report, piece: Int, jug: Letter) {
   // No shard ever closes a jug that it wasn't broken from.
   claim @fitted == old @fitted or report.entries.get(piece)?.jug == jug
   claim is_trial_open(old @position) or identical(self, old self)
+  claim @position == old @position
 
   @carried = none
   if not is_trial_open(@position) or @fitted.has(piece) or @has_closed(report, jug) { return }
@@ -100,6 +114,10 @@ pub fn Reader.landing(self, report: Report, id: Int) -> Int {
 }
 
 pub fn Reader.sees_placed(self, report: Report, id: Int) -> Bool {
+  // No shard counts as placed while it's still in the charts, or in the air.
+  claim if result { @position > Chapter.edge.departure() }
+  claim if result { flight(@position, @landing(report, id)) == 1.0 }
+
   @landing(report, id) <= @position
 }
 

@@ -111,7 +111,10 @@ pub fn tying(position: Position, landing: Int) -> F64 { ramp(position, landing, 
 // place and tied at once.
 pub const early_landing = Chapter.trial.arrival() - tying_length
 
+// The reader's claims rest on this and is_try_kept, so both are held to README.md's numbers.
 pub fn is_trial_open(position: Position) -> Bool {
+  claim result == (6000 <= position <= 6375)
+
   Chapter.trial.arrival() <= position <= Chapter.trial.departure()
 }
 
@@ -119,6 +122,7 @@ pub fn is_trial_open(position: Position) -> Bool {
 pub const last_with_try = Chapter.trial.departure() + 2 * flight_length - 1
 
 pub fn is_try_kept(position: Position) -> Bool {
+  claim result == (6000 <= position <= 6674)
   claim if result { Chapter.trial.arrival() <= position < Chapter.jugs.arrival() }
   claim if is_trial_open(position) { result }
 

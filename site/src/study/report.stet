@@ -51,6 +51,8 @@ pub type Report {
   pub readonly meeting: Point,
 }
   claim every id, entry in @entries { entry.id == id }
+  // Each line's figures are measured from its own shard.
+  claim every entry in @entries { is_measured(entry) }
   // The edges are those of the shards that are shown, and every shard has one.
   claim @refit.edges == measure_edges(@entries.map(entry => entry.shard))
   claim every id in 0..@entries.size {
@@ -62,10 +64,14 @@ pub type Report {
   // Each shard is listed once by its own jug's vessel, and by no other.
   claim every vessel in @vessels { lists_its_shards(vessel, @entries.map(entry => entry.jug)) }
   // A spray is read from its own jug's pins, and the meeting point from the sprays.
-  claim every vessel in @vessels {
-    identical(vessel.spray, spray_of(vessel.shards, @entries.map(entry => entry.pin())))
-  }
+  claim every vessel in @vessels { is_read_from(vessel, pins_of(@entries)) }
   claim identical(some(@meeting), meeting_point(@vessels.map(vessel => vessel.spray)))
+
+pub spec fn is_measured(entry: Entry) -> Bool {
+  entry.weight == measure.weight(entry.shard)
+    and entry.curve == measure.curve(entry.shard)
+    and identical(entry.thickness, entry.shard.thickness.round_to(1))
+}
 
 // Both shards of a join have the same jug, and no jug can be parted without undoing a join.
 pub spec fn are_grouped(jugs: [Letter], joins: [Join]) -> Bool {
@@ -95,6 +101,14 @@ pub spec fn lists_its_shards(vessel: Vessel, jugs: [Letter]) -> Bool {
 
   none_twice = every i in 1..shards.size { shards[i - 1] < shards[i] }
   none_foreign and none_missed and none_twice and shards.has(vessel.doubtful)
+}
+
+pub spec fn pins_of(entries: [Entry]) -> List<Pin> {
+  entries.map(entry => Pin { at: entry.at, weight: entry.weight })
+}
+
+pub spec fn is_read_from(vessel: Vessel, pins: [Pin]) -> Bool {
+  identical(vessel.spray, Spray.of(vessel.shards.map(id => pins[id])))
 }
 
 pub fn Report.vessel(self, letter: Letter) -> read Vessel { @vessels[Int(letter)] }
@@ -207,10 +221,10 @@ fn study(dig: Dig) -> Report? {
     try describe(:b, entries),
     try describe(:c, entries),
   ]
-  spec pins = entries.map(entry => entry.pin())
-  prove every vessel in vessels { identical(vessel.spray, spray_of(vessel.shards, pins)) }
+  spec pins = pins_of(entries)
+  prove every vessel in vessels { is_read_from(vessel, pins) }
   for turn, id in try mending_order(vessels, entries, joins) { entries[id].turn = turn }
-  prove identical(entries.map(entry => entry.pin()), pins)
+  prove identical(pins_of(entries), pins)
 
   meeting = try meeting_point(vessels.map(vessel => vessel.spray))
   Report { house: dig.house, entries, refit, joins, vessels, meeting }
@@ -266,9 +280,7 @@ fn describe(letter: Letter, entries: [Entry]) -> Vessel? {
     vessel.letter == letter and lists_its_shards(vessel, entries.map(entry => entry.jug))
   }
 
-  claim if result is some(vessel) {
-    identical(vessel.spray, spray_of(vessel.shards, entries.map(entry => entry.pin())))
-  }
+  claim if result is some(vessel) { is_read_from(vessel, pins_of(entries)) }
 
   var shards = List<Int>()
   for id, entry in entries {
@@ -278,10 +290,8 @@ fn describe(letter: Letter, entries: [Entry]) -> Vessel? {
   // Only a gap in the belly can be turned to face the reader.
   belly = shards.filter(id => is_from_belly(entries[id].shard))
   doubtful = try belly.max_by(id => entries[id].doubt)
-  Vessel { letter, shards, doubtful, spray: spray_of(shards, entries.map(entry => entry.pin())) }
+  Vessel { letter, shards, doubtful, spray: Spray.of(shards.map(id => entries[id].pin())) }
 }
-
-pub fn spray_of(shards: [Int], pins: [Pin]) -> Spray { Spray.of(shards.map(id => pins[id])) }
 
 fn is_from_belly(shard: Shard) -> Bool {
   shard.handle.is_empty()
