@@ -15,6 +15,19 @@ It's written in Stet, whose pages are experimental, and it has only been tried i
     stet test           # runs the tests, many of them in Chromium
     stet release        # writes the site to site/dist
 
+## Open questions for the owner
+
+- **Should any scroll back undo a try?** One that's made at 6300 is still there at 6100, which isn't
+  "exactly" as it was on the way down. Otherwise a nudge of the wheel would undo the reader's work.
+- **Should all three "doubtful" pieces be in doubt?** Each is the most doubtful of its jug's belly
+  shards. In five houses out of six, one of them is over twice as near to its own heap as to any
+  other. Using necks and bases too would mean tilting a jug to show its gap.
+- **Should a break under 12 mm count as a match?** Every house has some, from about 10 to 40. They
+  get no thread, and the verdict's count of a shard's edges leaves them out.
+- **Should a jug's shape be rebuilt from its edges?** They decide a shard's jug and its neighbors,
+  but it's drawn on that jug from the shape that it was cut with.
+- **Should reduced motion stop the trial's glide too?** It only makes the scrolling cut.
+
 ## The rules, and how they're kept
 
 The proofs are about calls that return. Nothing is proved about panics in general, about the wording
@@ -32,17 +45,22 @@ each break lies along just one other, and shards that are joined did touch.
 - Proved too: both shards of a join have the same jug, and no jug can be parted without undoing a
   join. There are three jugs, none is empty, and each shard is listed once, by its own.
 - Proved: while the trial is open, it takes the right shard, once, and never takes a wrong one.
-- Only tested: measuring the edges, and that the three groups are the jugs that were broken.
-- Breaks under 12 mm aren't measured. Edges decide a shard's jug and its neighbors, but it's drawn
-  on that jug from the shape that it was cut with.
+- Only tested: measuring the edges, and that the three groups are the jugs that were broken. Breaks
+  under 12 mm aren't measured.
+- Only tested too: the verdict's words, and which shard and jug a pointer means. Just a drag from a
+  shard to a jug, or a click on a jug, makes a try. During a drag, other pointers are ignored.
 
 **Every figure is worked out from the finds.** The study is given the house and its shuffled finds,
 and nothing about the carriers.
-- Proved: the study leaves out, adds and moves no find. Each spray is read from its own jug's pins,
-  and the meeting point from the three sprays.
+- Proved: the study leaves out, adds and moves no find. Each weight, thickness and curve is
+  measured from its own shard, each spray is read from its own jug's pins, and the meeting point
+  from the three sprays.
 - Only tested: the arithmetic itself, the weights and curves, and that the captions quote them. Page
   tests measure the pins as they're drawn, fit their own lines and meeting point, add up the
-  register, and compare all that with the captions.
+  register, and compare all that with the captions. A weight includes any handle, and is compared
+  with a slow model in generated jugs.
+- Only tested too: pins are at least 10 cm apart, and every plate has all the pins and shards on the
+  stage.
 - The speeds assume a friction of 0.25, as the page says. The distance to a door also uses the house.
 
 **All three were running, from the wall of a room with no door.** The following are checked for
@@ -78,15 +96,16 @@ what was tried in the trial. A try lasts as follows, and once it's forgotten, it
 | 6376 to 6674 | It's kept, so that a fitted shard needn't come out for the story to put it in. A drag ends, and a button scrolls back to the trial before it acts. The try shows only in its own shards, their pins and threads, the shelf, the buttons and the verdict, and from 6625 only in those last two. |
 | From 6675 | It's forgotten, which moves nothing. |
 
-With reduced motion, the position is that of the chapter whose picture is shown.
+With reduced motion, the position is that of the chapter whose picture is shown. Resizing the window
+keeps the position, and so the try. Reloading forgets the try.
 - Proved: in the first and last rows, the record of the reader is the position alone. In the two
   between, scrolling keeps what was fitted, chosen and tried. Nothing can be chosen, carried or tried
   unless the trial is open. A try places the shards that were fitted, and makes no other early or
   late. The story's own landings are all tied by 6674.
-- Only tested: that the picture follows from that record, the glide, and the rest of the table. Page
-  tests compare every shape's box and all the words, going down and coming back, at 26 places along
-  the story and at 8 around the trial with a try made. Generated tries are followed through the third
-  row.
+- Only tested: that the picture follows from that record, the glide, resizing, and the rest of the
+  table. Page tests compare every shape's box and all the words, going down and coming back, at 26
+  places along the story and at 8 around the trial with a try made. Generated tries are followed
+  through the third row.
 
 ## The code
 
