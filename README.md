@@ -15,19 +15,6 @@ It's written in Stet, whose pages are experimental, and it has only been tried i
     stet test           # runs the tests, many of them in Chromium
     stet release        # writes the site to site/dist
 
-## Open questions for the owner
-
-- **Should any scroll back undo a try?** One that's made at 6300 is still there at 6100, which isn't
-  "exactly" as it was on the way down. Otherwise a nudge of the wheel would undo the reader's work.
-- **Should all three "doubtful" pieces be in doubt?** Each is the most doubtful of its jug's belly
-  shards. In five houses out of six, one of them is over twice as near to its own heap as to any
-  other. Using necks and bases too would mean tilting a jug to show its gap.
-- **Should a break under 12 mm count as a match?** Every house has some, from about 10 to 40. They
-  get no thread, and the verdict's count of a shard's edges leaves them out.
-- **Should a jug's shape be rebuilt from its edges?** They decide a shard's jug and its neighbors,
-  but it's drawn on that jug from the shape that it was cut with.
-- **Should reduced motion stop the trial's glide too?** It only makes the scrolling cut.
-
 ## The rules, and how they're kept
 
 The proofs are about calls that return. Nothing is proved about panics in general, about the wording
@@ -35,18 +22,20 @@ of the captions, or about what the views draw. A position counts steps of scroll
 chapter.
 
 **The shards really are broken from those jugs.** This is tested. The pieces cover each jug once,
-each break lies along just one other, and shards that are joined did touch.
+each break lies along just one other, and shards that are joined did touch. Its edges decide a
+shard's jug and its neighbors, but it's drawn from the shape that it was cut with.
 
 **Each shard fits in exactly one place.** Shards have no labels, and are matched by their edges. A
 *join* is a pair of shards, however many breaks they share, so house 13013 has 438 edges and 218 joins.
+A break under 12 mm isn't measured, so it ties no thread, and the verdict doesn't count it. The
+*doubtful* pieces are the most doubtful of each jug's belly shards, however slight that doubt is.
 - Proved of any house that's shown: every shard has a measured edge, and each such edge fits one
   other and no more. A shard fills its own gap and no other. The joins are just the pairs whose edges
   fit, each once.
 - Proved too: both shards of a join have the same jug, and no jug can be parted without undoing a
   join. There are three jugs, none is empty, and each shard is listed once, by its own.
 - Proved: while the trial is open, it takes the right shard, once, and never takes a wrong one.
-- Only tested: measuring the edges, and that the three groups are the jugs that were broken. Breaks
-  under 12 mm aren't measured.
+- Only tested: measuring the edges, and that the three groups are the jugs that were broken.
 - Only tested too: the verdict's words, and which shard and jug a pointer means. Just a drag from a
   shard to a jug, or a click on a jug, makes a try. During a drag, other pointers are ignored.
 
@@ -87,7 +76,9 @@ place, and just one from then on, between those shards and among their jug's thr
 tied by plate 7. That they're drawn between the right pins, in the right color, is tested.
 
 **Scrolling back undoes everything exactly.** The picture follows from the house, the position and
-what was tried in the trial. A try lasts as follows, and once it's forgotten, it doesn't come back.
+what was tried in the trial. Scrolling back means going to an earlier moment of the story. Nothing
+moves from 6000 to 6375, so that's all one moment, and a try survives a nudge. It lasts as follows,
+and once it's forgotten, it doesn't come back.
 
 | Position | What holds |
 |-|-|

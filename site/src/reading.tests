@@ -77,6 +77,20 @@ test "a try is undone as soon as the page is scrolled back out of the trial" {
   }
 }
 
+test "the open trial is one moment, so a try survives a nudge and nothing more" {
+  set_time_limit(120s)
+  tab = open_tab("/?house=42")
+  (earlier, untried) = (settled_at(tab, 5990), settled_at(tab, 6001))
+  expect settled_at(tab, 6374) == untried and settled_at(tab, 6300) == untried
+
+  tab.click("Try it in Jug C")
+  fitted = settled_at(tab, 6300)
+  expect fitted.boxes != untried.boxes and fitted.words.contains("No. 68 closes Jug C")
+  expect settled_at(tab, 6100) == fitted
+  expect settled_at(tab, 5990) == earlier
+  expect settled_at(tab, 6300) == untried
+}
+
 test "past the trial, scrolling back retraces the way down, until the try is forgotten" {
   set_time_limit(5m)
   tab = open_tab("/?house=42")
