@@ -1,4 +1,6 @@
 // The captions state some things in words, whatever the house. These measure each in their own way.
+import codec
+import sha256
 import ../geometry { Point, full_turn, signed_area }
 import ../picture/tray { Tray }
 import ../study/report { Entry, excavate }
@@ -157,4 +159,25 @@ test "what the captions say in words is true of any house" (number: AnyHouse) {
 
 test "a dig whose jugs could be told apart by thickness alone is invented again" {
   expect untrue_words(excavate(each(685_994, 766_814))) == []
+}
+
+// A digest of all that a house's register and captions say.
+fn fingerprint(number: Int) -> Text {
+  report = excavate(number)
+  finds = report.entries.map(entry => {
+    pin = "{entry.at.x.to_fixed(2)} {entry.at.y.to_fixed(2)}"
+    "{pin} {entry.jug.text} {entry.weight} {entry.thickness.to_fixed(1)} {entry.curve} {entry.turn}"
+  })
+
+  words = Chapter.all.map(chapter => {
+    shown = caption(report, chapter)
+    "{shown.text} {shown.by_jug.map(line => line.1).join(" ")} {shown.remark}"
+  })
+
+  codec.hex(sha256.sha256((finds + words).join("\n"))[..6])
+}
+
+test "a link that has been shared still tells the same story" {
+  expect [1, 16, 42, 777, 999_999].map(fingerprint)
+    == ["8e3940c5d7f4", "39c8d43dade3", "ed9b674000df", "bf8dc1e16cb8", "d7e36fd7cae7"]
 }
