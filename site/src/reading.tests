@@ -139,6 +139,45 @@ test "with reduced motion, a try lasts just as long as the trial's picture" {
   expect settled_at(tab, 6100) == untried
 }
 
+// Where a shard is drawn now, and each other place that it's drawn in the next half second.
+fn places_of(tab: BrowserTab, number: Int) -> List<Text?> {
+  var places = List<Text?>()
+  for _ in 0..32 {
+    place = tab.attribute(shard(number), "transform")
+    if not places.has(place) { places.push(place) }
+    wait(16ms)
+  }
+
+  places
+}
+
+test "a fitted shard glides to its gap, or with reduced motion is there at once" {
+  (tab, is_reduced) = (open_tab("/?house=42"), each(true, false))
+  tab.set_reduced_motion(is_reduced)
+  scroll_to(tab, 6100)
+  tab.click("Try it in Jug C")
+  places = places_of(tab, 68)
+  expect if is_reduced { places.size == 1 } else { places.size > 10 }
+  expect center_of(tab, shard(68)).x.is_near(825.0, 15.0)
+  expect tab.texts(css("#verdict")) == ["No. 68 closes Jug C: 6 of its 6 edges meet."]
+}
+
+test "with reduced motion, a shard follows the pointer, and is on the shelf as soon as it's let go" {
+  tab = open_tab("/?house=42")
+  tab.set_reduced_motion(true)
+  scroll_to(tab, 6100)
+  shelved = tab.attribute(shard(79), "transform")
+  tab.hover(css(".grip[data-shard='79']"))
+  tab.pointer_down()
+  for to in [Point { x: 800.0, y: 750.0 }, Point { x: 150.0, y: 600.0 }] {
+    tab.point_at(css("#stage"), to.x, to.y)
+    expect (center_of(tab, shard(79)) - to).length() < 15.0
+  }
+
+  tab.pointer_up()
+  expect places_of(tab, 79) == [shelved]
+}
+
 test "scrolling away in the middle of a drag puts the shard back" {
   tab = open_tab("/")
   scroll_to(tab, 6100)
