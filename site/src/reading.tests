@@ -1,5 +1,5 @@
 import random
-import test_tabs { BoundingBox, BrowserTab, css, open_tab, wait }
+import test_tabs { BoundingBox, BrowserTab, becomes_true, css, open_tab, wait }
 import ./helpers { center_of, numbers_in, scroll_to, shard }
 
 with test_tabs
@@ -176,6 +176,63 @@ test "with reduced motion, a shard follows the pointer, and is on the shelf as s
 
   tab.pointer_up()
   expect places_of(tab, 79) == [shelved]
+}
+
+// What a reader can do in house 42's trial.
+type Move = choose(Int) | try_in(Letter) | drag(Int) | drop_at(F64, F64) | cancel | scroll(Int)
+
+// This doesn't wait for the move to settle.
+fn make(tab: BrowserTab, move: Move) {
+  match move {
+    :choose(number) => tab.click(css("button", text: "No. {number}"))
+    :try_in(jug) => tab.click("Try it in Jug {jug.text}")
+    :drag(number) => {
+      tab.finger_down(css(".grip[data-shard='{number}']"), 60.0, 60.0)
+      tab.finger_move(css("#stage"), 100.0, 800.0)
+    }
+    :drop_at(x, y) => {
+      tab.finger_move(css("#stage"), x, y)
+      tab.finger_up()
+    }
+    :cancel => tab.cancel_touch()
+    :scroll(position) => scroll_to(tab, position)
+  }
+}
+
+fn are_shards_still(tab: BrowserTab) -> Bool {
+  boxes = tab.bounding_boxes(css(".shard"))
+  not becomes_true(400ms, () => tab.bounding_boxes(css(".shard")) != boxes)
+}
+
+test "with reduced motion, no shard moves once the reader has stopped, whatever they did" {
+  set_time_limit(5m)
+  tab = open_tab("/?house=42")
+  tab.set_reduced_motion(true)
+  first = each(Move.try_in(:a), Move.try_in(:c), Move.drag(68), Move.scroll(5650))
+  follow_ups: List<Move> = if first is :drag(_) {
+    [:drop_at(175.0, 220.0), :drop_at(825.0, 220.0), :drop_at(500.0, 750.0), :cancel]
+  } else {
+    [:choose(79), :try_in(:b), :try_in(:c)]
+  }
+
+  for second in follow_ups + [Move.scroll(5650), :scroll(5990), :scroll(6700)] {
+    for move in [Move.scroll(5100), :scroll(6100)] { make(tab, move) }
+    for move in [first, second] {
+      make(tab, move)
+      expect are_shards_still(tab)
+    }
+
+    if first is :drag(_) and second is :scroll(_) { tab.finger_up() }
+  }
+}
+
+test "asking for reduced motion ends a glide that has begun" {
+  tab = open_tab("/?house=42")
+  scroll_to(tab, 6100)
+  tab.click("Try it in Jug C")
+  tab.set_reduced_motion(true)
+  wait(50ms)
+  expect are_shards_still(tab) and center_of(tab, shard(68)).x.is_near(825.0, 15.0)
 }
 
 test "scrolling away in the middle of a drag puts the shard back" {
