@@ -87,8 +87,7 @@ and once it's forgotten, it doesn't come back.
 | 6376 to 6674 | It's kept, so that a fitted shard needn't come out for the story to put it in. A drag ends, and a button scrolls back to the trial before it acts. The try shows only in its own shards, their pins and threads, the shelf, the buttons and the verdict, and from 6625 only in those last two. |
 | From 6675 | It's forgotten, which moves nothing. |
 
-With reduced motion, the position is that of the chapter whose picture is shown. Resizing the window
-keeps the position, and so the try. Reloading forgets the try.
+Resizing the window keeps the position, and so the try. Reloading forgets the try.
 - Proved: in the first and last rows, the record of the reader is the position alone. In the two
   between, scrolling keeps what was fitted, chosen and tried. Nothing can be chosen, carried or tried
   unless the trial is open. A try places the shards that were fitted, and makes no other early or
@@ -97,6 +96,10 @@ keeps the position, and so the try. Reloading forgets the try.
   table. Page tests compare every shape's box and all the words, going down and coming back, at 26
   places along the story and at 8 around the trial with a try made. Generated tries are followed
   through the third row.
+
+**With reduced motion, no shard moves by itself.** The position is that of the chapter whose picture
+is shown, and nothing glides: a shard is at its new place at once, whatever moved it. One that's
+being dragged still follows the pointer. This is only tested, after pairs of moves of each kind.
 
 ## The code
 

@@ -69,12 +69,13 @@ task follow_scroll {
   })
 }
 
+fn is_motion_reduced() -> Bool { Window.matches_media("(prefers-reduced-motion: reduce)") }
+
 fn position_at(share: F64) -> Position {
   scrolled = (share * F64(story_length)).round().to_int_clamped(low: 0, high: story_length)
 
   // For someone who wants less motion, the picture cuts from one chapter to the next.
-  is_still = Window.matches_media("(prefers-reduced-motion: reduce)")
-  if is_still { passage_at(scrolled).nearer().arrival() } else { scrolled }
+  if is_motion_reduced() { passage_at(scrolled).nearer().arrival() } else { scrolled }
 }
 
 fn move_to(next: Position) {
@@ -164,11 +165,11 @@ fn begin_move() {
 action glide_from(from: List<(Int, Pose)>) {
   restart if running
 
-  @glide = Glide { from, share: 0.0 }
+  @glide = if is_motion_reduced() { none } else { Glide { from, share: 0.0 } }
   start = await Window.next_frame()
   loop {
     share = ((await Window.next_frame()) - start) / glide_milliseconds
-    if share >= 1.0 { break }
+    if share >= 1.0 or is_motion_reduced() { break }
     @glide = Glide { from, share }
   }
 
