@@ -2,14 +2,14 @@
 import test_tabs { BrowserTab, css, open_tab }
 import vectors { vec2 }
 import ../geometry { Span, angle_of, direction, mean_point }
-import ../helpers { number_at, numbers_in, scroll_to }
+import ../helpers { number_at, numbers_in, scroll_to, shard }
 import ../picture/shots { camera_at }
-import ../study/report { Letter, excavate }
+import ../study/report { Letter, Vessel, excavate }
 
 with test_tabs
 
-fn points_of(tab: BrowserTab, selector: Str) -> List<Point> {
-  numbers = numbers_in(tab.attribute(css(selector), "d") else "")
+fn points_of(tab: BrowserTab, selector: Str, attribute: Str = "d") -> List<Point> {
+  numbers = numbers_in(tab.attribute(css(selector), attribute) else "")
   List.filled_by(numbers.size / 2, i => vec2(numbers[2 * i], numbers[2 * i + 1]))
 }
 
@@ -94,4 +94,25 @@ test "the meeting point is where the pins' own lines meet" {
     expect (on_plan(lens, points_of(tab, ".track.jug-{letter.name}")[1]) - best).length()
       < widest + 0.02
   }
+}
+
+test "a runner faces the way that their arrow points at plate 10, and keeps to it" {
+  set_time_limit(120s)
+  (number, face_left) = each((16, [true, true, true]), (777, [true, false, false]))
+  (tab, report) = (open_tab("/?house={number}"), excavate(number))
+  for position in [10_100, 11_100, 12_100] {
+    scroll_to(tab, position)
+    for i, vessel in report.vessels {
+      [feet, size] = points_of(tab, ".jug-{vessel.letter.name} .figure", attribute: "transform")
+        else panic("a figure is moved and then scaled")
+      expect (size.x < 0.0) == face_left[i]
+      expect (jug_middle(tab, vessel).x < feet.x) == face_left[i]
+    }
+  }
+}
+
+// Each shard of a whole jug is drawn from the middle of its belly.
+fn jug_middle(tab: BrowserTab, vessel: Vessel) -> Point {
+  seen = vessel.shards.first_where(id => tab.count(shard(id + 1)) == 1) else panic("no jug")
+  points_of(tab, ".outside [data-shard='{seen + 1}']", attribute: "transform")[2]
 }
