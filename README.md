@@ -67,6 +67,11 @@ one gets past that check, by claims that have their own copies of the limits.
 A spray is also drawn again until it's long and points back at that wall. It's only tested that these
 retries end, that the room has no door, and that the tray puts such neighbors side by side.
 
+**A runner faces the way that their arrow points at plate 10,** to the left or the right of the
+screen, and holds the jug on that side. If the arrow is drawn exactly down, they face right. They
+keep that side to the end, so that nobody flips during a scroll. The camera turns, though, so at
+plates 11 and 12 a path that runs nearly straight down can lean the other way. This is only tested.
+
 **What else the captions say in words** is only tested, as that pots thicken toward the base, that
 necks and bases stray, or that the wall is blank. story/captions.tests measures 13 statements in
 generated houses. Nothing checks a matter of opinion, such as "no obvious pattern".

@@ -4,9 +4,10 @@ import vectors { vec2 }
 import ../geometry { Point, full_turn, mix }
 import ../past/shard { Shard }
 import ../story/timeline { Chapter, Position, eased, passage_at, progress }
-import ../study/report { Letter, Report, Vessel }
+import ../study/report { Letter, Report }
 import ../study/spray { Spray }
 import ./camera { Lens }
+import ./path
 import ./shots { camera_at }
 import ./sketch { Facing, Pose }
 
@@ -19,8 +20,8 @@ pub fn mending_place(letter: Letter) -> Point { vec2(175.0 + 325.0 * F64(Int(let
 
 pub fn stand_at(report: Report, letter: Letter, position: Position) -> Stand {
   (passage, lens) = (passage_at(position), camera_at(report, position).lens())
-  (from, from_scale) = place_and_scale(report.vessel(letter), passage.from, lens)
-  (to, to_scale) = place_and_scale(report.vessel(letter), passage.to, lens)
+  (from, from_scale) = place_and_scale(report, letter, passage.from, lens)
+  (to, to_scale) = place_and_scale(report, letter, passage.to, lens)
   share = eased(passage.share)
   Stand {
     at: from.mix(to, share),
@@ -29,25 +30,30 @@ pub fn stand_at(report: Report, letter: Letter, position: Position) -> Stand {
   }
 }
 
-fn place_and_scale(vessel: Vessel, chapter: Chapter, lens: Lens) -> (Point, F64) {
-  spray = vessel.spray
+fn place_and_scale(report: Report, letter: Letter, chapter: Chapter, lens: Lens) -> (Point, F64) {
+  spray = report.vessel(letter).spray
   match chapter {
-    :jugs => (mending_place(vessel.letter) + vec2(0.0, 70.0), 0.95)
+    :jugs => (mending_place(letter) + vec2(0.0, 70.0), 0.95)
     :sprays | :direction => (lens.on_floor(beyond(spray)), lens.zoom * 0.003)
     :speed | :meeting | :room => {
-      hands = lens.on_floor(spray.start) + carrier_size(spray, lens) * vec2(0.68, -1.3)
+      hands = lens.on_floor(spray.start) + carrier_size(report, spray, lens) * vec2(0.68, -1.3)
       (hands, lens.zoom * 0.001)
     }
-    else => (mending_place(vessel.letter), mending_scale)
+    else => (mending_place(letter), mending_scale)
   }
 }
 
 // Where a jug stands on the plan, while it labels its spray.
 pub fn beyond(spray: Spray) -> Point { spray.point(spray.length + 1.25) }
 
-// A carrier is mirrored if their spray runs to the left, as the camera sees it from the right.
-pub fn carrier_size(spray: Spray, lens: Lens) -> Point {
-  runs_left = spray.heading.x < 0.15
+pub fn arrow_tip(spray: Spray) -> Point { spray.point(spray.length + 0.4) }
+
+// A carrier is mirrored if their arrow is drawn to the left on the plate where they appear. They
+// stay that way as the camera turns.
+pub fn carrier_size(report: Report, spray: Spray, lens: Lens) -> Point {
+  first_lens = camera_at(report, Chapter.speed.arrival()).lens()
+  (tail, tip) = (first_lens.on_floor(spray.start), first_lens.on_floor(arrow_tip(spray)))
+  runs_left = path.tenths(tip.x) < path.tenths(tail.x)
   lens.figure_size() * vec2(if runs_left { -1.0 } else { 1.0 }, 1.0)
 }
 

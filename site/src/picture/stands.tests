@@ -14,7 +14,7 @@ fn check_runners(report: Report) {
     points_left = rightward(report, vessel.spray) < 0.0
     for position in 10_000..=story_length by 100 {
       lens = camera_at(report, position).lens()
-      expect (carrier_size(vessel.spray, lens).x < 0.0) == points_left
+      expect (carrier_size(report, vessel.spray, lens).x < 0.0) == points_left
       jug = stand_at(report, vessel.letter, position)
       expect (jug.at.x < lens.on_floor(vessel.spray.start).x) == points_left
     }

@@ -1,6 +1,6 @@
 import ../geometry { Point }
 import ../picture/camera { Lens }
-import ../picture/stands { carrier_size }
+import ../picture/stands { arrow_tip, carrier_size }
 import ../study/report { Report }
 import ./figure { Figure }
 
@@ -12,7 +12,7 @@ fn arrow(lens: Lens, from: Point, to: Point) -> Text {
 
 pub view Arrows(report: Report, lens: Lens) {
   for vessel in report.vessels {
-    shape = arrow(lens, vessel.spray.start, vessel.spray.point(vessel.spray.length + 0.4))
+    shape = arrow(lens, vessel.spray.start, arrow_tip(vessel.spray))
     <path class="casing" d={shape}/>
     <path class="arrow jug-{vessel.letter.name}" d={shape}/>
   }
@@ -41,7 +41,7 @@ pub view Carriers(report: Report, lens: Lens) {
     <g class="jug-{vessel.letter.name}">
       <Figure
         at={lens.on_floor(vessel.spray.start)}
-        size={carrier_size(vessel.spray, lens)}
+        size={carrier_size(report, vessel.spray, lens)}
         stance={:running}
       />
     </g>
