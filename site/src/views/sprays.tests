@@ -116,3 +116,20 @@ fn jug_middle(tab: BrowserTab, vessel: Vessel) -> Point {
   seen = vessel.shards.first_where(id => tab.count(shard(id + 1)) == 1) else panic("no jug")
   points_of(tab, ".outside [data-shard='{seen + 1}']", attribute: "transform")[2]
 }
+
+test "no jug stands on a scale figure at plates 8 and 9" {
+  tab = open_tab("/?house=42")
+  for position in [8100, 9100] {
+    scroll_to(tab, position)
+    figures = tab.bounding_boxes(css(".model .figure"))
+    expect figures.size == 4
+    for part in tab.bounding_boxes(css(".shard, .handle")) {
+      expect not figures.any(figure => figure.overlaps(part))
+    }
+  }
+
+  expect Letter.all.map(letter => quoted(tab, "direction", letter)[0]) == [236.0, 210.0, 188.0]
+  for words in ["within 1 cm", "8.0 m along the back wall", "4 cm from its face"] {
+    expect tab.texts(css("#chapter-meeting"))[0].replace("\u{a0}", " ").contains(words)
+  }
+}
