@@ -35,6 +35,21 @@ pub fn Span.inset(self, margin: F64) -> Span { Span { from: @from + margin, to: 
 
 pub fn span(from: F64, to: F64) -> Span { Span { from, to } }
 
+// The space between two spans, which is negative if they overlap.
+pub fn Span.gap_to(self, other: Span) -> F64 { max(other.from - @to, @from - other.to) }
+
+// An upright box.
+pub data Bounds { x: Span, y: Span }
+
+pub fn Bounds.around(points: [Point]) -> Bounds {
+  Bounds {
+    x: Span.around(points.map(point => point.x)),
+    y: Span.around(points.map(point => point.y)),
+  }
+}
+
+pub fn Bounds.gap_to(self, other: Bounds) -> F64 { max(@x.gap_to(other.x), @y.gap_to(other.y)) }
+
 pub fn rectangle(x: Span, y: Span) -> List<Point> {
   [vec2(x.from, y.from), vec2(x.to, y.from), vec2(x.to, y.to), vec2(x.from, y.to)]
 }

@@ -1,6 +1,8 @@
+import ../geometry { Bounds }
 import ../helpers { numbers_in }
 import ../story/timeline { story_length }
 import ../study/report { excavate }
+import ./card { bystanders }
 
 // How far to the right an arrow goes, as it's drawn at plate 10.
 fn rightward(report: Report, spray: Spray) -> F64 {
@@ -30,4 +32,44 @@ test "a runner whose arrow is drawn exactly down faces right" {
   report = excavate(14_400)
   expect report.vessels.any(vessel => rightward(report, vessel.spray) == 0.0)
   check_runners(report)
+}
+
+fn jug_bounds(report: Report, letter: Letter, position: Position) -> Bounds {
+  stand = stand_at(report, letter, position)
+  shards = report.vessel(letter).shards.map(id => report.entries[id].shard)
+  clay = shards.flat_map(shard => shard.outline.map(spot => stand.facing.place(spot)))
+  handle = shards.flat_map(shard => stand.facing.project(shard.handle))
+  sketch = clay + handle.map(point => point - 8.5) + handle.map(point => point + 8.5)
+  Bounds.around(sketch.map(point => stand.at + point * stand.scale))
+}
+
+fn check_jugs_by_sprays(report: Report, position: Position) {
+  lens = camera_at(report, position).lens()
+  jugs = Letter.all.map(letter => jug_bounds(report, letter, position))
+  figures = bystanders(report.house).map(
+    feet => Bounds.around(
+      [vec2(-0.27, -1.7), vec2(0.27, 0.01)].map(
+        corner => lens.project(feet) + corner * lens.figure_size()
+      )
+    )
+  )
+
+  ends = report.vessels.map(vessel => lens.on_floor(vessel.spray.point(vessel.spray.length)))
+  for i, jug in jugs {
+    expect (figures + jugs[..i]).all(other => jug.gap_to(other) > 0.0)
+    expect 0.0 < jug.x.from and jug.x.to < 1000.0 and 0.0 < jug.y.from and jug.y.to < 900.0
+
+    // It's close to the end of its own spray, and half as far again from any other's.
+    distances = ends.map(end => (stand_at(report, Letter.all[i], position).at - end).length())
+    expect distances[i] < 1.3 * lens.zoom
+    expect distances.count(distance => distance < 1.5 * distances[i]) == 1
+  }
+}
+
+test "at plates 8 and 9, each jug is on the stage, by its own spray, and clear of figures and jugs" (
+  seed: u32,
+) {
+  set_time_limit(5m)
+  report = excavate(seed)
+  for position in [8000, 8375, 9000, 9375] { check_jugs_by_sprays(report, position) }
 }
