@@ -67,6 +67,11 @@ one gets past that check, by claims that have their own copies of the limits.
 A spray is also drawn again until it's long and points back at that wall. It's only tested that these
 retries end, that the room has no door, and that the tray puts such neighbors side by side.
 
+**At plates 8 and 9, no jug overlaps a scale figure or another jug.** Each is wholly on the stage, in
+line with its own spray and just past the far end. It's the two figures by the entrance that give
+way: they stand as near to it as leaves 25 cm to every jug, on its right if they can, and are there
+on every plate. This is only tested.
+
 **A runner faces the way that their arrow points at plate 10,** to the left or the right of the
 screen, and holds the jug on that side. If the arrow is drawn exactly down, they face right. They
 keep that side to the end, so that nobody flips during a scroll. The camera turns, though, so at

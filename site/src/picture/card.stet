@@ -171,10 +171,3 @@ fn hearth(center: Point) -> List<Face> {
   block(rim.map(spoke => center + spoke * 0.6), span(0.0, 0.15), :cut)
     + [level([rim.map(spoke => center + spoke * 0.42)], 0.15, :shadow)]
 }
-
-// The scale figures stand where no wall hides them and no shard fell.
-pub fn bystanders(house: House) -> List<Point3> {
-  outside = vec2(house.entrance.to + 0.6, house.hall.y.to + 1.1)
-  raised([outside, outside + vec2(0.7, 0.1), vec2(house.hall.x.to - house.hearth.x, 0.9)], 0.0)
-    + raised([vec2(house.hall.x.to + 1.2, -3.6)], wall_height)
-}

@@ -1,9 +1,10 @@
 // Where each shard is, at any position in the story.
 import vectors { vec2 }
-import ../geometry { direction, full_turn, wrapped }
+import ../geometry { Point3, direction, full_turn, wrapped }
 import ../story/reader { Reader }
 import ../story/timeline { Chapter, Position, eased, flight, passage_at }
 import ../study/report { Entry, Letter, Report }
+import ./bystanders { bystanders }
 import ./camera { Lens }
 import ./charts { Charts }
 import ./sketch { Pose }
@@ -18,6 +19,7 @@ pub data Layout {
   scatter: List<Pose>,
   tray: Tray,
   waiting: List<Pose>,
+  figures: List<Point3>,
 }
 
 pub fn Layout.of(report: Report) -> Layout {
@@ -28,6 +30,7 @@ pub fn Layout.of(report: Report) -> Layout {
     scatter: charts.scatter(report.entries),
     tray: Tray.of(report.entries),
     waiting: report.entries.map(entry => waiting(report, entry)),
+    figures: bystanders(report),
   }
 }
 

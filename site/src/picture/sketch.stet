@@ -3,7 +3,7 @@
 import math { pi }
 import vectors { vec2 }
 import ../geometry { Point, Point3, direction, full_turn, wrapped }
-import ../past/jug { Ring, Spot }
+import ../past/jug { Ring, Spot, handle_width }
 import ../past/shard { Shard }
 
 // The jug is turned on its axis by `spin`, and seen from `tilt` above.
@@ -83,4 +83,15 @@ pub fn Pose.transform(self, shard: Shard) -> Text {
   origin = (@at - @facing.place(shard.middle).rotate(across)).map(value => value.round_to(2))
   (cosine, sine) = (across.x.round_to(4), across.y.round_to(4))
   "matrix({cosine} {sine} {0.0 - sine} {cosine} {origin.x} {origin.y})"
+}
+
+// Points of the stage that reach as far each way as the shard's drawing does, handle and all.
+pub fn Pose.extremes(self, shard: Shard) -> List<Point> {
+  (middle, turn) = (@facing.place(shard.middle), direction(@roll) * @scale)
+  clay = Surface.all.flat_map(surface => @facing.visible(shard.outline, surface).flatten())
+  handle = @facing.project(shard.handle).map(point => @at + (point - middle).rotate(turn))
+  radius = @scale * handle_width / 2.0
+  clay.map(point => @at + (point - middle).rotate(turn))
+    + handle.map(point => point - radius)
+    + handle.map(point => point + radius)
 }

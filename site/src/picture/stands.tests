@@ -1,8 +1,9 @@
-import ../geometry { Bounds }
+import ../geometry { Bounds, span }
 import ../helpers { numbers_in }
 import ../story/timeline { story_length }
 import ../study/report { excavate }
-import ./card { bystanders }
+import ./bystanders { bystanders }
+import ./card { board }
 
 // How far to the right an arrow goes, as it's drawn at plate 10.
 fn rightward(report: Report, spray: Spray) -> F64 {
@@ -46,7 +47,7 @@ fn jug_bounds(report: Report, letter: Letter, position: Position) -> Bounds {
 fn check_jugs_by_sprays(report: Report, position: Position) {
   lens = camera_at(report, position).lens()
   jugs = Letter.all.map(letter => jug_bounds(report, letter, position))
-  figures = bystanders(report.house).map(
+  figures = bystanders(report).map(
     feet => Bounds.around(
       [vec2(-0.27, -1.7), vec2(0.27, 0.01)].map(
         corner => lens.project(feet) + corner * lens.figure_size()
@@ -72,4 +73,13 @@ test "at plates 8 and 9, each jug is on the stage, by its own spray, and clear o
   set_time_limit(5m)
   report = excavate(seed)
   for position in [8000, 8375, 9000, 9375] { check_jugs_by_sprays(report, position) }
+}
+
+test "two figures stay beside the entrance, out of its way and on the board" (seed: u32) {
+  set_time_limit(120s)
+  report = excavate(seed)
+  for feet in bystanders(report)[..2] {
+    expect 0.5 < report.house.entrance.gap_to(span(feet.x, feet.x)) < 4.0
+    expect board(report.house).x.inset(0.3).has(feet.x)
+  }
 }

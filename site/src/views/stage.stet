@@ -87,7 +87,7 @@ view Site() {
       transform="translate(0 {-2200.0 * @lift * @lift})"
       opacity={1.0 - eased(@lift, start: 0.55, end: 0.8)}
     >
-      <Model house={reading.dug.house} lens={reading.lens}/>
+      <Model house={reading.dug.house} figures={reading.layout.figures} lens={reading.lens}/>
     </g>
   }
 }
