@@ -1,0 +1,76 @@
+// These measure the picture's lettering on the screen.
+import test_tabs { BoundingBox, BrowserTab, css, open_tab, wait }
+import vectors { vec2 }
+import ../geometry { Bounds, span }
+import ../helpers { numbers_in, scroll_to, shard }
+
+with test_tabs
+
+fn open_plate(house: Int, window: (Int, Int), plate: Int) -> BrowserTab {
+  tab = open_tab("/?house={house}")
+  tab.resize(window.0, window.1)
+  wait(100ms)
+  scroll_to(tab, 1000 * plate + 100)
+  tab
+}
+
+// A line of 10 pixel type is 11 pixels tall, or more in some fonts.
+fn is_legible(box: BoundingBox) -> Bool { box.height.round_to(1) >= 11.0 }
+
+fn bounds_of(box: BoundingBox) -> Bounds {
+  Bounds { x: span(box.x, box.x + box.width), y: span(box.y, box.y + box.height) }
+}
+
+// The browser's own box is loose around a shard that has been turned, so this follows the outline.
+fn shard_bounds(tab: BrowserTab) -> List<Bounds> {
+  stage = tab.bounding_box(css("#stage"))
+  List.filled_by(tab.count(css(".pin")), id => {
+    [cosine, sine, _, _, x, y] = numbers_in(tab.attribute(shard(id + 1), "transform") else "")
+      else panic("a shard is placed by a matrix")
+    sketch = numbers_in(tab.attribute(shard(id + 1, part: ".clay"), "d") else "")
+    Bounds.around(List.filled_by(sketch.size / 2, i => {
+      drawn = vec2(x, y) + vec2(sketch[2 * i], sketch[2 * i + 1]).rotate(vec2(cosine, sine))
+      vec2(stage.x, stage.y) + drawn * stage.width / 1000.0
+    }))
+  })
+}
+
+fn lengths_touching_shards(tab: BrowserTab) -> List<Text> {
+  (shards, texts) = (shard_bounds(tab), tab.texts(css(".length")))
+  var touching = List<Text>()
+  for i, box in tab.bounding_boxes(css(".length")) {
+    if shards.any(piece => piece.gap_to(bounds_of(box)) <= 0.0) { touching.push(texts[i]) }
+  }
+
+  touching
+}
+
+test "on a phone, the tray has every shard, and lengths that can be read in each row" {
+  set_time_limit(120s)
+  tab = open_plate(777, (390, 800), 4)
+  lengths = tab.bounding_boxes(css(".length"))
+  expect tab.count(css(".outside .shard")) == 88
+  expect lengths.all(is_legible) and lengths_touching_shards(tab) == []
+  expect Set.of(lengths.map(box => box.y.round().to_int_clamped())).size == 6
+  expect tab.count(css(".pair .length")) == 18
+
+  tab.resize(1280, 800)
+  wait(100ms)
+  expect tab.texts(css(".length")).size == 70 and tab.texts(css(".pair .length")).size == 18
+}
+
+test "in a large window, no length touches a shard" {
+  set_time_limit(120s)
+  tab = open_plate(42, (1280, 800), 4)
+  expect tab.texts(css(".length")).has("80.9")
+  expect lengths_touching_shards(tab) == []
+}
+
+test "on a phone on its side, the axes, the jugs' names and the shelf's numbers can be read" {
+  tab = open_plate(42, (800, 390), 3)
+  expect tab.bounding_boxes(css("#thickness-axis text, #curve-axis text")).all(is_legible)
+  scroll_to(tab, 6100)
+  for words in ["Jug A", "No. 68"] {
+    expect is_legible(tab.bounding_box(css("#stage text", text: words)))
+  }
+}
