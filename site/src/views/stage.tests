@@ -74,3 +74,26 @@ test "on a phone on its side, the axes, the jugs' names and the shelf's numbers 
     expect is_legible(tab.bounding_box(css("#stage text", text: words)))
   }
 }
+
+test "on every plate, all lettering can be read, and none is cut off or overlaps another" {
+  set_time_limit(5m)
+  tab = open_plate(each(1, 6499), each((390, 800), (800, 390), (1280, 800)), 0)
+  stage = bounds_of(tab.bounding_box(css(".stage")))
+  var lettered = List<Int>()
+  for plate in 0..=12 {
+    scroll_to(tab, 1000 * plate + 100)
+    if tab.count(css("#stage text")) == 0 { continue }
+    lettered.push(plate)
+    boxes = tab.bounding_boxes(css("#stage text"))
+    for i, box in boxes {
+      expect not boxes[..i].any(other => other.overlaps(box))
+      expect is_legible(box)
+      Bounds { x, y } = bounds_of(box)
+      expect [x.from, x.to].all(at => stage.x.has(at)) and [y.from, y.to].all(at => stage.y.has(at))
+    }
+
+    if plate == 4 { expect lengths_touching_shards(tab) == [] }
+  }
+
+  expect lettered == [2, 3, 4, 5, 6, 7, 8, 9]
+}
