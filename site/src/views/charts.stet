@@ -24,7 +24,7 @@ pub view CurveAxis(chart: Charts, entries: List<Entry>) {
     for i, value in scale.ticks() key i {
       y = scale.place(value)
       <line class="grid" x1={across.from} x2={across.to} y1={y} y2={y}/>
-      <text class="tick" x={across.from - 14.0} y={y} dy="0.3em" text-anchor="end">
+      <text class="tick" x={across.from} y={y} dx="-0.85em" dy="0.3em" text-anchor="end">
         {value.to_fixed(0)}
       </text>
     }

@@ -12,7 +12,7 @@
 
 /* This keeps the shape of the viewBox, so that a pointer's position is easy to convert. */
 .frame { position: relative; width: min(100cqw, 100cqh / 0.9); }
-svg { display: block; width: 100%; overflow: visible; font: 17px var(--font-sans); }
+svg { display: block; width: 100%; overflow: visible; font: max(17px, var(--least-font)) var(--font-sans); }
 
 stop { stop-color: var(--table); }
 .name { fill: currentColor; font-weight: 700; text-anchor: middle; }

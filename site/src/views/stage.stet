@@ -1,6 +1,8 @@
+import page
 import vectors { vec2 }
 import ../geometry { Point }
 import ../picture/camera { stage_height, stage_width }
+import ../picture/lettering { FontSize, legible_size, smallest_font }
 import ../picture/stands { stand_at }
 import ../reading
 import ../story/timeline { Chapter, eased, is_trial_open, presence, progress }
@@ -32,13 +34,23 @@ pub view Stage() {
 fn on_stage(event: PointerEvent) -> Point { vec2(event.x, event.y) * stage_width / event.width }
 
 view Picture() {
+  var least_font: FontSize = smallest_font
+
   // The pins stand over the shards, until those have left the floor.
   live is_pinned = reading.position < Chapter.thickness.arrival()
   live traced = progress(reading.position, :meeting)
 
+  task follow_width {
+    await page.watch_rect("#stage", found => {
+      stage = found else return
+      @least_font = legible_size(stage.width.floor().to_int_clamped())
+    })
+  }
+
   <svg
     id="stage"
     viewBox="0 0 {stage_width} {stage_height}"
+    style.--least-font="{@least_font}px"
     role="img"
     aria-label="A roofless house in white card, and the shards from its floor, as the captions describe them"
   >
