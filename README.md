@@ -111,6 +111,16 @@ Resizing the window keeps the position, and so the try. Reloading forgets the tr
 is shown, and nothing glides: a shard is at its new place at once, whatever moved it. One that's
 being dragged still follows the pointer. This is only tested, after pairs of moves of each kind.
 
+**The picture's lettering is at least 10 pixels,** wherever the picture is 371 pixels wide or more.
+In a narrower one, it shrinks with the rest. While a plate stands still, no lettering is cut off or
+overlaps any other, and none of plate 4's lengths touches a shard. Where those lengths can't all fit,
+fewer are shown, and the pairs keep theirs first. The shards lie the same way in every window.
+- Proved: the size that's chosen for such a width makes 10 pixels. Given the lengths' places and
+  widths, no two that are shown in a row overlap. One is only left out for a neighbor that's shown,
+  and a pair's only for another pair's.
+- Only tested: those places and widths, that each row has a length, and that all are shown at 1280 by
+  800. Page tests measure the lettering on every plate at 390 by 800, 800 by 390 and 1280 by 800.
+
 ## The code
 
 It's all in site/src. Only reading.stet, app.stet and views/ have vars or views.

@@ -2,17 +2,22 @@
 // come side by side, and are turned to face each other.
 import math { pi }
 import vectors { vec2 }
-import ../geometry { Point, Span, angle_of, mix, span, wrapped }
+import ../geometry { Bounds, Point, Span, angle_of, span, wrapped }
 import ../past/jug { Spot }
 import ../study/measure
 import ../study/refit { Edge, fits }
 import ../study/report { Entry }
+import ./lettering { FontSize, Label, largest_font, thinned }
 import ./sketch { Pose }
 
 const scale = 0.47
 const spacing = 15.0
 const across = span(40.0, 960.0)
-const down = span(56.0, 650.0)
+const down = span(48.0, 642.0)
+
+// The shards stay put when the window is resized, so each row has room for the largest labels.
+const label_margin = 3.0
+const label_room = label_margin + 1.25 * F64(largest_font)
 
 // One shard or a matching pair. `lines` are their longest breaks as they're drawn.
 pub data Exhibit { ids: List<Int>, length: Int, label_at: Point, lines: List<List<Point>> }
@@ -31,21 +36,45 @@ pub fn Tray.of(entries: [Entry]) -> Tray {
     }
   }
 
-  extents = groups.map(group => Span.around(group.flat_map(id => drawn_xs(entries[id], poses[id]))))
+  extents =
+    groups.map(group => Bounds.around(group.flat_map(id => poses[id].extremes(entries[id].shard))))
+  (feet, shrink) = in_rows(extents)
   var exhibits = List<Exhibit>()
-  for i, center in in_rows(extents.map(extent => extent.length() + spacing)) {
-    ids = groups[i]
-    for id in ids { poses[id].at += center - vec2(extents[i].at(0.5), 0.0) }
+  for i, ids in groups {
+    foot = vec2(extents[i].x.at(0.5), extents[i].y.to)
+    for id in ids {
+      poses[id].at = feet[i] + (poses[id].at - foot) * shrink
+      poses[id].scale *= shrink
+    }
+
     lines = ids.map(id => longest[id].line.map(spot => poses[id].place(entries[id].shard, spot)))
     exhibits.push(Exhibit {
       ids,
       length: longest[ids[0]].edge.length,
-      label_at: center + vec2(0.0, mix(62.0, 40.0, down.share_of(center.y))),
+      label_at: feet[i] + vec2(0.0, label_margin),
       lines,
     })
   }
 
   Tray { poses, exhibits }
+}
+
+pub fn Exhibit.is_pair(self) -> Bool { @ids.size == 2 }
+
+pub fn Exhibit.label(self) -> Text { (F64(@length) / 10.0).to_fixed(1) }
+
+// A label is set to this width, whatever the reader's font. Its point is half as wide as a digit.
+pub fn Exhibit.label_width(self, font: FontSize) -> F64 {
+  (F64(@label().size) - 0.5) * 0.56 * F64(font)
+}
+
+// Which exhibits have room for their length, with a space on each side.
+pub fn Tray.labeled(self, font: FontSize) -> List<Bool> {
+  thinned(@exhibits.map(exhibit => Label {
+    at: exhibit.label_at,
+    width: exhibit.label_width(font) + 0.4 * F64(font),
+    is_preferred: exhibit.is_pair(),
+  }))
 }
 
 fn longest_break(entry: Entry) -> Longest {
@@ -85,27 +114,34 @@ fn presenting(entry: Entry, line: [Spot], side: F64) -> Pose {
   Pose { ..pose, at: vec2(-3.0 * side, 0.0) - middle }
 }
 
-fn drawn_xs(entry: Entry, pose: Pose) -> List<F64> {
-  entry.shard.outline.map(spot => pose.place(entry.shard, spot).x)
-}
-
-// The centers of things of these widths, when they're set in even rows like lines of type.
-fn in_rows(widths: [F64]) -> List<Point> {
-  total = widths.sum()
+// Sets things in even rows like lines of type, with room under each row for its labels. Gives the
+// middle of each one's foot, and the scale at which they all fit.
+fn in_rows(extents: [Bounds]) -> (List<Point>, F64) {
+  total = extents.sum(width_of)
   count = (total / (across.length() - 50.0)).ceil()
-  var rows = Map<Int, List<F64>>(), passed = 0.0
-  for width in widths {
-    rows.get_or_insert(((passed + width / 2.0) / total * count).to_int_clamped(), []).push(width)
-    passed += width
+  var rows = Map<Int, List<Bounds>>(), passed = 0.0
+  for extent in extents {
+    number = ((passed + width_of(extent) / 2.0) / total * count).to_int_clamped()
+    rows.get_or_insert(number, []).push(extent)
+    passed += width_of(extent)
   }
 
-  var centers = List<Point>()
-  for number, row in rows {
-    for i, width in row {
-      share = (row[..i].sum() + width / 2.0) / row.sum()
-      centers.push(vec2(across.at(share), down.at((F64(number) + 0.45) / count)))
+  (room, wanted) = (down.length() - count * label_room, rows.values().sum(row => height_of(row)))
+  shrink = min(room / wanted, 1.0)
+  var feet = List<Point>(), y = down.from
+  for _, row in rows {
+    y += height_of(row) * room / wanted
+    for i, extent in row {
+      share = (row[..i].sum(width_of) + width_of(extent) / 2.0) / row.sum(width_of)
+      feet.push(vec2(across.at(share), y))
     }
+
+    y += label_room
   }
 
-  centers
+  (feet, shrink)
 }
+
+fn width_of(extent: Bounds) -> F64 { extent.x.length() + spacing }
+
+fn height_of(row: [Bounds]) -> F64 { Span.around(row.map(extent => extent.y.length())).to }

@@ -5,5 +5,5 @@ text { fill: var(--chalk); }
 ellipse { fill: #fff; fill-opacity: 0.04; stroke: var(--faint); stroke-dasharray: 3 6; }
 
 path { fill: none; stroke: #fff; stroke-width: 1.8; stroke-linejoin: round; pointer-events: none; }
-.length { fill: var(--faint); font-size: 13px; }
+.length { fill: var(--faint); }
 .pair .length { fill: #fff; font-weight: 700; }

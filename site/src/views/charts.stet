@@ -1,4 +1,5 @@
 import ../picture/charts { Charts }
+import ../picture/lettering { FontSize }
 import ../picture/path
 import ../picture/tray { Tray }
 import ../study/report { Entry, Letter }
@@ -36,14 +37,27 @@ pub view CurveAxis(chart: Charts, entries: List<Entry>) {
   </g>
 }
 
-pub view TrayMarks(shown: Tray) {
+pub view TrayMarks(shown: Tray, font: FontSize) {
+  live labeled = shown.labeled(font)
+
   <text x="48" y="36">"Longest break, mm"</text>
   for i, exhibit in shown.exhibits key i {
-    <g class.pair={exhibit.ids.size == 2}>
+    <g class.pair={exhibit.is_pair()}>
       <path d={exhibit.lines.map(line => path.line(line)).join("")}/>
-      <text class="length" x={exhibit.label_at.x} y={exhibit.label_at.y} text-anchor="middle">
-        {(F64(exhibit.length) / 10.0).to_fixed(1)}
-      </text>
+      if @labeled[i] {
+        <text
+          class="length"
+          x={exhibit.label_at.x}
+          y={exhibit.label_at.y}
+          dy="0.95em"
+          font-size={font}
+          textLength={exhibit.label_width(font)}
+          lengthAdjust="spacingAndGlyphs"
+          text-anchor="middle"
+        >
+          {exhibit.label()}
+        </text>
+      }
     </g>
   }
 }

@@ -83,7 +83,9 @@ view Picture() {
       <Pins report={reading.dug} lens={reading.lens} reader={reading.reader}/>
     }
     <During first={:trial} last={:trial}><InHand/></During>
-    <During first={:edge} last={:edge}><TrayMarks shown={reading.layout.tray}/></During>
+    <During first={:edge} last={:edge}>
+      <TrayMarks shown={reading.layout.tray} font={@least_font}/>
+    </During>
   </svg>
 }
 
