@@ -2,7 +2,7 @@
 import test_tabs { BoundingBox, BrowserTab, css, open_tab, wait }
 import vectors { vec2 }
 import ../geometry { Bounds, span }
-import ../helpers { numbers_in, scroll_to, shard }
+import ../helpers { numbers_in, scroll_to }
 
 with test_tabs
 
@@ -24,10 +24,11 @@ fn bounds_of(box: BoundingBox) -> Bounds {
 // The browser's own box is loose around a shard that has been turned, so this follows the outline.
 fn shard_bounds(tab: BrowserTab) -> List<Bounds> {
   stage = tab.bounding_box(css("#stage"))
-  List.filled_by(tab.count(css(".pin")), id => {
-    [cosine, sine, _, _, x, y] = numbers_in(tab.attribute(shard(id + 1), "transform") else "")
+  List.filled_by(tab.count(css(".outside .shard")), turn => {
+    shard = ".outside > :nth-child({turn + 1})"
+    [cosine, sine, _, _, x, y] = numbers_in(tab.attribute(css(shard), "transform") else "")
       else panic("a shard is placed by a matrix")
-    sketch = numbers_in(tab.attribute(shard(id + 1, part: ".clay"), "d") else "")
+    sketch = numbers_in(tab.attribute(css("{shard} .clay"), "d") else "")
     Bounds.around(List.filled_by(sketch.size / 2, i => {
       drawn = vec2(x, y) + vec2(sketch[2 * i], sketch[2 * i + 1]).rotate(vec2(cosine, sine))
       vec2(stage.x, stage.y) + drawn * stage.width / 1000.0
@@ -35,10 +36,14 @@ fn shard_bounds(tab: BrowserTab) -> List<Bounds> {
   })
 }
 
-fn lengths_touching_shards(tab: BrowserTab) -> List<Text> {
-  (shards, texts) = (shard_bounds(tab), tab.texts(css(".length")))
+// The lettering that's painted before the shards are.
+const under_shards = "#stage > :has(~ .outside) text"
+
+fn touching_shards(tab: BrowserTab, selector: Str) -> List<Text> {
+  if tab.count(css(selector)) == 0 { return [] }
+  (shards, texts) = (shard_bounds(tab), tab.texts(css(selector)))
   var touching = List<Text>()
-  for i, box in tab.bounding_boxes(css(".length")) {
+  for i, box in tab.bounding_boxes(css(selector)) {
     if shards.any(piece => piece.gap_to(bounds_of(box)) <= 0.0) { touching.push(texts[i]) }
   }
 
@@ -50,7 +55,7 @@ test "on a phone, the tray has every shard, and lengths that can be read in each
   tab = open_plate(777, (390, 800), 4)
   lengths = tab.bounding_boxes(css(".length"))
   expect tab.count(css(".outside .shard")) == 88
-  expect lengths.all(is_legible) and lengths_touching_shards(tab) == []
+  expect lengths.all(is_legible) and touching_shards(tab, ".length") == []
   expect Set.of(lengths.map(box => box.y.round().to_int_clamped())).size == 6
   expect tab.count(css(".pair .length")) == 18
 
@@ -63,7 +68,7 @@ test "in a large window, no length touches a shard" {
   set_time_limit(120s)
   tab = open_plate(42, (1280, 800), 4)
   expect tab.texts(css(".length")).has("80.9")
-  expect lengths_touching_shards(tab) == []
+  expect touching_shards(tab, ".length") == []
 }
 
 test "on a phone on its side, the axes, the jugs' names and the shelf's numbers can be read" {
@@ -73,6 +78,11 @@ test "on a phone on its side, the axes, the jugs' names and the shelf's numbers 
   for words in ["Jug A", "No. 68"] {
     expect is_legible(tab.bounding_box(css("#stage text", text: words)))
   }
+}
+
+test "a large shard hides neither its own number nor a jug's name" {
+  set_time_limit(120s)
+  expect touching_shards(open_plate(each(200, 929), (800, 390), 6), under_shards) == []
 }
 
 test "on every plate, all lettering can be read, and none is cut off or overlaps another" {
@@ -92,7 +102,7 @@ test "on every plate, all lettering can be read, and none is cut off or overlaps
       expect [x.from, x.to].all(at => stage.x.has(at)) and [y.from, y.to].all(at => stage.y.has(at))
     }
 
-    if plate == 4 { expect lengths_touching_shards(tab) == [] }
+    if plate == 4 { expect touching_shards(tab, ".length") == [] }
   }
 
   expect lettered == [2, 3, 4, 5, 6, 7, 8, 9]
