@@ -85,9 +85,10 @@ test "a large shard hides neither its own number nor a jug's name" {
   expect touching_shards(open_plate(each(200, 929), (800, 390), 6), under_shards) == []
 }
 
+// House 929 has a very large doubtful shard, and 6499 has a crowded axis.
 test "on every plate, all lettering can be read, and none is cut off or overlaps another" {
   set_time_limit(5m)
-  tab = open_plate(each(1, 6499), each((390, 800), (800, 390), (1280, 800)), 0)
+  tab = open_plate(each(1, 929, 6499), each((390, 800), (800, 390), (1280, 800)), 0)
   stage = bounds_of(tab.bounding_box(css(".stage")))
   var lettered = List<Int>()
   for plate in 0..=12 {
@@ -102,6 +103,7 @@ test "on every plate, all lettering can be read, and none is cut off or overlaps
       expect [x.from, x.to].all(at => stage.x.has(at)) and [y.from, y.to].all(at => stage.y.has(at))
     }
 
+    expect touching_shards(tab, under_shards) == []
     if plate == 4 { expect touching_shards(tab, ".length") == [] }
   }
 
