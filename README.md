@@ -114,7 +114,8 @@ being dragged still follows the pointer. This is only tested, after pairs of mov
 **The picture's lettering is at least 10 pixels,** wherever the picture is 371 pixels wide or more.
 In a narrower one, it shrinks with the rest. While a plate stands still, no lettering is cut off or
 overlaps any other, and none of plate 4's lengths touches a shard. Where those lengths can't all fit,
-fewer are shown, and the pairs keep theirs first. The shards lie the same way in every window.
+fewer are shown, and the pairs keep theirs first. The shards lie the same way in every window. If a
+large one reaches a jug's name or a number on the shelf, the lettering is painted over it.
 - Proved: the size that's chosen for such a width makes 10 pixels. Given the lengths' places and
   widths, no two that are shown in a row overlap. One is only left out for a neighbor that's shown,
   and a pair's only for another pair's.

@@ -15,7 +15,8 @@
 svg { display: block; width: 100%; overflow: visible; font: max(17px, var(--least-font)) var(--font-sans); }
 
 stop { stop-color: var(--table); }
-.name { fill: currentColor; font-weight: 700; text-anchor: middle; }
+.outlined { stroke: var(--table); stroke-linejoin: round; paint-order: stroke; pointer-events: none; }
+.name { stroke-width: 0.25em; fill: currentColor; font-weight: 700; text-anchor: middle; }
 
 @media (max-aspect-ratio: 1/1) {
   .stage { inset: var(--bar) 0 auto; height: calc(var(--stage-bottom) - var(--bar)); }

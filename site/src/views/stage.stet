@@ -56,14 +56,8 @@ view Picture() {
   >
     <Site/>
     <Dusk/>
-    <During first={:thickness} last={:curve}><ThicknessAxis chart={reading.layout.charts}/></During>
     <During first={:curve} last={:curve}>
       <CurveAxis chart={reading.layout.charts} entries={reading.dug.entries}/>
-    </During>
-    <During first={:joins} last={:jugs}><JugNames/></During>
-    <During first={:trial} last={:trial}><Shelf/></During>
-    <During first={:sprays} last={:direction}>
-      <Compass report={reading.dug} lens={reading.lens}/>
     </During>
     if not @is_pinned {
       <Pins report={reading.dug} lens={reading.lens} reader={reading.reader}/>
@@ -83,6 +77,18 @@ view Picture() {
       <Pins report={reading.dug} lens={reading.lens} reader={reading.reader}/>
     }
     <During first={:trial} last={:trial}><InHand/></During>
+
+    // This lettering comes last, so that no shard can hide it.
+    <g class="outlined">
+      <During first={:thickness} last={:curve}>
+        <ThicknessAxis chart={reading.layout.charts}/>
+      </During>
+      <During first={:joins} last={:jugs}><JugNames/></During>
+      <During first={:trial} last={:trial}><Shelf/></During>
+    </g>
+    <During first={:sprays} last={:direction}>
+      <Compass report={reading.dug} lens={reading.lens}/>
+    </During>
     <During first={:edge} last={:edge}>
       <TrayMarks shown={reading.layout.tray} font={@least_font}/>
     </During>

@@ -1,5 +1,5 @@
 .slot circle { fill: none; stroke: var(--faint); stroke-opacity: 0.5; stroke-dasharray: 3 6; }
-.slot text { fill: var(--faint); text-anchor: middle; }
+.slot text { stroke-width: 0.25em; fill: var(--faint); text-anchor: middle; }
 .in-hand circle { stroke: var(--clay); stroke-opacity: 1; }
 .in-hand text { fill: var(--clay); }
 
