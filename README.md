@@ -22,8 +22,8 @@ of the captions, or about what the views draw. A position counts steps of scroll
 chapter.
 
 **The shards really are broken from those jugs.** This is tested. The pieces cover each jug once,
-each break lies along just one other, and shards that are joined did touch. Its edges decide a
-shard's jug and its neighbors, but it's drawn from the shape that it was cut with.
+each break lies along just one other, and shards that are joined did touch. A shard's edges decide
+its jug and its neighbors, but it's drawn from the shape that it was cut with.
 
 **Each shard fits in exactly one place.** Shards have no labels, and are matched by their edges. A
 *join* is a pair of shards, however many breaks they share, so house 13013 has 438 edges and 218 joins.
@@ -119,8 +119,9 @@ large one reaches a jug's name or a number on the shelf, the lettering is painte
 - Proved: the size that's chosen for such a width makes 10 pixels. Given the lengths' places and
   widths, no two that are shown in a row overlap. One is only left out for a neighbor that's shown,
   and a pair's only for another pair's.
-- Only tested: those places and widths, that each row has a length, and that all are shown at 1280 by
-  800. Page tests measure the lettering on every plate at 390 by 800, 800 by 390 and 1280 by 800.
+- Only tested: those places and widths, what counts as an overlap, that each row has a length, and
+  that 1280 by 800 shows them all. Page tests measure the lettering of three houses on every plate, at
+  390 by 800, 800 by 390 and 1280 by 800.
 
 ## The code
 

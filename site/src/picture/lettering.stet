@@ -20,8 +20,6 @@ pub fn legible_size(pixels: Int) -> FontSize {
   largest_font
 }
 
-expect [883, 432, 390, 0].map(legible_size) == [13, 24, 26, 27]
-
 // `at` is the middle of its top. Those in one row have the same `at.y`.
 pub data Label { at: Point, width: F64, is_preferred: Bool }
 

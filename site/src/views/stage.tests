@@ -1,5 +1,5 @@
 // These measure the picture's lettering on the screen.
-import test_tabs { BoundingBox, BrowserTab, css, open_tab, wait }
+import test_tabs { BoundingBox, BrowserTab, css, open_blank_tab, wait }
 import vectors { vec2 }
 import ../geometry { Bounds, span }
 import ../helpers { numbers_in, scroll_to }
@@ -7,9 +7,9 @@ import ../helpers { numbers_in, scroll_to }
 with test_tabs
 
 fn open_plate(house: Int, window: (Int, Int), plate: Int) -> BrowserTab {
-  tab = open_tab("/?house={house}")
+  tab = open_blank_tab()
   tab.resize(window.0, window.1)
-  wait(100ms)
+  tab.visit("/?house={house}")
   scroll_to(tab, 1000 * plate + 100)
   tab
 }
