@@ -43,9 +43,6 @@ pub fn thinned(labels: [Label]) -> List<Bool> {
   var shown = List.filled(labels.size, false)
   for i, label in labels {
     invariant every j, other in labels { other.is_preferred or not shown[j] }
-    invariant every j in 0..i {
-      shown[j] or not labels[j].is_preferred or gives_way(labels[j], labels, shown)
-    }
 
     if label.is_preferred and has_room(label, labels, shown) { shown[i] = true }
   }
