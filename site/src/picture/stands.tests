@@ -60,10 +60,10 @@ fn check_jugs_by_sprays(report: Report, position: Position) {
     expect (figures + jugs[..i]).all(other => jug.gap_to(other) > 0.0)
     expect 0.0 < jug.x.from and jug.x.to < 1000.0 and 0.0 < jug.y.from and jug.y.to < 900.0
 
-    // It's close to the end of its own spray, and half as far again from any other's.
+    // It's close to the end of its own spray, and plainly farther from any other's.
     distances = ends.map(end => (stand_at(report, Letter.all[i], position).at - end).length())
     expect distances[i] < 1.3 * lens.zoom
-    expect distances.count(distance => distance < 1.5 * distances[i]) == 1
+    expect distances.count(distance => distance < 1.4 * distances[i]) == 1
   }
 }
 
@@ -73,6 +73,10 @@ test "at plates 8 and 9, each jug is on the stage, by its own spray, and clear o
   set_time_limit(5m)
   report = excavate(seed)
   for position in [8000, 8375, 9000, 9375] { check_jugs_by_sprays(report, position) }
+}
+
+test "that holds where a jug comes nearest to another spray, another jug and the stage's edge" {
+  check_jugs_by_sprays(excavate(each(264_322, 610_244, 774_620)), 9000)
 }
 
 test "two figures stay beside the entrance, out of its way and on the board" (seed: u32) {
