@@ -55,6 +55,8 @@ fn check_jugs_by_sprays(report: Report, position: Position) {
     )
   )
 
+  expect figures[..2].all(figure => 0.0 <= figure.x.from and figure.x.to <= 1000.0)
+
   ends = report.vessels.map(vessel => lens.on_floor(vessel.spray.point(vessel.spray.length)))
   for i, jug in jugs {
     expect (figures + jugs[..i]).all(other => jug.gap_to(other) > 0.0)
@@ -77,6 +79,10 @@ test "at plates 8 and 9, each jug is on the stage, by its own spray, and clear o
 
 test "that holds where a jug comes nearest to another spray, another jug and the stage's edge" {
   check_jugs_by_sprays(excavate(each(264_322, 610_244, 774_620)), 9000)
+}
+
+test "a figure doesn't step off the stage to make way for a jug" {
+  check_jugs_by_sprays(excavate(each(407_117, 746_701)), 9000)
 }
 
 test "two figures stay beside the entrance, out of its way and on the board" (seed: u32) {
