@@ -69,8 +69,8 @@ retries end, that the room has no door, and that the tray puts such neighbors si
 
 **At plates 8 and 9, no jug overlaps a scale figure or another jug.** Each is wholly on the stage, in
 line with its own spray and just past the far end. It's the two figures by the entrance that give
-way: they stand as near to it as leaves 25 cm to every jug, on its right if they can, and are there
-on every plate. This is only tested.
+way: they stand in sight, as near to it as leaves 25 cm to every jug, on its right if they can, and
+stay there for the whole story. This is only tested, as is that there's always such a place.
 
 **A runner faces the way that their arrow points at plate 10,** to the left or the right of the
 screen, and holds the jug on that side. If the arrow is drawn exactly down, they face right. They

@@ -5,7 +5,7 @@ import ../geometry { Bounds, Point3 }
 import ../past/house { wall_height }
 import ../story/timeline { Chapter }
 import ../study/report { Report }
-import ./camera { Lens }
+import ./camera { Lens, stage_width }
 import ./shots { camera_at }
 import ./stands { stand_at }
 
@@ -37,15 +37,16 @@ fn by_entrance(report: Report) -> List<Point3> {
     for x in [house.entrance.to + aside, house.entrance.from - aside - 0.7] {
       first = vec3(x, house.hall.y.to + 1.1, 0.0)
       pair: List<Point3> = [first, first + vec3(0.7, 0.1, 0.0)]
-      if pair.all(feet => is_clear(feet, jugs, lens)) { return pair }
+      if pair.all(feet => has_room(feet, jugs, lens)) { return pair }
     }
 
     aside += 0.1
   }
 }
 
-fn is_clear(feet: Point3, jugs: [Bounds], lens: Lens) -> Bool {
+fn has_room(feet: Point3, jugs: [Bounds], lens: Lens) -> Bool {
   corners = [vec2(-0.27, -1.7), vec2(0.27, 0.0)]
   figure = Bounds.around(corners.map(corner => lens.project(feet) + corner * lens.figure_size()))
-  jugs.all(jug => jug.gap_to(figure) >= jug_clearance * lens.zoom)
+  is_in_sight = 0.0 <= figure.x.from and figure.x.to <= stage_width
+  is_in_sight and jugs.all(jug => jug.gap_to(figure) >= jug_clearance * lens.zoom)
 }
