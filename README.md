@@ -5,8 +5,9 @@ sort themselves by thickness, curve and broken edge, and close up into three jug
 then shows which way their carriers were going, how fast, and what from.
 
 Scroll, or use the chapter marks. Point at a shard for its measurements. At plate 6, drag a doubtful
-piece to a gap, or use the buttons. The register at the end lists every find. Each number makes its
-own house, as in `/?house=42`.
+piece to a gap, or use the buttons. In the appendix, leave pins out and see whether the story
+survives. The register at the end lists every find. Each number makes its own house, as in
+`/?house=42`.
 
 It's written in Stet, whose pages are experimental, and it has only been tried in Chromium.
 
@@ -122,6 +123,46 @@ large one reaches a jug's name or a number on the shelf, the lettering is painte
 - Only tested: those places and widths, what counts as an overlap, that each row has a length, and
   that 1280 by 800 shows them all. Page tests measure the lettering of three houses on every plate, at
   390 by 800, 800 by 390 and 1280 by 800.
+
+**From plate 9 on, a heavier shard has a larger pin.** The pins grow as plate 8 turns into plate 9.
+
+## The second opinion
+
+The appendix comes after plate 12, and none of it shows while that plate's picture stands still. It
+works the story's figures out again, from just the pins that are counted.
+
+**Leaving pins out.** A pin that's left out is hollow, and its threads are faint.
+- A click or tap leaves out the pin whose middle is nearest, within 22 pixels, or puts it back.
+  Pointing there gives that same pin's measurements. A swipe or a drag does neither.
+- The register's "Counted" checkboxes do the same.
+- The *most telling* pin is the counted one whose loss leaves the point farthest from the story's,
+  even if that's nearer than it is now. One that would be refused, or leave no point, is passed over.
+- Ties go to the lower number.
+
+**Every jug keeps at least five counted pins.** A move that would go below that changes nothing, and
+"Jug A needs five pins." shows on the picture and in the register until the next move. Scrolling
+within the appendix, a tap on no pin and a press of a disabled button aren't moves.
+
+**The second opinion depends only on which pins are counted,** and with all counted, its figures are
+the story's. They're rounded as the story's are, so "within" is rounded up. The verdict is the first
+of these that applies, before any rounding.
+
+| If | The verdict |
+|-|-|
+| The paths are parallel, so there's no point | The paths do not meet. |
+| A path misses the point by over 50 cm | The paths do not agree. |
+| The point isn't behind the start of every spray | Not all three were leaving that point. |
+| A speed is 2.1 or less | Not all three were running. |
+| The point is within the doorless room's inside width, and at most a meter from the wall's face | It is still that wall. |
+| Otherwise | It is somewhere else. |
+
+**Nothing that's done there changes a find, a join or a plate.** From 13000 to the foot of the page
+is one moment, which resizing keeps. Scrolling back before that, reloading or opening another house
+counts every pin again. A button or checkbox that's used earlier brings the appendix before it acts,
+and a click on a pin does nothing. With reduced motion, it lasts as long as the appendix's picture.
+
+A screen reader hears each change. At 1280 by 800, 390 by 800 and 800 by 390, the picture, figures,
+verdict and both buttons are in sight together.
 
 ## The code
 
