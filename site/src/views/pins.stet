@@ -1,6 +1,7 @@
 import ../geometry { Point }
 import ../picture/camera { Lens }
 import ../picture/path
+import ../picture/pins { pin_radius }
 import ../story/reader { Reader }
 import ../story/threads { Thread, tied }
 import ../study/report { Letter, Report }
@@ -29,7 +30,7 @@ pub view Pins(report: Report, lens: Lens, reader: Reader) {
       data-shard={report.entries[id].number()}
       cx={head.x.round_to(1)}
       cy={head.y.round_to(1)}
-      r={1.0 + lens.zoom * 0.04}
+      r={pin_radius(report.entries[id].weight, lens, reader.position)}
     />
   }
 }

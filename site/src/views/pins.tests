@@ -84,3 +84,23 @@ test "on a phone, the pins that give the meeting point are all in sight" {
   scroll_to(tab, 11_100)
   for pin in tab.bounding_boxes(css(".pin")) { expect 0.0 < pin.x and pin.x + pin.width < 390.0 }
 }
+
+test "pins are alike up to plate 8, and from plate 9 on a heavier shard's is larger" {
+  set_time_limit(120s)
+  (tab, report) = (open_tab("/?house=42"), excavate(42))
+  expect report.entries[39].weight == 269 and report.entries[69].weight == 21
+  for position in [1100, 8100, 8375, 9000, 10_100, 11_100, 12_100] {
+    scroll_to(tab, position)
+    widths = tab.bounding_boxes(css(".pin")).map(box => box.width)
+    if position < 9000 {
+      expect widths.all(width => width.is_near(widths[0], 0.01))
+      continue
+    }
+
+    expect widths[39] > 2.0 * widths[69]
+    for heavy in report.entries {
+      lighter = report.entries.filter(light => light.weight < heavy.weight)
+      expect lighter.all(light => widths[light.id] < widths[heavy.id])
+    }
+  }
+}
