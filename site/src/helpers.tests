@@ -1,5 +1,6 @@
 import test_tabs { BrowserTab, css, wait }
 import ./geometry { Point }
+import ./study/report { Report }
 
 // Turns the wheel until the story is at `position`. Each chapter is 1,000 long.
 pub fn scroll_to(tab: BrowserTab, position: Int) {
@@ -26,4 +27,11 @@ pub fn center_of(tab: BrowserTab, target: Str) -> Point {
   (stage, box) = (tab.bounding_box(css("#stage")), tab.bounding_box(target))
   middle = Point { x: box.x + box.width / 2.0 - stage.x, y: box.y + box.height / 2.0 - stage.y }
   middle * 1000.0 / stage.width
+}
+
+// The ids to leave out so that, of the jugs that have any of these numbers, only these are counted.
+pub fn all_but(report: Report, numbers: [Int]) -> List<Int> {
+  report.vessels
+    .filter(vessel => vessel.shards.any(id => numbers.has(id + 1)))
+    .flat_map(vessel => vessel.shards.filter(id => not numbers.has(id + 1)))
 }
