@@ -103,7 +103,7 @@ test "closing a jug from the keyboard keeps the focus in the trial" {
 test "in a tall window, tabbing back to the trial doesn't leave its button under the picture" {
   tab = open_tab("/")
   tab.resize(390, 664)
-  scroll_to(tab, 13_000)
+  scroll_to(tab, 14_000)
   tab.press_in("Open the register of finds", "shift+tab")
   wait(100ms)
   expect tab.is_focused("Try it in Jug C") and has_focus_in_sight(tab)
@@ -112,7 +112,7 @@ test "in a tall window, tabbing back to the trial doesn't leave its button under
 
 test "after digging a house from the keyboard, the space bar doesn't skip to its ending" {
   tab = open_tab("/")
-  scroll_to(tab, 13_000)
+  scroll_to(tab, 14_000)
   tab.type("House number", "7")
   tab.press("enter")
   wait(100ms)

@@ -10,6 +10,7 @@ import ./story/reader { Reader }
 import ./story/timeline {
   Chapter, Position, eased, is_trial_open, passage_at, presence, story_length,
 }
+import ./study/opinion { Opinion }
 import ./study/report { Letter, excavate }
 
 const last_house = 999_999
@@ -21,6 +22,7 @@ pub live dug = excavate(@house_number)
 
 pub var reader = Reader(0)
 pub live position = @reader.position
+pub live opinion = Opinion.of(@dug, [])
 
 // When a move in the trial is made or undone, the doubtful shards glide from where they were.
 data Glide { from: List<(Int, Pose)>, share: F64 }

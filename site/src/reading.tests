@@ -24,7 +24,7 @@ fn snapshot(tab: BrowserTab) -> Snapshot {
 test "scrolling back undoes everything, including what was tried in the trial" {
   set_time_limit(5m)
   tab = open_tab("/")
-  stops = List.filled_by(26, i => 400 + 475 * i)
+  stops = List.filled_by(28, i => 400 + 475 * i)
   var going_down = List<Snapshot>()
   for stop in stops {
     scroll_to(tab, stop)
@@ -321,7 +321,7 @@ test "the picture and the caption stay, however the window is resized" {
 // This counts as far as the last caption, since the note below that has no fixed height.
 fn steps_scrolled(tab: BrowserTab) -> F64 {
   story = tab.bounding_box(css("#story"))
-  min(-story.y / story.height * 13_000.0, 12_375.0)
+  min(-story.y / story.height * 14_000.0, 13_375.0)
 }
 
 // These are in the stage's own units, so they're the same in any window.

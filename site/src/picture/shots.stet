@@ -1,6 +1,6 @@
 // Where the camera stands in each chapter.
-import ../geometry { mix, span }
-import ../past/house { House, Room }
+import ../geometry { Bounds, mix, rectangle, span }
+import ../past/house { Room, wall_thickness }
 import ../story/timeline { Chapter, Position, eased, passage_at }
 import ../study/report { Report }
 import ./camera { Camera }
@@ -14,14 +14,15 @@ pub fn camera_at(report: Report, position: Position) -> Camera {
 }
 
 fn shot(report: Report, chapter: Chapter) -> Camera {
-  camera = usual_shot(report.house, chapter).showing(report.entries.map(entry => entry.at), 0.4)
+  camera = usual_shot(report, chapter).showing(report.entries.map(entry => entry.at), 0.4)
   match chapter {
     :sprays | :direction => camera.showing(report.vessels.map(vessel => beyond(vessel.spray)), 0.6)
     else => camera
   }
 }
 
-fn usual_shot(house: House, chapter: Chapter) -> Camera {
+fn usual_shot(report: Report, chapter: Chapter) -> Camera {
+  house = report.house
   (whole, hall) = (board(house), house.hall)
   with_sealed_room = Room { x: hall.x, y: span(house.sealed.y.from, hall.y.to) }
   middle = mix(hall.center().x, house.sealed.center().x, 0.55)
@@ -37,5 +38,17 @@ fn usual_shot(house: House, chapter: Chapter) -> Camera {
     :speed => Camera.framing(scattered, across, span(220.0, 870.0), 14.0, 46.0)
     :meeting => Camera.framing(near_wall, across, span(250.0, 760.0), 5.0, 50.0)
     :room => Camera.framing(with_sealed_room, span(190.0, 955.0), span(70.0, 850.0), 0.0, 70.0)
+    :appendix => Camera.framing(pins_and_room(report), across, span(12.0, 888.0), 0.0, 70.0)
   }
+}
+
+// This takes in the sealed room's walls, and leaves space past the pins for the arrows' tips.
+fn pins_and_room(report: Report) -> Room {
+  sealed = report.house.sealed
+  pins = Bounds.around(report.entries.map(entry => entry.at))
+  Bounds { x, y } = Bounds.around(
+    rectangle(sealed.x.inset(-wall_thickness), sealed.y.inset(-wall_thickness))
+      + rectangle(pins.x.inset(-0.5), pins.y.inset(-0.5))
+  )
+  Room { x, y }
 }

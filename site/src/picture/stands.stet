@@ -35,7 +35,7 @@ fn place_and_scale(report: Report, letter: Letter, chapter: Chapter, lens: Lens)
   match chapter {
     :jugs => (mending_place(letter) + vec2(0.0, 70.0), 0.95)
     :sprays | :direction => (lens.on_floor(beyond(spray)), lens.zoom * 0.003)
-    :speed | :meeting | :room => {
+    :speed | :meeting | :room | :appendix => {
       hands = lens.on_floor(spray.start) + carrier_size(report, spray, lens) * vec2(0.68, -1.3)
       (hands, lens.zoom * 0.001)
     }

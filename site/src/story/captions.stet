@@ -43,6 +43,10 @@ pub fn caption(report: Report, chapter: Chapter) -> Caption {
       text: "With the model removed, the plan shows one more room. It has no door.",
       remark: "The figure is for scale.",
     }
+    :appendix => Caption {
+      title: "A second opinion",
+      text: "A shard may have been kicked. Tap its pin to leave it out.",
+    }
   }
 }
 

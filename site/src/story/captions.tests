@@ -169,7 +169,7 @@ fn fingerprint(number: Int) -> Text {
     "{pin} {entry.jug.text} {entry.weight} {entry.thickness.to_fixed(1)} {entry.curve} {entry.turn}"
   })
 
-  words = Chapter.all.map(chapter => {
+  words = Chapter.all.filter(chapter => chapter != :appendix).map(chapter => {
     shown = caption(report, chapter)
     "{shown.text} {shown.by_jug.map(line => line.1).join(" ")} {shown.remark}"
   })

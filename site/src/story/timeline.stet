@@ -14,6 +14,7 @@ pub type Chapter =
   | speed
   | meeting
   | room
+  | appendix
 
 // Each chapter is this many steps of scrolling. Its picture holds still for the first `hold`, and
 // spends the rest turning into the next chapter's. chapters.css has the same proportions.
@@ -21,7 +22,7 @@ const chapter_length = 1000
 const hold = 375
 const change = chapter_length - hold
 
-pub const story_length = 13 * chapter_length
+pub const story_length = 14 * chapter_length
 
 pub type Position = Int where 0 <= it <= story_length
 
@@ -32,7 +33,7 @@ pub fn Chapter.departure(self) -> Position { @arrival() + hold }
 pub data Passage { from: Chapter, to: Chapter, share: F64 }
 
 pub fn passage_at(position: Position) -> Passage {
-  from = Chapter.all[min(position / chapter_length, Int(Chapter.room))]
+  from = Chapter.all[min(position / chapter_length, Int(Chapter.appendix))]
   to = Chapter.all.get(Int(from) + 1) else from
   Passage { from, to, share: progress(position, to) }
 }

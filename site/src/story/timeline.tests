@@ -3,7 +3,7 @@ expect story_length == Chapter.all.size * chapter_length
 expect passage_at(0) == Passage { from: :site, to: :finds, share: 0.0 }
 expect passage_at(2375) == Passage { from: :thickness, to: :curve, share: 0.0 }
 expect passage_at(2500) == Passage { from: :thickness, to: :curve, share: 0.2 }
-expect passage_at(story_length).nearer() == :room
+expect passage_at(story_length).nearer() == :appendix
 
 test "a thing shows in its own chapters, and in no others" (chapter: Chapter) {
   expected = if chapter is :curve | :edge { 1.0 } else { 0.0 }

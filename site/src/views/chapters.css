@@ -31,6 +31,7 @@ nav {
   top: 50%;
   left: 0;
   translate: 0 -50%;
+  max-height: 100%;
   display: flex;
   flex-direction: column;
 }

@@ -12,11 +12,13 @@ pub view Chapters() {
 view Section(chapter: Chapter) {
   live words = caption(reading.dug, chapter)
 
-  // The last caption waits until the model is out of the way.
-  live opacity = if chapter == :room {
-    eased(progress(reading.position, :room), start: 0.75)
-  } else {
-    1.0
+  live opacity = match chapter {
+    // The last plate's caption waits until the model is out of the way.
+    :room => eased(progress(reading.position, :room), start: 0.75)
+
+    // With reduced motion, this is scrolled into the window while that plate still stands.
+    :appendix => eased(progress(reading.position, :appendix), end: 0.3)
+    else => 1.0
   }
 
   <section id="chapter-{chapter.name}">
@@ -25,7 +27,9 @@ view Section(chapter: Chapter) {
         <p class="label">"Report on House {reading.house_number}"</p>
         <h1 id="title" tabindex="-1">{@words.title}</h1>
       } else {
-        <p class="label">"Plate {Int(chapter)}"</p>
+        <p class="label">
+          if chapter == :appendix { "Appendix" } else { "Plate {Int(chapter)}" }
+        </p>
         <h2>{@words.title}</h2>
       }
       <p class="text">{@words.text}</p>

@@ -1,28 +1,40 @@
 import vectors { Vec3, vec2 }
-import ../geometry { direction, full_turn, mix, rectangle }
+import ../geometry { Point, direction, full_turn, mix, rectangle }
 import ../past/house { House, Wall, wall_height, wall_thickness, walls_in_hill }
 import ../picture/camera { Lens }
 import ../picture/card { footprint, piers }
 import ../picture/path
 import ../story/timeline { eased }
-import ../study/report { Report }
+import ../study/opinion { Opinion }
+import ../study/report { Letter, Report }
 import ./figure { Figure }
 
+const ring_radius = 0.25
+
 // The paths are drawn backward as `share` goes from 0 to 1, and then their meeting is ringed.
-pub view BackTracks(report: Report, lens: Lens, share: F64) {
-  for vessel in report.vessels {
-    spray = vessel.spray
-    end = spray.point(spray.distance_along(report.meeting) * eased(share, start: 0.2, end: 0.9))
-    <path class="track jug-{vessel.letter.name}" d={lens.floor_line([spray.start, end])}/>
+pub view BackTracks(opinion: Opinion, lens: Lens, share: F64) {
+  meeting = opinion.meeting else return
+
+  for jug in Letter.all {
+    spray = opinion.spray(jug)
+    end = spray.point(spray.distance_along(meeting) * eased(share, start: 0.2, end: 0.9))
+    <path class="track jug-{jug.name}" d={lens.floor_line([spray.start, end])}/>
   }
 
   closed = eased(share, start: 0.8)
-  ring = List.filled_by(
-    40,
-    i => report.meeting + direction(F64(i) * full_turn / 40.0) * mix(0.9, 0.25, closed),
-  )
 
-  <path id="meeting" opacity={closed} d={lens.floor_polygons([ring])}/>
+  <path id="meeting" opacity={closed} d={ring(lens, meeting, mix(0.9, ring_radius, closed))}/>
+}
+
+// This stays on the story's point, wherever a second opinion takes the other ring.
+pub view FaintRing(report: Report, lens: Lens) {
+  <path id="story-meeting" d={ring(lens, report.meeting, ring_radius)}/>
+}
+
+fn ring(lens: Lens, center: Point, radius: F64) -> Text {
+  lens.floor_polygons([
+    List.filled_by(40, i => center + direction(F64(i) * full_turn / 40.0) * radius),
+  ])
 }
 
 // A dashed line around the stretch of wall above the meeting point.

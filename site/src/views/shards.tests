@@ -10,7 +10,7 @@ test "at every plate, pointing at a shard gives measurements" with test_tabs {
   set_time_limit(5m)
   (tab, report) = (open_tab("/"), excavate(1))
   (layout, scale) = (Layout.of(report), tab.bounding_box(css(".frame")).width / 1000.0)
-  for chapter in Chapter.all {
+  for chapter in Chapter.all.filter(chapter => chapter != :appendix) {
     position = chapter.arrival() + 100
     scroll_to(tab, position)
     poses = poses_at(report, layout, camera_at(report, position).lens(), Reader(position))

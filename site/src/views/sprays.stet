@@ -1,7 +1,8 @@
 import ../geometry { Point }
 import ../picture/camera { Lens }
 import ../picture/stands { arrow_tip, carrier_size }
-import ../study/report { Report }
+import ../study/opinion { Opinion }
+import ../study/report { Letter, Report }
 import ./figure { Figure }
 
 fn arrow(lens: Lens, from: Point, to: Point) -> Text {
@@ -10,11 +11,12 @@ fn arrow(lens: Lens, from: Point, to: Point) -> Text {
   lens.floor_line([from, to]) + lens.floor_line([to + back + aside, to, to + back - aside])
 }
 
-pub view Arrows(report: Report, lens: Lens) {
-  for vessel in report.vessels {
-    shape = arrow(lens, vessel.spray.start, arrow_tip(vessel.spray))
+pub view Arrows(opinion: Opinion, lens: Lens) {
+  for jug in Letter.all {
+    spray = opinion.spray(jug)
+    shape = arrow(lens, spray.start, arrow_tip(spray))
     <path class="casing" d={shape}/>
-    <path class="arrow jug-{vessel.letter.name}" d={shape}/>
+    <path class="arrow jug-{jug.name}" d={shape}/>
   }
 }
 

@@ -8,7 +8,7 @@ import ../reading
 import ../story/timeline { Chapter, eased, is_trial_open, presence, progress }
 import ../study/report { Letter }
 import ./charts { CurveAxis, ThicknessAxis, TrayMarks }
-import ./ending { BackTracks, BlankStretch, Plan }
+import ./ending { BackTracks, BlankStretch, FaintRing, Plan }
 import ./model { Model }
 import ./pins { Pins }
 import ./shards { Shards }
@@ -59,20 +59,30 @@ view Picture() {
     <During first={:curve} last={:curve}>
       <CurveAxis chart={reading.layout.charts} entries={reading.dug.entries}/>
     </During>
+
+    // These go under the pins, so that they don't hide which are left out.
+    <During first={:appendix}>
+      <g class="on-plan"><Arrows opinion={reading.opinion} lens={reading.lens}/></g>
+    </During>
     if not @is_pinned {
       <Pins report={reading.dug} lens={reading.lens} reader={reading.reader}/>
     }
     <During first={:direction} last={:meeting}>
-      <Arrows report={reading.dug} lens={reading.lens}/>
+      <Arrows opinion={reading.opinion} lens={reading.lens}/>
     </During>
     <During first={:meeting} last={:meeting}>
       <BlankStretch report={reading.dug} lens={reading.lens}/>
     </During>
+    <During first={:appendix}><FaintRing report={reading.dug} lens={reading.lens}/></During>
     if @traced > 0.0 {
-      <BackTracks report={reading.dug} lens={reading.lens} share={@traced}/>
+      <BackTracks opinion={reading.opinion} lens={reading.lens} share={@traced}/>
     }
-    <During first={:speed}><Carriers report={reading.dug} lens={reading.lens}/></During>
-    <Shards entries={reading.dug.entries} poses={reading.shard_poses}/>
+    <During first={:speed} last={:room}>
+      <Carriers report={reading.dug} lens={reading.lens}/>
+    </During>
+    <During first={:site} last={:room}>
+      <Shards entries={reading.dug.entries} poses={reading.shard_poses}/>
+    </During>
     if @is_pinned {
       <Pins report={reading.dug} lens={reading.lens} reader={reading.reader}/>
     }

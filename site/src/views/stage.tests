@@ -37,7 +37,7 @@ fn shard_bounds(tab: BrowserTab) -> List<Bounds> {
 }
 
 // The lettering that's painted before the shards are.
-const under_shards = "#stage > :has(~ .outside) text"
+const under_shards = "#stage > :has(~ * > .outside) text"
 
 fn touching_shards(tab: BrowserTab, selector: Str) -> List<Text> {
   if tab.count(css(selector)) == 0 { return [] }
@@ -91,7 +91,7 @@ test "on every plate, all lettering can be read, and none is cut off or overlaps
   tab = open_plate(each(1, 929, 6499), each((390, 800), (800, 390), (1280, 800)), 0)
   stage = bounds_of(tab.bounding_box(css(".stage")))
   var lettered = List<Int>()
-  for plate in 0..=12 {
+  for plate in 0..=13 {
     scroll_to(tab, 1000 * plate + 100)
     if tab.count(css("#stage text")) == 0 { continue }
     lettered.push(plate)

@@ -1,0 +1,24 @@
+import random
+import ../helpers { all_but }
+import ../study/opinion { Opinion }
+import ../study/report { excavate }
+import ./camera { stage_height, stage_width }
+import ./stands { arrow_tip }
+
+test "the appendix is closer than plate 12, and shows the whole room and every arrow" (seed: u32) {
+  set_time_limit(120s)
+  var rng = random.new(seed)
+  report = excavate(seed)
+  lens = camera_at(report, 13_000).lens()
+  expect lens.zoom > camera_at(report, 12_000).zoom
+
+  kept = report.vessels.flat_map(vessel => rng.sample(vessel.shards, rng.between(5, 26)))
+  sprays = Opinion.of(report, []).sprays
+    + Opinion.of(report, all_but(report, kept.map(id => id + 1))).sprays
+  room = report.house.sealed
+  for point in rectangle(room.x, room.y)
+      + sprays.flat_map(spray => [spray.start, arrow_tip(spray)]) {
+    drawn = lens.on_floor(point)
+    expect 0.0 < drawn.x < stage_width and 0.0 < drawn.y < stage_height
+  }
+}
