@@ -1,6 +1,8 @@
 // The words of the story. Each figure in them comes from the report.
-import ../geometry { Span }
+import ../geometry { Point, Span }
+import ../study/opinion { Opinion, counted }
 import ../study/report { Letter, Report, Vessel }
+import ../study/spray { Spray }
 import ./timeline { Chapter }
 
 // This space keeps a number on the same line as its unit.
@@ -125,14 +127,44 @@ fn speed(report: Report) -> Caption {
 }
 
 fn meeting(report: Report) -> Caption {
-  miss = Span.around(report.vessels.map(vessel => vessel.spray.distance_aside(report.meeting))).to
+  miss = widest_miss(report.vessels.map(vessel => vessel.spray), report.meeting)
   door = report.house.distance_to_door(report.meeting)
   Caption {
     title: "From what",
-    text: "Extended backward, all three paths pass within {(miss * 100.0).ceil().to_fixed(0)}{tie}cm of one point. It is {report.meeting.x.to_fixed(1)}{tie}m along the back wall, and {(report.meeting.y.abs() * 100.0).to_fixed(0)}{tie}cm from its face.",
+    text: "Extended backward, all three paths pass within {miss} of one point. It is {meters(report.meeting.x)} along the back wall, and {centimeters(report.meeting.y.abs())} from its face.",
     remark: "The wall there is blank. The nearest door is {door.to_fixed(1)}{tie}m away.",
   }
 }
+
+// The appendix's figures. It has none for the point if the paths don't meet.
+pub data Findings { by_jug: List<(Letter, Text)>, point: Text?, verdict: Text }
+
+pub fn second_opinion(report: Report, left_out: [Int]) -> Findings {
+  opinion = Opinion.of(report, left_out)
+  Findings {
+    by_jug: for_each_jug(report, vessel => {
+      spray = opinion.spray(vessel.letter)
+      pins = "{counted(vessel, left_out).size} of {vessel.shards.size} pins"
+      "{pins}, {spray.bearing(report.house.north)}°, {spray.speed().to_fixed(1)}{tie}m/s"
+    }),
+    point: opinion.meeting.map(point => {
+      side = if point.y < 0.0 { "behind" } else { "in front of" }
+      place = "{meters(point.x)} along the wall and {centimeters(point.y.abs())} {side} its face"
+      moved = centimeters((point - report.meeting).length())
+      "The paths pass within {widest_miss(opinion.sprays, point)} of a point {place}. It has moved {moved}."
+    }),
+    verdict: opinion.verdict(report.house).text,
+  }
+}
+
+// This is rounded up, so that every path is within it.
+fn widest_miss(sprays: [Spray], point: Point) -> Text {
+  miss = Span.around(sprays.map(spray => spray.distance_aside(point))).to
+  "{(miss * 100.0).ceil().to_fixed(0)}{tie}cm"
+}
+
+fn meters(length: F64) -> Text { "{length.to_fixed(1).replace("-0.0", "0.0")}{tie}m" }
+fn centimeters(length: F64) -> Text { "{(length * 100.0).to_fixed(0)}{tie}cm" }
 
 fn for_each_jug(report: Report, line: fn(Vessel) -> Text) -> List<(Letter, Text)> {
   report.vessels.map(vessel => (vessel.letter, line(vessel)))
@@ -150,4 +182,5 @@ expect compass(22) == "heading north, at 22°"
 expect compass(23) == "heading northeast, at 23°"
 expect compass(270) == "heading west, at 270°"
 expect compass(338) == "heading north, at 338°"
+expect meters(-0.04) == "0.0{tie}m" and meters(-0.06) == "-0.1{tie}m"
 expect misfiled(0).starts_with("For once") and misfiled(1).contains("1 shard in")

@@ -14,16 +14,12 @@ section { height: 160vh; scroll-margin-top: -30vh; }
   padding: 3rem var(--margin) 1rem;
 }
 
-h1, h2, p, ul { margin: 0; }
+h1, h2, p { margin: 0; }
 h1, h2 { font-family: var(--serif); font-weight: 400; line-height: 1.05; }
 h1 { font-size: 2.9em; outline: none; }
 h2 { font-size: 1.8em; }
 .remark { color: var(--faint); font-style: italic; }
 .cue { margin-top: 1.5em; color: var(--clay); }
-
-ul { padding: 0; list-style: none; border-top: 1px solid var(--rule); }
-li { padding: 0.45em 0; border-bottom: 1px solid var(--rule); font: 0.8em var(--font-sans); }
-b { display: inline-block; width: 3.4em; }
 
 nav {
   position: fixed;

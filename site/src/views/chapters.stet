@@ -1,6 +1,8 @@
 import ../reading
 import ../story/captions { caption }
 import ../story/timeline { Chapter, eased, passage_at, progress }
+import ./appendix { Findings }
+import ./by_jug { ByJug }
 import ./trial { TrialButtons }
 
 pub view Chapters() {
@@ -33,15 +35,10 @@ view Section(chapter: Chapter) {
         <h2>{@words.title}</h2>
       }
       <p class="text">{@words.text}</p>
-      if not @words.by_jug.is_empty() {
-        <ul>
-          for (letter, line) in @words.by_jug key letter {
-            <li><b class="jug-{letter.name}">"Jug {letter.text}"</b>" {line}"</li>
-          }
-        </ul>
-      }
+      if not @words.by_jug.is_empty() { <ByJug lines={@words.by_jug}/> }
       if not @words.remark.is_empty() { <p class="remark">{@words.remark}</p> }
       if chapter == :trial { <TrialButtons/> }
+      if chapter == :appendix { <Findings/> }
       if chapter == :site { <p class="label cue">"Scroll to begin ↓"</p> }
     </div>
   </section>
