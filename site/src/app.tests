@@ -100,14 +100,17 @@ test "closing a jug from the keyboard keeps the focus in the trial" {
   expect tab.is_focused(css("button", text: "No. 83")) and tab.has_text(css("#verdict"), "closes")
 }
 
-test "in a tall window, tabbing back to the trial doesn't leave its button under the picture" {
+test "in a tall window, tabbing back to the appendix or the trial leaves no button under the picture" {
   tab = open_tab("/")
   tab.resize(390, 664)
   scroll_to(tab, 14_000)
-  tab.press_in("Open the register of finds", "shift+tab")
-  wait(100ms)
-  expect tab.is_focused("Try it in Jug C") and has_focus_in_sight(tab)
-  expect not tab.bounding_box(css(":focus")).overlaps(tab.bounding_box(css(".stage")))
+  tab.focus("Open the register of finds")
+  for button in ["Put them all back", "Leave out the most telling pin", "Try it in Jug C"] {
+    tab.press("shift+tab")
+    wait(100ms)
+    expect tab.is_focused(button) and has_focus_in_sight(tab)
+    expect not tab.bounding_box(css(":focus")).overlaps(tab.bounding_box(css(".stage")))
+  }
 }
 
 test "after digging a house from the keyboard, the space bar doesn't skip to its ending" {
@@ -128,7 +131,8 @@ test "whichever button is pressed from the keyboard, the focus stays in sight" {
   buttons = [css("main > header button")].list()
     + Chapter.all.map(chapter => css("nav > :nth-child({Int(chapter) + 1})"))
     + [3, 2, 1].map(i => css("[aria-label='Doubtful piece'] > :nth-child({i})"))
-    + ["Try it in Jug A", "Try it in Jug B", "Try it in Jug C", "Open the register of finds", "Dig"]
+    + ["Try it in Jug A", "Try it in Jug B", "Try it in Jug C"]
+    + ["Leave out the most telling pin", "Put them all back", "Open the register of finds", "Dig"]
   expect buttons.size == tab.count(css("button"))
   for button in buttons {
     if button == "Dig" { tab.type("House number", "7") }

@@ -8,9 +8,9 @@ import ./picture/sketch { Pose }
 import ./picture/trial { jug_at }
 import ./story/reader { Reader }
 import ./story/timeline {
-  Chapter, Position, eased, is_trial_open, passage_at, presence, story_length,
+  Chapter, Position, eased, is_appendix_open, is_trial_open, passage_at, presence, story_length,
 }
-import ./study/opinion { Opinion }
+import ./study/opinion { Opinion, most_telling }
 import ./study/report { Letter, excavate }
 
 const last_house = 999_999
@@ -22,7 +22,9 @@ pub live dug = excavate(@house_number)
 
 pub var reader = Reader(0)
 pub live position = @reader.position
-pub live opinion = Opinion.of(@dug, [])
+pub live left_out = @reader.left_out
+pub live opinion = Opinion.of(@dug, @left_out)
+pub live telling_pin = most_telling(@dug, @left_out)
 
 // When a move in the trial is made or undone, the doubtful shards glide from where they were.
 data Glide { from: List<(Int, Pose)>, share: F64 }
@@ -176,4 +178,25 @@ action glide_from(from: List<(Int, Pose)>) {
   }
 
   @glide = none
+}
+
+pub fn toggle_pin(id: Int) {
+  bring_appendix()
+  @reader.toggle_pin(@dug, id)
+}
+
+pub fn leave_out_telling_pin() {
+  if @telling_pin is some(id) { toggle_pin(id) }
+}
+
+pub fn put_all_back() {
+  bring_appendix()
+  @reader.put_all_back()
+}
+
+// Like the trial's, the appendix's controls can be reached before its picture has arrived.
+fn bring_appendix() {
+  if is_appendix_open(@position) { return }
+  Window.scroll_to("chapter-appendix")
+  @reader.scroll_to(Chapter.appendix.arrival())
 }

@@ -47,7 +47,7 @@ pub fn caption(report: Report, chapter: Chapter) -> Caption {
     }
     :appendix => Caption {
       title: "A second opinion",
-      text: "A shard may have been kicked. Tap its pin to leave it out.",
+      text: "Doubt a pin? Tap to leave it out.",
     }
   }
 }

@@ -1,7 +1,11 @@
-// All that the reader has done: how far they've scrolled, and what they've tried in the trial.
+// All that the reader has done: how far they've scrolled, what they've tried in the trial, and
+// which pins they've left out in the appendix.
 import ../geometry { Point }
+import ../study/opinion { can_spare_a_pin }
 import ../study/report { Letter, Report }
-import ./timeline { Chapter, Position, early_landing, flight, is_trial_open, is_try_kept, landing }
+import ./timeline {
+  Chapter, Position, early_landing, flight, is_appendix_open, is_trial_open, is_try_kept, landing,
+}
 
 pub data Attempt { piece: Int, jug: Letter }
 
@@ -13,8 +17,13 @@ pub type Reader {
   // Where the chosen shard is on the stage, while it's being dragged.
   pub readonly carried: Point? = none,
   pub readonly attempt: Attempt? = none,
+  // The shards whose pins aren't counted.
+  pub readonly left_out: List<Int> = [],
+  // The jug that couldn't spare a pin, if that was the reader's last move.
+  pub readonly refused: Letter? = none,
 }
-  // Away from the trial, a reader is a position and nothing more.
+  // Away from the trial and the appendix, a reader is a position and nothing more.
+  claim is_appendix_open(@position) or (@left_out.is_empty() and @refused is none)
   claim is_try_kept(@position)
     or (@fitted.is_empty() and @chosen is none and @carried is none and @attempt is none)
   claim is_trial_open(@position) or @carried is none
@@ -26,7 +35,7 @@ pub fn Reader.scroll_to(edit self, position: Position) {
   claim @position == position
 
   // Scrolling back undoes everything: it's just as if the page had been opened there.
-  claim is_try_kept(position) or identical(self, Reader(position))
+  claim is_try_kept(position) or is_appendix_open(position) or identical(self, Reader(position))
   claim if position < Chapter.trial.arrival() { identical(self, Reader(position)) }
 
   // Until then, scrolling ends a drag at most, and leaves the try as it is.
@@ -34,7 +43,18 @@ pub fn Reader.scroll_to(edit self, position: Position) {
     @fitted == old @fitted and @chosen == old @chosen and @attempt == old @attempt
   }
 
-  if not is_try_kept(position) { self = Reader(position) }
+  // Within the appendix it changes nothing else, and on arriving there every pin is counted.
+  claim if is_appendix_open(position) {
+    identical(self, Reader { position, left_out: old @left_out, refused: old @refused })
+  }
+
+  is_same_moment = if is_appendix_open(@position) {
+    is_appendix_open(position)
+  } else {
+    is_try_kept(position)
+  }
+
+  if not is_same_moment { self = Reader(position) }
   if not is_trial_open(position) { @carried = none }
   @position = position
 }
@@ -135,4 +155,23 @@ pub fn Reader.verdict(self, report: Report) -> Text {
   met = edges.count(edge => report.refit.meets_gap(edge, report.vessel(jug).doubtful))
   outcome = if @fitted.has(piece) { "closes" } else { "does not fit" }
   "No. {piece + 1} {outcome} Jug {jug.text}: {met} of its {edges.size} edges meet."
+}
+
+// Leaves a pin out, or puts it back.
+pub fn Reader.toggle_pin(edit self, report: Report, id: Int) {
+  if not is_appendix_open(@position) { return }
+  jug = report.entries[id].jug
+  @refused = none
+  if @left_out.has(id) {
+    @left_out.retain(other => other != id)
+  } else if can_spare_a_pin(report, @left_out, jug) {
+    @left_out.push(id)
+  } else {
+    @refused = jug
+  }
+}
+
+pub fn Reader.put_all_back(edit self) {
+  @left_out = []
+  @refused = none
 }

@@ -129,3 +129,10 @@ pub fn is_try_kept(position: Position) -> Bool {
 
   Chapter.trial.arrival() <= position <= last_with_try
 }
+
+// From the appendix's arrival to the foot of the page is one moment.
+pub fn is_appendix_open(position: Position) -> Bool {
+  claim result == (position >= 13_000)
+
+  position >= Chapter.appendix.arrival()
+}

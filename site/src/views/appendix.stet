@@ -2,13 +2,39 @@ import ../reading
 import ../story/captions { second_opinion }
 import ./by_jug { ByJug }
 
+// A button that's spent is only marked as disabled, so that it can keep the focus.
+pub view AppendixButtons() {
+  // The browser may leave a button that's tabbed to under the picture, or in an unseen caption.
+  <div class="buttons" on.keyup={if event.key == "Tab" { Window.scroll_to("chapter-appendix") }}>
+    <button
+      class="small"
+      aria-disabled={reading.telling_pin is none}
+      on.click={reading.leave_out_telling_pin()}
+    >
+      "Leave out the most telling pin"
+    </button>
+    <button
+      class="small"
+      aria-disabled={reading.left_out.is_empty()}
+      on.click={reading.put_all_back()}
+    >
+      "Put them all back"
+    </button>
+  </div>
+}
+
 pub view Findings() {
-  live words = second_opinion(reading.dug, [])
+  live words = second_opinion(reading.dug, reading.left_out)
 
   // The key keeps another house's ending from being read out as soon as it's opened.
   <div class="findings" role="status" key={reading.house_number}>
     <ByJug lines={@words.by_jug}/>
     if @words.point is some(point) { <p class="point">{point}</p> }
     <p class="verdict">{@words.verdict}</p>
+    if not reading.left_out.is_empty() {
+      <p class="sr-only">
+        "Left out: {reading.left_out.sorted().map(id => "No. {id + 1}").join(", ")}."
+      </p>
+    }
   </div>
 }

@@ -43,6 +43,10 @@ nav button:hover::before, nav [aria-current]::before { width: 22px; background: 
   .cue { margin-top: 0.4em; }
 }
 
+@media (max-height: 22rem) {
+  #chapter-appendix .caption { gap: 0.25em; padding-top: var(--bar); }
+}
+
 @media (max-aspect-ratio: 1/1) {
   .caption {
     top: var(--stage-bottom);

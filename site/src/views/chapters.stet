@@ -1,7 +1,7 @@
 import ../reading
 import ../story/captions { caption }
 import ../story/timeline { Chapter, eased, passage_at, progress }
-import ./appendix { Findings }
+import ./appendix { AppendixButtons, Findings }
 import ./by_jug { ByJug }
 import ./trial { TrialButtons }
 
@@ -38,7 +38,10 @@ view Section(chapter: Chapter) {
       if not @words.by_jug.is_empty() { <ByJug lines={@words.by_jug}/> }
       if not @words.remark.is_empty() { <p class="remark">{@words.remark}</p> }
       if chapter == :trial { <TrialButtons/> }
-      if chapter == :appendix { <Findings/> }
+      if chapter == :appendix {
+        <AppendixButtons/>
+        <Findings/>
+      }
       if chapter == :site { <p class="label cue">"Scroll to begin ↓"</p> }
     </div>
   </section>

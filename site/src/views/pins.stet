@@ -18,15 +18,22 @@ pub view Pins(report: Report, lens: Lens, reader: Reader) {
     d={@feet.map(foot => path.line([foot, foot + lens.up * pin_height])).join("")}
   />
   for letter in Letter.all {
+    threads = tied(report, reader, letter).map(join => Thread.of(report, reader, join))
+    faint =
+      threads.filter(thread => reader.left_out.has(thread.from) or reader.left_out.has(thread.to))
     <path
       class="threads jug-{letter.name}"
-      d={strung(tied(report, reader, letter).map(join => Thread.of(report, reader, join)), @heads)}
+      d={strung(threads.filter(thread => not faint.has(thread)), @heads)}
     />
+    if not faint.is_empty() {
+      <path class="faint-threads jug-{letter.name}" d={strung(faint, @heads)}/>
+    }
   }
   for id, head in @heads key id {
     <circle
       class="pin jug-{report.entries[id].jug.name}"
       class.placed={reader.sees_placed(report, id)}
+      class.left-out={reader.left_out.has(id)}
       data-shard={report.entries[id].number()}
       cx={head.x.round_to(1)}
       cy={head.y.round_to(1)}
