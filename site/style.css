@@ -46,6 +46,9 @@ button { font-family: var(--font-sans); }
   text-transform: uppercase;
 }
 
+/* One pin's tooltip covers others, which can still be pointed at and clicked. */
+.over-pins, .over-pins * { pointer-events: none; }
+
 /* These have to show both on white card and in the dark. */
 .jug-a { color: #3f8fe0; }
 .jug-b { color: #e2506a; }

@@ -1,5 +1,6 @@
 import widgets/tooltips { Tooltips }
 import ./reading
+import ./story/timeline { is_appendix_open }
 import ./views/chapters { Chapters, Contents }
 import ./views/colophon { Colophon }
 import ./views/stage { Stage }
@@ -14,6 +15,6 @@ view Page() {
     <Stage/>
     <Chapters/>
     <Colophon/>
-    <Tooltips/>
+    <Tooltips popup_class={if is_appendix_open(reading.position) { "over-pins" } else { none }}/>
   </main>
 }

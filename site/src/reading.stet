@@ -2,6 +2,7 @@
 import page
 import router
 import ./geometry { Point }
+import ./picture/heads { nearest_pin, pin_heads }
 import ./picture/poses { Layout, poses_at }
 import ./picture/shots { camera_at }
 import ./picture/sketch { Pose }
@@ -183,6 +184,12 @@ action glide_from(from: List<(Int, Pose)>) {
 pub fn toggle_pin(id: Int) {
   bring_appendix()
   @reader.toggle_pin(@dug, id)
+}
+
+// Unlike a button, a pin does nothing until the appendix has arrived.
+pub fn tap(at: Point, reach: F64) {
+  if not is_appendix_open(@position) { return }
+  if nearest_pin(pin_heads(@dug, @lens), at, reach) is some(id) { toggle_pin(id) }
 }
 
 pub fn leave_out_telling_pin() {

@@ -38,3 +38,11 @@ pub view Findings() {
     }
   </div>
 }
+
+pub view Refusal(...div) {
+  <div role="status" ...>
+    if reading.reader.refused is some(jug) {
+      <p class="refusal">"Jug {jug.text} needs five pins."</p>
+    }
+  </div>
+}

@@ -1,4 +1,4 @@
-import test_tabs { BoundingBox, BrowserTab, css, open_blank_tab }
+import test_tabs { BoundingBox, BrowserTab, css, open_blank_tab, role, wait }
 import ../helpers { number_at, numbers_in, scroll_to }
 
 with test_tabs
@@ -131,4 +131,101 @@ test "the picture, the figures, the verdict and both buttons are in sight togeth
     expect tab.bounding_box(telling) == button
     tab.click(telling)
   }
+}
+
+// A place that's some pixels from an element's middle, measured from the corner of the frame.
+fn beside(tab: BrowserTab, target: Str, x: F64, y: F64) -> (F64, F64) {
+  (frame, box) = (tab.bounding_box(css(".frame")), tab.bounding_box(target))
+  (box.x + box.width / 2.0 + x - frame.x, box.y + box.height / 2.0 + y - frame.y)
+}
+
+fn tap_at(tab: BrowserTab, at: (F64, F64)) {
+  tab.finger_down(css(".frame"), at.0, at.1)
+  tab.finger_up()
+}
+
+fn click_at(tab: BrowserTab, at: (F64, F64)) {
+  tab.point_at(css(".frame"), at.0, at.1)
+  tab.pointer_down()
+  tab.pointer_up()
+}
+
+test "on a phone, a tap near a pin leaves it out and puts it back, and a swipe only scrolls" {
+  set_time_limit(120s)
+  tab = open_appendix(390, 800)
+  near = beside(tab, pin(17), 0.0, 8.0)
+  tap_at(tab, near)
+  expect hollow_pins(tab) == [17]
+  expect findings(tab)
+    == as_told[..2] + [
+      "Jug C 30 of 31 pins, 191°, 4.8 m/s",
+      "The paths pass within 8 cm of a point 8.1 m along the wall and 17 cm behind its face. It has moved 26 cm.",
+      "It is still that wall.",
+    ]
+
+  tap_at(tab, near)
+  expect findings(tab) == as_told and hollow_pins(tab) == [] and tab.is_disabled(put_back)
+  tap_at(tab, beside(tab, css("#sealed-room"), 0.0, 0.0))
+  expect findings(tab) == as_told
+
+  (top, (x, y)) = (tab.bounding_box(css("#story")).y, beside(tab, pin(17), 0.0, 0.0))
+  tab.finger_down(css(".frame"), x, y)
+  tab.finger_move(css(".frame"), x, y - 100.0)
+  tab.finger_up()
+  wait(100ms)
+  expect findings(tab) == as_told and tab.bounding_box(css("#story")).y < top - 50.0
+}
+
+test "a click reaches 22 pixels in any window, and a drag does nothing" {
+  set_time_limit(120s)
+  (width, height) = each((1280, 800), (800, 390))
+  tab = open_appendix(width, height)
+  click_at(tab, beside(tab, pin(17), 22.7, 0.0))
+  expect hollow_pins(tab) == []
+  click_at(tab, beside(tab, pin(17), 21.3, 0.0))
+  expect hollow_pins(tab) == [17]
+
+  (from, to) = (beside(tab, pin(53), 0.0, 0.0), beside(tab, pin(17), 0.0, 0.0))
+  tab.point_at(css(".frame"), from.0, from.1)
+  tab.pointer_down()
+  tab.point_at(css(".frame"), to.0, to.1)
+  tab.pointer_up()
+  expect hollow_pins(tab) == [17]
+}
+
+test "pointing at a pin gives the measurements of the one that a click leaves out" {
+  set_time_limit(120s)
+  tab = open_appendix()
+  for (number, tip) in [
+    (40, "No. 40: 269 g, "),
+    (70, "No. 70: 21 g, "),
+    (1, "No. 1: 47 g, 5.5 mm thick, radius 87 mm"),
+  ] {
+    at = beside(tab, pin(number), 1.0, 1.0)
+    tab.point_at(css(".frame"), at.0, at.1)
+    wait(500ms)
+    expect tab.texts(role(:tooltip)) is [shown] and shown.starts_with(tip)
+    click_at(tab, at)
+    expect hollow_pins(tab).has(number)
+  }
+}
+
+test "a pin can be clicked through its neighbor's tooltip" {
+  set_time_limit(120s)
+  tab = open_appendix()
+  at = beside(tab, pin(40), 0.0, 0.0)
+  tab.point_at(css(".frame"), at.0, at.1)
+  wait(500ms)
+  tip = tab.bounding_box(role(:tooltip))
+  covered = tab.bounding_boxes(css(".pin")).find_where(box => {
+    BoundingBox {
+      x: box.x + box.width / 2.0,
+      y: box.y + box.height / 2.0,
+      width: 0.1,
+      height: 0.1,
+    }.overlaps(tip)
+  }) else panic("the tooltip covers no pin")
+
+  click_at(tab, beside(tab, pin(covered + 1), 0.0, 0.0))
+  expect hollow_pins(tab) == [covered + 1]
 }

@@ -5,3 +5,4 @@ path, circle { pointer-events: none; }
 .pin.left-out { fill: #292826; stroke: currentColor; stroke-width: 1.2px; vector-effect: non-scaling-stroke; }
 .threads, .faint-threads { stroke: currentColor; stroke-width: 1; stroke-opacity: 0.7; }
 .faint-threads { stroke-opacity: 0.22; }
+.catchment { fill: none; pointer-events: fill; cursor: pointer; }

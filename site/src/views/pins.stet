@@ -1,21 +1,19 @@
 import ../geometry { Point }
 import ../picture/camera { Lens }
 import ../picture/path
-import ../picture/pins { pin_radius }
+import ../picture/heads { catchment, pin_heads, pin_radius }
 import ../story/reader { Reader }
 import ../story/threads { Thread, tied }
 import ../study/report { Letter, Report }
-
-const pin_height = 0.36
+import ./shards { details }
 
 // A pin takes its jug's color when its shard is placed.
 pub view Pins(report: Report, lens: Lens, reader: Reader) {
-  live feet = report.entries.map(entry => lens.on_floor(entry.at))
-  live heads = @feet.map(foot => foot + lens.up * pin_height)
+  live heads = pin_heads(report, lens)
 
   <path
     class="stems"
-    d={@feet.map(foot => path.line([foot, foot + lens.up * pin_height])).join("")}
+    d={report.entries.map(entry => path.line([lens.on_floor(entry.at), @heads[entry.id]])).join("")}
   />
   for letter in Letter.all {
     threads = tied(report, reader, letter).map(join => Thread.of(report, reader, join))
@@ -39,6 +37,15 @@ pub view Pins(report: Report, lens: Lens, reader: Reader) {
       cy={head.y.round_to(1)}
       r={pin_radius(report.entries[id].weight, lens, reader.position)}
     />
+  }
+}
+
+// These can't be seen. They give the measurements of whichever pin a click there would change.
+pub view Catchments(report: Report, lens: Lens, reach: F64) {
+  live heads = pin_heads(report, lens)
+
+  for entry in report.entries {
+    <path class="catchment" data-tip={details(entry)} d={path.polygons([catchment(@heads, entry.id, reach)])}/>
   }
 }
 

@@ -14,6 +14,8 @@
 .frame { position: relative; width: min(100cqw, 100cqh / 0.9); }
 svg { display: block; width: 100%; overflow: visible; font: max(17px, var(--least-font)) var(--font-sans); }
 
+.on-stage { position: absolute; top: 0.75rem; left: 0.75rem; pointer-events: none; }
+
 stop { stop-color: var(--table); }
 .outlined { stroke: var(--table); stroke-linejoin: round; paint-order: stroke; pointer-events: none; }
 .name { stroke-width: 0.25em; fill: currentColor; font-weight: 700; text-anchor: middle; }

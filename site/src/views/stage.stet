@@ -3,31 +3,48 @@ import vectors { vec2 }
 import ../geometry { Point }
 import ../picture/camera { stage_height, stage_width }
 import ../picture/lettering { FontSize, legible_size, smallest_font }
+import ../picture/heads { reach_on_stage }
 import ../picture/stands { stand_at }
 import ../reading
-import ../story/timeline { Chapter, eased, is_trial_open, presence, progress }
+import ../story/timeline { Chapter, eased, is_appendix_open, is_trial_open, presence, progress }
 import ../study/report { Letter }
+import ./appendix { Refusal }
 import ./charts { CurveAxis, ThicknessAxis, TrayMarks }
 import ./ending { BackTracks, BlankStretch, FaintRing, Plan }
 import ./model { Model }
-import ./pins { Pins }
+import ./pins { Catchments, Pins }
 import ./shards { Shards }
 import ./sprays { Arrows, Carriers, Compass }
 import ./trial { Grips, InHand, Shelf }
 
 // The picture stays in place while the captions scroll past.
 pub view Stage() {
+  var pressed_at = Point.zero()
+
+  // The browser sends no click after a swipe, but it does after a mouse has been dragged. A click's
+  // own place is rounded to a pixel, so the press's is used.
+  fn click(at: Point, reach: F64) {
+    if (at - @pressed_at).length() < reach / 2.0 { reading.tap(@pressed_at, reach) }
+  }
+
   <div class="stage">
     <div
       class="frame"
-      on.pointerdown={if event.button == 0 { reading.press(event.id, on_stage(event)) }}
+      on.pointerdown={
+        @pressed_at = on_stage(event)
+        if event.button == 0 { reading.press(event.id, @pressed_at) }
+      }
       on.pointermove={reading.carry(event.id, on_stage(event))}
       on.pointerup={reading.release(event.id, on_stage(event))}
       on.pointercancel={reading.let_go(event.id)}
+      on.click={click(on_stage(event), reach_on_stage(event.width))}
     >
       <Picture/>
       if is_trial_open(reading.position) { <Grips/> }
     </div>
+
+    // This is on the picture, because pins can still be tapped when the caption has scrolled away.
+    <Refusal class="on-stage"/>
   </div>
 }
 
@@ -35,6 +52,7 @@ fn on_stage(event: PointerEvent) -> Point { vec2(event.x, event.y) * stage_width
 
 view Picture() {
   var least_font: FontSize = smallest_font
+  var pixels = stage_width
 
   // The pins stand over the shards, until those have left the floor.
   live is_pinned = reading.position < Chapter.thickness.arrival()
@@ -44,6 +62,7 @@ view Picture() {
     await page.watch_rect("#stage", found => {
       stage = found else return
       @least_font = legible_size(stage.width.floor().to_int_clamped())
+      @pixels = stage.width
     })
   }
 
@@ -102,6 +121,9 @@ view Picture() {
     <During first={:edge} last={:edge}>
       <TrayMarks shown={reading.layout.tray} font={@least_font}/>
     </During>
+    if is_appendix_open(reading.position) {
+      <Catchments report={reading.dug} lens={reading.lens} reach={reach_on_stage(@pixels)}/>
+    }
   </svg>
 }
 
