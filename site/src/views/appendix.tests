@@ -1,5 +1,6 @@
 import test_tabs { BoundingBox, BrowserTab, css, open_blank_tab, role, wait }
-import ../helpers { number_at, numbers_in, scroll_to }
+import ../helpers { all_but, number_at, numbers_in, scroll_to }
+import ../study/report { excavate }
 
 with test_tabs
 
@@ -228,4 +229,135 @@ test "a pin can be clicked through its neighbor's tooltip" {
 
   click_at(tab, beside(tab, pin(covered + 1), 0.0, 0.0))
   expect hollow_pins(tab) == [covered + 1]
+}
+
+const open_register = "Open the register of finds"
+
+// Turns the register's pages until a find's checkbox is shown.
+fn checkbox(tab: BrowserTab, number: Int) -> Text {
+  label = "Counted: No. {number}"
+  while not tab.is_visible(label) {
+    first = numbers_in(tab.texts(css("tbody tr:first-child"))[0])[0]
+    tab.click(if F64(number) < first { "Previous page" } else { "Next page" })
+  }
+
+  label
+}
+
+// Leaves the register open.
+fn count_only(tab: BrowserTab, numbers: [Int]) {
+  tab.click(open_register)
+  for id in all_but(excavate(42), numbers).sorted() { tab.click(checkbox(tab, id + 1)) }
+}
+
+fn close_register(tab: BrowserTab) {
+  tab.press("escape")
+  scroll_to(tab, 13_100)
+}
+
+test "the register's checkboxes follow the pins, and give the same opinion in any order" {
+  set_time_limit(120s)
+  tab = open_appendix()
+  for _ in 0..6 { tab.click(telling) }
+  by_button = (tab.screen(), tab.bounding_boxes(css("#stage path")))
+  tab.click(open_register)
+  expect not tab.is_checked(checkbox(tab, 53)) and tab.is_checked(checkbox(tab, 54))
+  for number in [53, 63, 58, 78, 13, 1] { tab.click(checkbox(tab, number)) }
+  expect hollow_pins(tab) == []
+
+  for number in [1, 78, 2, 13, 58, 53, 2, 63] { tab.click(checkbox(tab, number)) }
+  expect tab.has_text(css("dialog .findings[role='status']"), "It is somewhere else.")
+  close_register(tab)
+  expect findings(tab) == without_six
+  expect (tab.screen(), tab.bounding_boxes(css("#stage path"))) == by_button
+}
+
+test "a jug's fifth pin can't be left out, and the reader is told wherever they are" {
+  set_time_limit(5m)
+  (width, height) = each((1280, 800), (390, 800), (800, 390))
+  tab = open_appendix(width, height)
+  count_only(tab, [37, 67, 72, 79, 82])
+  (in_register, on_stage) =
+    (css("dialog [role='status'] .refusal"), css(".stage [role='status'] .refusal"))
+  heard = tab.texts(css("dialog .findings"))
+  expect tab.count(in_register) == 0
+  for _ in 0..2 {
+    tab.click(checkbox(tab, 37))
+    expect tab.is_checked(checkbox(tab, 37)) and tab.texts(css("dialog .findings")) == heard
+    expect tab.texts(in_register) == ["Jug A needs five pins."]
+    expect is_within(tab.bounding_box(in_register), width, height)
+  }
+
+  close_register(tab)
+  five = findings(tab)
+  expect five[0] == "Jug A 5 of 29 pins, 230°, 1.7 m/s" and five[3].contains(" 67 cm behind")
+  expect five[4] == "Not all three were running."
+  expect tab.texts(on_stage) == ["Jug A needs five pins."]
+
+  // The most telling pin is another jug's, and taking it is a move.
+  tab.click(telling)
+  expect findings(tab)[0] == five[0] and hollow_pins(tab).size == 25 and tab.count(on_stage) == 0
+
+  scroll_to(tab, 15_000)
+  click_at(tab, beside(tab, pin(37), 0.0, 0.0))
+  expect hollow_pins(tab).size == 25 and tab.texts(on_stage) == ["Jug A needs five pins."]
+  expect is_within(tab.bounding_box(on_stage), width, height)
+}
+
+test "five pins can turn an arrow around" {
+  set_time_limit(120s)
+  tab = open_appendix()
+  count_only(tab, [31, 37, 48, 79, 82])
+  close_register(tab)
+  expect findings(tab)[0] == "Jug A 5 of 29 pins, 47°, 1.9 m/s"
+  expect findings(tab)[4] == "Not all three were leaving that point."
+  shaft = numbers_in(tab.attribute(css(".arrow.jug-a"), "d") else "")
+  expect shaft[2] > shaft[0] and shaft[3] < shaft[1]
+}
+
+test "a point that's outside the picture is still quoted" {
+  set_time_limit(120s)
+  tab = open_appendix()
+  count_only(tab, [45, 63, 70, 77, 88])
+  close_register(tab)
+  expect findings(tab) == [
+    "Jug A 5 of 29 pins, 345°, 2.6 m/s",
+    as_told[1],
+    as_told[2],
+    "The paths pass within 221 cm of a point 6.8 m along the wall and 902 cm in front of its face. It has moved 905 cm.",
+    "The paths do not agree.",
+  ]
+  expect tab.bounding_box(css("#meeting")).y > 800.0
+  for (width, height) in [(1280, 800), (390, 800), (800, 390)] {
+    tab.resize(width, height)
+    wait(100ms)
+    check_all_in_sight(tab, width, height)
+  }
+}
+
+test "parallel paths have no point and no ring, and another house counts every pin" {
+  set_time_limit(5m)
+  tab = open_appendix()
+  count_only(tab, [37, 48, 53, 67, 95, 22, 27, 54, 57, 65, 68, 74, 86, 91, 94])
+  close_register(tab)
+  expect findings(tab) == [
+    "Jug A 5 of 29 pins, 211°, 3.8 m/s",
+    "Jug B 5 of 35 pins, 211°, 4.1 m/s",
+    "Jug C 5 of 31 pins, 211°, 3.6 m/s",
+    "The paths do not meet.",
+  ]
+  expect tab.count(css("#meeting, .track")) == 0 and tab.count(css("#story-meeting")) == 1
+  expect tab.count(css(".arrow")) == 3 and tab.is_disabled(telling)
+
+  // Not even for a frame is the next house read without this one's pins.
+  always(
+    () => tab.has_text(css("main > header"), "House 42") or tab.count(css(".left-out")) == 0,
+    () => {
+      tab.click("Another house")
+      wait(100ms)
+    },
+  )
+  scroll_to(tab, 13_100)
+  expect tab.address() != "/?house=42" and hollow_pins(tab) == []
+  expect findings(tab)[4] == "It is still that wall."
 }

@@ -3,6 +3,7 @@ import extra/data_table { column }
 import widgets/dialog { Dialog }
 import ../reading
 import ../study/report { Entry }
+import ./appendix { Findings, Refusal }
 
 pub data Line {
   number: Int,
@@ -39,6 +40,7 @@ pub view Register(on.close) {
     column("weight", "Weight, g", numeric: true),
     column("thickness", "Thickness, mm", numeric: true),
     column("curve", "Radius, mm", numeric: true),
+    column("counted", "Counted", has_data: false),
   ]
   live table = data_table.table(@lines, line => "{line.number}", @columns)
 
@@ -56,10 +58,20 @@ pub view Register(on.close) {
           "along" => "{line.along.to_fixed(2)}"
           "out" => "{line.out.to_fixed(2)}"
           "thickness" => "{line.thickness.to_fixed(1)}"
+          "counted" => <input
+            type="checkbox"
+            aria-label="Counted: No. {line.number}"
+            checked={not reading.left_out.has(line.number - 1)}
+            on.change={reading.toggle_pin(line.number - 1)}
+          />
           else => "{@table.cell_text(line, field)}"
         }
       }
     </data_table.Table>
     <data_table.Footer table={@table}/>
+
+    // The rest of the page is hidden from a screen reader while this is open.
+    <div class="sr-only"><Findings/></div>
+    <Refusal class="in-register"/>
   </Dialog>
 }
