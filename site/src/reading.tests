@@ -6,14 +6,16 @@ with test_tabs
 
 data Snapshot { boxes: List<BoundingBox>, attributes: List<Text?>, words: Text }
 
+// They fade out as plate 12 is left.
+fn has_shards(tab: BrowserTab) -> Bool { tab.count(css(".outside")) == 1 }
+
 // The box of every shape on the stage, a sample of the exact outlines, and all the words.
 fn snapshot(tab: BrowserTab) -> Snapshot {
-  sample = [
-    ".stems",
-    ".threads.jug-a",
-    ".outside > :first-child .clay",
-    ".outside > :last-child .paint",
-  ]
+  var sample: List<Text> = [".stems", ".threads.jug-a"]
+  if has_shards(tab) {
+    sample += [".outside > :first-child .clay", ".outside > :last-child .paint"]
+  }
+
   Snapshot {
     boxes: tab.bounding_boxes(css("#stage :is(path, circle, text)")),
     attributes: sample.map(selector => tab.attribute(css(selector), "d")),
@@ -329,7 +331,7 @@ fn drawing(tab: BrowserTab) -> List<Text?> {
   [
     tab.attribute(css(".stems"), "d"),
     tab.attribute(css(".threads.jug-a"), "d"),
-    tab.attribute(css(".outside > :last-child"), "transform"),
+    if has_shards(tab) { tab.attribute(css(".outside > :last-child"), "transform") } else { none },
   ]
 }
 
@@ -346,4 +348,90 @@ test "the caption counts the shards whose heap wasn't their jug" {
 test "the page survives a reader who does things at random" {
   set_time_limit(120s)
   open_tab("/").run_random_steps(40)
+}
+
+const telling = "Leave out the most telling pin"
+
+fn left_out_count(tab: BrowserTab) -> Int { tab.count(css(".pin.left-out")) }
+
+fn click_pin(tab: BrowserTab, number: Int) {
+  at = center_of(tab, css(".pin[data-shard='{number}']"))
+  tab.point_at(css("#stage"), at.x, at.y)
+  tab.pointer_down()
+  tab.pointer_up()
+  tab.hover(css("main > header"))
+}
+
+test "a pin stays out to the foot of the page and through a turn, and scrolling back undoes it" {
+  set_time_limit(5m)
+  tab = open_tab("/?house=42")
+  tab.resize(800, 390)
+  stops = [6100, 11_100, 12_100, 12_995, 13_100]
+  going_down = stops.map(stop => settled_at(tab, stop))
+  tab.resize(390, 800)
+  wait(100ms)
+  click_pin(tab, 53)
+  for stop in [15_000, 13_002] {
+    scroll_to(tab, stop)
+    for (width, height) in [(800, 390), (390, 800), (800, 390), (390, 800)] {
+      tab.resize(width, height)
+      wait(100ms)
+      expect tab.count(css(".left-out[data-shard='53']")) == 1
+    }
+  }
+
+  tab.resize(800, 390)
+  wait(100ms)
+  for i, stop in reverse stops[..4] {
+    expect left_out_count(tab) == 1
+    expect settled_at(tab, stop) == going_down[i]
+    if stop > 6100 {
+      click_pin(tab, 53)
+      expect snapshot(tab) == going_down[i]
+    }
+
+    expect settled_at(tab, 13_100) == going_down[4]
+    click_pin(tab, 53)
+  }
+
+  told = tab.texts(css("#chapter-meeting"))[0].replace("\u{a0}", " ")
+  expect told.contains("within 1 cm") and told.contains("4 cm from its face")
+}
+
+test "the appendix is one moment, which a reload ends" {
+  set_time_limit(120s)
+  tab = open_tab("/?house=42")
+  untouched = settled_at(tab, 13_001)
+  tab.click(telling)
+  changed = snapshot(tab)
+  expect changed != untouched
+  expect settled_at(tab, 15_000) == changed and settled_at(tab, 13_001) == changed
+  tab.reload()
+  expect settled_at(tab, 13_001) == untouched
+}
+
+test "a button or a checkbox that's used early brings the appendix, and then acts" {
+  set_time_limit(120s)
+  tab = open_tab("/?house=42")
+  tab.resize(390, 800)
+  (control, stop) = each((telling, 12_700), (telling, 6100), ("Open the register of finds", 11_100))
+  tab.focus(control)
+  scroll_to(tab, stop)
+  tab.press("enter")
+  if control != telling { tab.click("Counted: No. 1") }
+  wait(400ms)
+  expect left_out_count(tab) == 1 and 13_000.0 <= steps_scrolled(tab) < 13_375.0
+}
+
+test "with reduced motion, a pin stays out just as long as the appendix's picture" {
+  set_time_limit(120s)
+  tab = open_tab("/?house=42")
+  tab.set_reduced_motion(true)
+  (earlier, untouched) = (settled_at(tab, 12_680), settled_at(tab, 12_695))
+  click_pin(tab, 53)
+  changed = snapshot(tab)
+  expect left_out_count(tab) == 1
+  expect settled_at(tab, 13_100) == changed and settled_at(tab, 12_695) == changed
+  expect settled_at(tab, 12_680) == earlier
+  expect settled_at(tab, 13_100) == untouched
 }

@@ -34,3 +34,38 @@ test "nothing can be picked up or tried before the trial" {
   reader.try_piece(report, report.vessel(:a).doubtful, :a)
   expect reader == Reader(5990)
 }
+
+// A run of pins is toggled at once, so that a few steps can take a jug down to five.
+type Step = toggle(from: u8, count: u8) | put_all_back | scroll(Stop)
+type Stop = Int where 12_990 <= it <= 13_100
+
+test "the pins that are left out agree with a plain row of checkboxes" (steps: List<Step>) {
+  set_time_limit(120s)
+  report = excavate(42)
+  var reader = Reader(13_000), is_counted = List.filled(95, true), refused: Letter? = none
+  for step in steps {
+    match step {
+      :toggle(from, count) => for i in 0..Int(count) {
+        id = (Int(from) + i) % 95
+        jug = report.entries[id].jug
+        reader.toggle_pin(report, id)
+        if reader.position < 13_000 { continue }
+        is_counted[id] = not is_counted[id]
+        is_short = report.entries.count(entry => entry.jug == jug and is_counted[entry.id]) < 5
+        if is_short { is_counted[id] = true }
+        refused = if is_short { jug } else { none }
+      }
+      :put_all_back => {
+        reader.put_all_back()
+        (is_counted, refused) = (List.filled(95, true), none)
+      }
+      :scroll(stop) => {
+        reader.scroll_to(stop)
+        if stop < 13_000 { (is_counted, refused) = (List.filled(95, true), none) }
+      }
+    }
+
+    expect reader.left_out.sorted() == List.filled_by(95, id => id).filter(id => not is_counted[id])
+    expect reader.refused == refused
+  }
+}
