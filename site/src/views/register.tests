@@ -42,3 +42,14 @@ test "the captions' counts, weights and ranges add up from the register" {
   // No two shards of this house share a second break, so each join takes two of the edges.
   expect numbers_in(tab.texts(css("#chapter-edge .remark"))[0]) == [2.0 * texts[7][0]]
 }
+
+test "the Counted column is in sight without scrolling sideways" {
+  set_time_limit(120s)
+  tab = open_tab("/?house=42")
+  tab.click("Open the register of finds")
+  for (width, height) in [(1280, 800), (390, 800), (800, 390), (667, 375), (568, 320)] {
+    tab.resize(width, height)
+    (dialog, box) = (tab.bounding_box(css("dialog")), tab.bounding_box("Counted: No. 1"))
+    expect box.x + box.width < dialog.x + dialog.width - 24.0
+  }
+}
