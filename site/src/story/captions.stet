@@ -45,10 +45,7 @@ pub fn caption(report: Report, chapter: Chapter) -> Caption {
       text: "With the model removed, the plan shows one more room. It has no door.",
       remark: "The figure is for scale.",
     }
-    :appendix => Caption {
-      title: "A second opinion",
-      text: "Doubt a pin? Tap to leave it out.",
-    }
+    :appendix => Caption { title: "A second opinion", text: "Doubt a pin? Tap to leave it out." }
   }
 }
 

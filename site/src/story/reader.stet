@@ -1,7 +1,7 @@
 // All that the reader has done: how far they've scrolled, what they've tried in the trial, and
 // which pins they've left out in the appendix.
 import ../geometry { Point }
-import ../study/opinion { can_spare_a_pin }
+import ../study/opinion { can_spare_a_pin, costs_one_pin, each_keeps_five, pins_counted }
 import ../study/report { Letter, Report }
 import ./timeline {
   Chapter, Position, early_landing, flight, is_appendix_open, is_trial_open, is_try_kept, landing,
@@ -159,12 +159,38 @@ pub fn Reader.verdict(self, report: Report) -> Text {
 
 // Leaves a pin out, or puts it back.
 pub fn Reader.toggle_pin(edit self, report: Report, id: Int) {
+  require 0 <= id < report.entries.size
+  spec own = report.vessel(report.entries[id].jug)
+  spec was_out = (old @left_out).has(id)
+  spec is_refused = not was_out and pins_counted(own, old @left_out) <= 5
+
+  claim if each_keeps_five(report, old @left_out) { each_keeps_five(report, @left_out) }
+
+  // It changes that pin and no other, unless its jug can't spare it.
+  claim every other: Int {
+    other == id or @left_out.has(other) == (old @left_out).has(other)
+  }
+
+  claim if is_appendix_open(@position) {
+    @left_out.has(id) == (not was_out and not is_refused)
+      and @refused == (if is_refused { some(own.letter) } else { none })
+  }
+
+  claim identical(self, Reader { ..old self, left_out: @left_out, refused: @refused })
+
   if not is_appendix_open(@position) { return }
   jug = report.entries[id].jug
   @refused = none
   if @left_out.has(id) {
     @left_out.retain(other => other != id)
   } else if can_spare_a_pin(report, @left_out, jug) {
+    prove every vessel in report.vessels {
+      pins_counted(vessel, @left_out + [id])
+        == pins_counted(vessel, @left_out) - Int(vessel.letter == jug)
+    } by {
+      costs_one_pin(report, vessel.letter, @left_out, id)
+    }
+
     @left_out.push(id)
   } else {
     @refused = jug
@@ -172,6 +198,8 @@ pub fn Reader.toggle_pin(edit self, report: Report, id: Int) {
 }
 
 pub fn Reader.put_all_back(edit self) {
+  claim identical(self, Reader { ..old self, left_out: [], refused: none })
+
   @left_out = []
   @refused = none
 }

@@ -126,3 +126,6 @@ test "an opinion is read from the counted pins alone, in whatever order the rest
   expect telling
     == shifts.find_where(shift => shift >= 0.0 and shifts.max() == shift).map(i => spare[i])
 }
+
+expect first_greatest([none, some(1.0), some(2.0), none, some(2.0)]) == 2
+expect first_greatest([none, some(0.0)]) == 1 and first_greatest([none]) is none

@@ -9,7 +9,9 @@ import ./heaps { heap_distances, heaps_of_jugs, nearest }
 import ./measure
 import ./mending { building_order, interleaved }
 import ./refit { Edge, Join, Refit, group_labels, parts_no_join }
-import ./spray { Pin, Spray, fastest_walk, heavier_lie_nearer, heavy_stopped_first, meeting_point }
+import ./spray {
+  Pin, Spray, fastest_walk, fewest_pins, heavier_lie_nearer, heavy_stopped_first, meeting_point,
+}
 
 // The jugs are lettered by where their shards lay, from left to right.
 pub table Letter | text: Str {
@@ -124,6 +126,9 @@ pub fn excavate(seed: Int) -> Report {
   claim is_before_sealed_room(result.meeting, result.house)
   claim every vessel in result.vessels { was_running_from(vessel.spray, result.meeting) }
 
+  // A second opinion starts with enough pins of each jug.
+  claim every vessel in result.vessels { vessel.shards.size >= 5 }
+
   // The captions say these in words, whatever the house.
   claim any entry in result.entries { might_be_anothers(entry, result.entries) }
   claim every vessel in result.vessels { vessel.spray.length >= 2.0 * vessel.spray.width }
@@ -179,6 +184,7 @@ pub fn Report.bears_out_story(self) -> Bool {
   suits_charts = thicknesses_overlap(@entries) and @refit.has_shared_longest_break()
   is_at_wall and suits_charts and @vessels.all(vessel => {
     flees(vessel.spray, @meeting)
+      and vessel.shards.size >= fewest_pins
       and vessel.spray.is_long()
       and heavy_stopped_first(vessel.shards.map(id => @entries[id].pin()), @meeting)
   })

@@ -9,6 +9,9 @@ const gravity = 9.81
 // People break into a run at about this many meters a second.
 pub const fastest_walk = 2.1
 
+// No jug is read from fewer pins than this.
+pub const fewest_pins = 5
+
 // Where a shard lay, in meters, and what it weighed, in grams.
 pub data Pin { at: Point, weight: Int }
 

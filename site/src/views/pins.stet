@@ -45,7 +45,11 @@ pub view Catchments(report: Report, lens: Lens, reach: F64) {
   live heads = pin_heads(report, lens)
 
   for entry in report.entries {
-    <path class="catchment" data-tip={details(entry)} d={path.polygons([catchment(@heads, entry.id, reach)])}/>
+    <path
+      class="catchment"
+      data-tip={details(entry)}
+      d={path.polygons([catchment(@heads, entry.id, reach)])}
+    />
   }
 }
 

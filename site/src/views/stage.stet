@@ -30,6 +30,7 @@ pub view Stage() {
   <div class="stage">
     <div
       class="frame"
+      role="presentation"
       on.pointerdown={
         @pressed_at = on_stage(event)
         if event.button == 0 { reading.press(event.id, @pressed_at) }
