@@ -132,6 +132,7 @@ fn first_greatest(values: [F64?]) -> Int? {
 
   var best: Int? = none, greatest = 0.0
   for i, value in values {
+    // `best` is the answer for the values so far.
     invariant is_first_greatest(values[..i], best)
     invariant if best is some(at) { identical(values[at], some(greatest)) }
 
