@@ -42,13 +42,14 @@ fn usual_shot(report: Report, chapter: Chapter) -> Camera {
   }
 }
 
-// This takes in the sealed room's walls, and leaves space past the pins for the arrows' tips.
+// This takes in the sealed room's walls, and leaves space past the pins for the arrows' tips. An
+// arrow that's read from a few pins can end well to one side of them.
 fn pins_and_room(report: Report) -> Room {
   sealed = report.house.sealed
   pins = Bounds.around(report.entries.map(entry => entry.at))
   Bounds { x, y } = Bounds.around(
     rectangle(sealed.x.inset(-wall_thickness), sealed.y.inset(-wall_thickness))
-      + rectangle(pins.x.inset(-0.5), pins.y.inset(-0.5))
+      + rectangle(pins.x.inset(-0.8), pins.y.inset(-0.8))
   )
   Room { x, y }
 }

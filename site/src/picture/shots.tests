@@ -5,8 +5,7 @@ import ../study/report { excavate }
 import ./camera { stage_height, stage_width }
 import ./stands { arrow_tip }
 
-test "the appendix is closer than plate 12, and shows the whole room and every arrow" (seed: u32) {
-  set_time_limit(120s)
+fn check_appendix(seed: u32) {
   var rng = random.new(seed)
   report = excavate(seed)
   lens = camera_at(report, 13_000).lens()
@@ -22,3 +21,10 @@ test "the appendix is closer than plate 12, and shows the whole room and every a
     expect 0.0 < drawn.x < stage_width and 0.0 < drawn.y < stage_height
   }
 }
+
+test "the appendix is closer than plate 12, and shows the whole room and every arrow" (seed: u32) {
+  set_time_limit(120s)
+  check_appendix(seed)
+}
+
+test "an arrow that ends well past its pins is still on the stage" { check_appendix(1_904_129) }
