@@ -11,7 +11,7 @@
 }
 
 /* This keeps the shape of the viewBox, so that a pointer's position is easy to convert. */
-.frame { position: relative; width: min(100cqw, 100cqh / 0.9); }
+.frame { position: relative; width: min(100cqw, 100cqh / 0.9); -webkit-tap-highlight-color: transparent; }
 svg { display: block; width: 100%; overflow: visible; font: max(17px, var(--least-font)) var(--font-sans); }
 
 .on-stage { position: absolute; top: 0.75rem; left: 0.75rem; pointer-events: none; }
