@@ -56,7 +56,7 @@ and nothing about the carriers.
 **All three were running, from the wall of a room with no door.** The following are checked for
 every house as it's made, and a dig that fails is invented again. It's proved that no dig that breaks
 one gets past that check, by claims that have their own copies of the limits.
-- Each speed is over 2.1 meters a second.
+- Each jug has at least five shards, and each speed is over 2.1 meters a second.
 - Each path passes within 15 cm of the meeting point, over a meter behind its spray.
 - That point is within 25 cm of the back wall, and the room reaches 30 cm past it on both sides.
 - Thickness "settles little": some shard's is within another jug's range.
@@ -86,10 +86,10 @@ generated houses. Nothing checks a matter of opinion, such as "no obvious patter
 place, and just one from then on, between those shards and among their jug's threads. All are fully
 tied by plate 7. That they're drawn between the right pins, in the right color, is tested.
 
-**Scrolling back undoes everything exactly.** The picture follows from the house, the position and
-what was tried in the trial. Scrolling back means going to an earlier moment of the story. Nothing
-moves from 6000 to 6375, so that's all one moment, and a try survives a nudge. It lasts as follows,
-and once it's forgotten, it doesn't come back.
+**Scrolling back undoes everything exactly.** The picture follows from the house, the position,
+what was tried in the trial, and what's left out in the appendix (below). Scrolling back means going
+to an earlier moment of the story. Nothing moves from 6000 to 6375, so that's all one moment, and a
+try survives a nudge. It lasts as follows, and once it's forgotten, it doesn't come back.
 
 | Position | What holds |
 |-|-|
@@ -99,12 +99,12 @@ and once it's forgotten, it doesn't come back.
 | From 6675 | It's forgotten, which moves nothing. |
 
 Resizing the window keeps the position, and so the try. Reloading forgets the try.
-- Proved: in the first and last rows, the record of the reader is the position alone. In the two
-  between, scrolling keeps what was fitted, chosen and tried. Nothing can be chosen, carried or tried
-  unless the trial is open. A try places the shards that were fitted, and makes no other early or
-  late. The story's own landings are all tied by 6674.
+- Proved: in the first row, and in the last up to the appendix, the record of the reader is the
+  position alone. In the two between, scrolling keeps what was fitted, chosen and tried. Nothing can
+  be chosen, carried or tried unless the trial is open. A try places the shards that were fitted, and
+  makes no other early or late. The story's own landings are all tied by 6674.
 - Only tested: that the picture follows from that record, the glide, resizing, and the rest of the
-  table. Page tests compare every shape's box and all the words, going down and coming back, at 26
+  table. Page tests compare every shape's box and all the words, going down and coming back, at 28
   places along the story and at 8 around the trial with a try made. Generated tries are followed
   through the third row.
 
@@ -124,7 +124,8 @@ large one reaches a jug's name or a number on the shelf, the lettering is painte
   that 1280 by 800 shows them all. Page tests measure the lettering of three houses on every plate, at
   390 by 800, 800 by 390 and 1280 by 800.
 
-**From plate 9 on, a heavier shard has a larger pin.** The pins grow as plate 8 turns into plate 9.
+**From plate 9 on, a heavier shard has a larger pin.** The sizes change as plate 8 turns into
+plate 9. This is only tested.
 
 ## The second opinion
 
@@ -138,10 +139,16 @@ works the story's figures out again, from just the pins that are counted.
 - The *most telling* pin is the counted one whose loss leaves the point farthest from the story's,
   even if that's nearer than it is now. One that would be refused, or leave no point, is passed over.
 - Ties go to the lower number.
+- Proved: a move changes its own pin and no other, and is refused only if that jug can't spare it.
+  The most telling pin is chosen by just that rule, ties and all, and there's none only if every pin
+  is passed over.
+- Only tested: which pin a pointer means, and that each control makes the move that it names.
 
 **Every jug keeps at least five counted pins.** A move that would go below that changes nothing, and
 "Jug A needs five pins." shows on the picture and in the register until the next move. Scrolling
 within the appendix, a tap on no pin and a press of a disabled button aren't moves.
+- Proved: every jug starts with five or more, and no move takes one below that.
+- Only tested: the message, and that another house starts afresh.
 
 **The second opinion depends only on which pins are counted,** and with all counted, its figures are
 the story's. They're rounded as the story's are, so "within" is rounded up. The verdict is the first
@@ -156,13 +163,24 @@ of these that applies, before any rounding.
 | The point is within the doorless room's inside width, and at most a meter from the wall's face | It is still that wall. |
 | Otherwise | It is somewhere else. |
 
+- Proved: the sprays and the point are the same whatever order the pins went in, and with all
+  counted they're exactly the story's. The first and fifth verdicts are given just when the table
+  says, taking its distances and speeds as they're worked out.
+- Only tested: the choice among the other four, the arithmetic, which is compared with a slow fit in
+  generated houses, and the words and rounding.
+
 **Nothing that's done there changes a find, a join or a plate.** From 13000 to the foot of the page
 is one moment, which resizing keeps. Scrolling back before that, reloading or opening another house
 counts every pin again. A button or checkbox that's used earlier brings the appendix before it acts,
 and a click on a pin does nothing. With reduced motion, it lasts as long as the appendix's picture.
+- Proved: before 13000, no pin is left out and no refusal is remembered. From there on, scrolling
+  keeps both. A move changes nothing else in the record of the reader, and can't change the report.
+- Only tested: that the plates are drawn as before, and resizing, reloading and reduced motion.
 
-A screen reader hears each change. At 1280 by 800, 390 by 800 and 800 by 390, the picture, figures,
-verdict and both buttons are in sight together.
+**A screen reader hears each change:** the figures, the verdict and which pins are out, with the
+register open or shut. The tests read those live regions, and no screen reader has been tried.
+Tabbing to either button brings the appendix into sight. At 1280 by 800, 390 by 800 and 800 by 390,
+the picture, figures, verdict and both buttons are in sight together, which is only tested.
 
 ## The code
 
@@ -171,11 +189,12 @@ It's all in site/src. Only reading.stet, app.stet and views/ have vars or views.
 | | |
 |-|-|
 | past/ | Builds a house, and throws, paints, breaks and scatters three jugs |
-| study/ | Measures the finds, matches their edges and reads the sprays |
-| story/ | The timeline, the captions and the rules of the trial |
+| study/ | Measures the finds, matches their edges, reads the sprays and gives a second opinion |
+| story/ | The timeline, the captions, and what the reader can do |
 | picture/ | The camera, the card model, and where each shard is at each position |
 | reading.stet | The page's state |
 | views/ | The HTML and SVG |
 
 The page uses Stet's look, tooltips, dialog and data table. It leaves out extra/zoomable, because
 the scroll moves the camera, and extra/sortable, because the trial's drag puts nothing in order.
+It leaves out toasts too, because a refusal has to stay until the reader's next move and go with it.
