@@ -7,7 +7,7 @@ then shows which way their carriers were going, how fast, and what from.
 Scroll, or use the chapter marks. Point at a shard for its measurements. At plate 6, drag a doubtful
 piece to a gap, or use the buttons. In the appendix, leave pins out and see whether the story
 survives. The register at the end lists every find. Each number makes its own house, as in
-`/?house=42`.
+`/?house=42`, and a second opinion has its own link, as in `/?house=42&out=53,58,63`.
 
 It's written in Stet, whose pages are experimental, and it has only been tried in Chromium.
 
@@ -170,17 +170,38 @@ of these that applies, before any rounding.
   generated houses, and the words and rounding.
 
 **Nothing that's done there changes a find, a join or a plate.** From 13000 to the foot of the page
-is one moment, which resizing keeps. Scrolling back before that, reloading or opening another house
-counts every pin again. A button or checkbox that's used earlier brings the appendix before it acts,
-and a click on a pin does nothing. With reduced motion, it lasts as long as the appendix's picture.
+is one moment, which resizing keeps. Scrolling back before that, or opening another house, counts
+every pin again. A button or checkbox that's used earlier brings the appendix before it acts, and a
+click on a pin does nothing. With reduced motion, it lasts as long as the appendix's picture.
 - Proved: before 13000, no pin is left out and no refusal is remembered. From there on, scrolling
   keeps both. A move changes nothing else in the record of the reader, and can't change the report.
-- Only tested: that the plates are drawn as before, and resizing, reloading and reduced motion.
+- Only tested: that the plates are drawn as before, and resizing and reduced motion.
 
 **A screen reader hears each change:** the figures, the verdict and which pins are out, with the
 register open or shut. The tests read those live regions, and no screen reader has been tried.
 Tabbing to either button brings the appendix into sight. At 1280 by 800, 390 by 800 and 800 by 390,
 the picture, figures, verdict and both buttons are in sight together, which is only tested.
+
+## A second opinion's link
+
+**The address lists just the pins that are hollow.** While any is left out, it names the house and
+lists their register numbers, lowest first, as in `/?house=42&out=53,58,63`. With none out, it has no
+list, so scrolling back out of the appendix drops the list too. It follows each change at once,
+without scrolling, moving the focus or adding a step to Back. Another house starts with no list.
+
+**Whoever opens a link sees the pins, figures and verdict that its sender saw,** in any window, with
+or without reduced motion. An address with a list opens at the appendix, whether it's loaded, reloaded
+or reached by Back or Forward, and the reader carries on as if they had left those pins out. The
+numbers may come in any order, a repeat counts once, and the address is then put in its usual form.
+An address that names no house means house 1, with a list as without one.
+
+**If a list can't be used, none of it is.** That's when an item isn't the number of one of that
+house's finds, in digits alone, or a jug would have fewer than five pins. The appendix opens with
+every pin counted, and "This link's pins could not be left out." shows where a jug's refusal would,
+until the next move.
+
+**A link without a list opens at the title,** or where it was left, after a reload, Back or Forward.
+Every pin is counted. An empty list is no list, and is dropped from the address.
 
 ## The code
 
