@@ -7,6 +7,7 @@ import ./picture/poses { Layout, poses_at }
 import ./picture/shots { camera_at }
 import ./picture/sketch { Pose }
 import ./picture/trial { jug_at }
+import ./story/link { address_of }
 import ./story/reader { Reader }
 import ./story/timeline {
   Chapter, Position, eased, is_appendix_open, is_trial_open, passage_at, presence, story_length,
@@ -86,7 +87,9 @@ fn position_at(share: F64) -> Position {
 fn move_to(next: Position) {
   moves = (@reader.fitted, @reader.carried, @reader.attempt)
   before = @doubtful_poses
+  had_pins_out = not @left_out.is_empty()
   @reader.scroll_to(next)
+  if had_pins_out and @left_out.is_empty() { write_address() }
   if not @is_shelf_shown {
     glide_from.stop()
     @glide = none
@@ -184,6 +187,7 @@ action glide_from(from: List<(Int, Pose)>) {
 pub fn toggle_pin(id: Int) {
   bring_appendix()
   @reader.toggle_pin(@dug, id)
+  write_address()
 }
 
 // Unlike a button, a pin does nothing until the appendix has arrived.
@@ -198,7 +202,9 @@ pub fn leave_out_telling_pin() {
 
 pub fn put_all_back() {
   bring_appendix()
+  if @left_out.is_empty() { return }
   @reader.put_all_back()
+  write_address()
 }
 
 // Like the trial's, the appendix's controls can be reached before its picture has arrived.
@@ -206,4 +212,11 @@ fn bring_appendix() {
   if is_appendix_open(@position) { return }
   Window.scroll_to("chapter-appendix")
   @reader.scroll_to(Chapter.appendix.arrival())
+}
+
+// An address that's written in quotes would have its commas escaped.
+fn write_address() {
+  router.replace(
+    Href.on_this_site(address_of(@house_number, @left_out)) else panic("it starts with one slash")
+  )
 }

@@ -1,4 +1,4 @@
-import test_tabs { BoundingBox, BrowserTab, css, open_blank_tab, role, wait }
+import test_tabs { BoundingBox, BrowserTab, css, open_blank_tab, open_tab, role, wait }
 import ../helpers { all_but, number_at, numbers_in, scroll_to }
 import ../study/report { excavate }
 
@@ -360,4 +360,47 @@ test "parallel paths have no point and no ring, and another house counts every p
   scroll_to(tab, 13_100)
   expect tab.address() != "/?house=42" and hollow_pins(tab) == []
   expect findings(tab)[4] == "It is still that wall."
+}
+
+fn scrolled(tab: BrowserTab) -> F64 { tab.bounding_box(css("#story")).y }
+
+test "the address follows each change, without a scroll, a move of the focus or a step for Back" {
+  set_time_limit(120s)
+  tab = open_tab("/?house=7")
+  tab.type("House number", "42")
+  tab.click("Dig")
+  scroll_to(tab, 13_100)
+  place = scrolled(tab)
+  for list in ["53", "53,63", "53,58,63"] {
+    tab.click(telling)
+    expect tab.address() == "/?house=42&out={list}"
+    wait(100ms)
+    expect scrolled(tab) == place and tab.is_focused(telling)
+  }
+
+  tab.click(open_register)
+  tab.click(checkbox(tab, 53))
+  expect tab.address() == "/?house=42&out=58,63" and tab.is_focused("Counted: No. 53")
+  close_register(tab)
+  click_at(tab, beside(tab, pin(17), 0.0, 0.0))
+  expect tab.address() == "/?house=42&out=17,58,63"
+  tab.click(put_back)
+  expect tab.address() == "/?house=42" and tab.is_focused(put_back)
+  tab.back()
+  expect tab.address() == "/?house=7"
+}
+
+test "an address only names the house once a pin is out, and scrolling back drops the list" {
+  set_time_limit(120s)
+  tab = open_tab("/")
+  scroll_to(tab, 13_100)
+  tab.click(put_back)
+  expect tab.address() == "/"
+  tab.click(telling)
+  scroll_to(tab, 15_000)
+  expect tab.address() == "/?house=1&out=76"
+  scroll_to(tab, 12_990)
+  place = scrolled(tab)
+  wait(500ms)
+  expect tab.address() == "/?house=1" and hollow_pins(tab) == [] and scrolled(tab) == place
 }
