@@ -3,11 +3,15 @@
 import ../geometry { Point }
 import ../study/opinion { can_spare_a_pin, costs_one_pin, each_keeps_five, pins_counted }
 import ../study/report { Letter, Report }
+import ./link { pins_in }
 import ./timeline {
   Chapter, Position, early_landing, flight, is_appendix_open, is_trial_open, is_try_kept, landing,
 }
 
 pub data Attempt { piece: Int, jug: Letter }
+
+// What couldn't be left out: a pin that its jug can't spare, or the pins that a link lists.
+pub type Refused = pin_of(Letter) | link
 
 pub type Reader {
   pub readonly position: Position,
@@ -19,8 +23,8 @@ pub type Reader {
   pub readonly attempt: Attempt? = none,
   // The shards whose pins aren't counted.
   pub readonly left_out: List<Int> = [],
-  // The jug that couldn't spare a pin, if that was the reader's last move.
-  pub readonly refused: Letter? = none,
+  // This lasts until the reader's next move.
+  pub readonly refused: Refused? = none,
 }
   // Away from the trial and the appendix, a reader is a position and nothing more.
   claim is_appendix_open(@position) or (@left_out.is_empty() and @refused is none)
@@ -30,6 +34,14 @@ pub type Reader {
   claim if @chosen is some(piece) { not @fitted.has(piece) }
 
 pub fn Reader.new(position: Position) -> Reader { Reader { position } }
+
+// Someone who has just opened an address that has this list of pins.
+pub fn Reader.from_link(report: Report, list: Str) -> Reader {
+  if list.is_empty() { return Reader(0) }
+  position = Chapter.appendix.arrival()
+  left_out = pins_in(list, report) else return Reader { position, refused: :link }
+  Reader { position, left_out }
+}
 
 pub fn Reader.scroll_to(edit self, position: Position) {
   claim @position == position
@@ -173,7 +185,7 @@ pub fn Reader.toggle_pin(edit self, report: Report, id: Int) {
 
   claim if is_appendix_open(@position) {
     @left_out.has(id) == (not was_out and not is_refused)
-      and @refused == (if is_refused { some(own.letter) } else { none })
+      and @refused == (if is_refused { some(Refused.pin_of(own.letter)) } else { none })
   }
 
   claim identical(self, Reader { ..old self, left_out: @left_out, refused: @refused })
@@ -193,7 +205,7 @@ pub fn Reader.toggle_pin(edit self, report: Report, id: Int) {
 
     @left_out.push(id)
   } else {
-    @refused = jug
+    @refused = :pin_of(jug)
   }
 }
 

@@ -1,4 +1,5 @@
 import ../study/report { excavate }
+import ./link { address_of }
 
 test "each doubtful shard closes its own jug, and neither of the others" {
   report = excavate(each(1, 2, 3))
@@ -42,7 +43,7 @@ type Stop = Int where 12_990 <= it <= 13_100
 test "the pins that are left out agree with a plain row of checkboxes" (steps: List<Step>) {
   set_time_limit(120s)
   report = excavate(42)
-  var reader = Reader(13_000), is_counted = List.filled(95, true), refused: Letter? = none
+  var reader = Reader(13_000), is_counted = List.filled(95, true), refused: Refused? = none
   for step in steps {
     match step {
       :toggle(from, count) => for i in 0..Int(count) {
@@ -53,7 +54,7 @@ test "the pins that are left out agree with a plain row of checkboxes" (steps: L
         is_counted[id] = not is_counted[id]
         is_short = report.entries.count(entry => entry.jug == jug and is_counted[entry.id]) < 5
         if is_short { is_counted[id] = true }
-        refused = if is_short { jug } else { none }
+        refused = if is_short { :pin_of(jug) } else { none }
       }
       :put_all_back => {
         reader.put_all_back()
@@ -67,5 +68,17 @@ test "the pins that are left out agree with a plain row of checkboxes" (steps: L
 
     expect reader.left_out.sorted() == List.filled_by(95, id => id).filter(id => not is_counted[id])
     expect reader.refused == refused
+
+    // Its link leaves out the same pins for someone else.
+    list = address_of(42, reader.left_out).cut_text("&out=").1 else ""
+    opened = Reader.from_link(report, list)
+    expect opened.left_out.sorted() == reader.left_out.sorted() and opened.refused is none
   }
+}
+
+test "a link opens at the appendix, unless its list is empty" {
+  report = excavate(42)
+  expect Reader.from_link(report, "") == Reader(0)
+  expect Reader.from_link(report, "53,17") == Reader { position: 13_000, left_out: [52, 16] }
+  expect Reader.from_link(report, "53,96") == Reader { position: 13_000, refused: :link }
 }

@@ -41,8 +41,13 @@ pub view Findings() {
 
 pub view Refusal(...div) {
   <div role="status" ...>
-    if reading.reader.refused is some(jug) {
-      <p class="refusal">"Jug {jug.text} needs five pins."</p>
+    if reading.reader.refused is some(refused) {
+      <p class="refusal">
+        match refused {
+          :pin_of(jug) => "Jug {jug.text} needs five pins."
+          :link => "This link's pins could not be left out."
+        }
+      </p>
     }
   </div>
 }
