@@ -50,10 +50,36 @@ fn gliding(take poses: List<Pose>, motion: Glide?) -> List<Pose> {
   poses
 }
 
-task follow_scroll {
-  restart on @house_number
+// How many times the reader has gone to an address since the page was loaded.
+var visits = 0
 
-  @reader = Reader(0)
+task count_visits {
+  restart on router.url, router.arrival
+
+  if router.arrival is :pushed | :back_forward { @visits += 1 }
+}
+
+fn open_address() {
+  list = router.query("out")
+  @reader = Reader.from_link(@dug, list else "")
+
+  // This resets router.arrival too, so that even a visit to the same link is counted.
+  if list is not none { write_address() }
+  if not is_appendix_open(@position) { return }
+  while Window.size().1 == 0 { await Window.wait_for(["resize"]) }
+
+  // In the first frames the page may be scrolled elsewhere, to where it was left or to a fragment.
+  for frame in 0..4 {
+    if frame > 0 { _ = await Window.next_frame() }
+    Window.scroll_to("chapter-appendix")
+    await next_draw()
+  }
+}
+
+task follow_scroll {
+  restart on @visits
+
+  await open_address()
   var height: F64? = none, top: F64? = none, share = 0.0
   await page.watch_rect("#story", found => {
     story = found else return

@@ -398,7 +398,7 @@ test "a pin stays out to the foot of the page and through a turn, and scrolling 
   expect told.contains("within 1 cm") and told.contains("4 cm from its face")
 }
 
-test "the appendix is one moment, which a reload ends" {
+test "the appendix is one moment, which a reload keeps" {
   set_time_limit(120s)
   tab = open_tab("/?house=42")
   untouched = settled_at(tab, 13_001)
@@ -407,6 +407,9 @@ test "the appendix is one moment, which a reload ends" {
   expect changed != untouched
   expect settled_at(tab, 15_000) == changed and settled_at(tab, 13_001) == changed
   tab.reload()
+  wait(100ms)
+  expect snapshot(tab) == changed
+  scroll_to(tab, 12_990)
   expect settled_at(tab, 13_001) == untouched
 }
 

@@ -404,3 +404,172 @@ test "an address only names the house once a pin is out, and scrolling back drop
   wait(500ms)
   expect tab.address() == "/?house=1" and hollow_pins(tab) == [] and scrolled(tab) == place
 }
+
+fn open_link(
+  address: Str,
+  width: Int = 1280,
+  height: Int = 800,
+  is_reduced: Bool = false,
+) -> BrowserTab {
+  tab = open_blank_tab()
+  tab.resize(width, height)
+  tab.set_reduced_motion(is_reduced)
+  tab.visit(address)
+  wait(100ms)
+  tab
+}
+
+fn chapter(tab: BrowserTab) -> Text { tab.name_of(css("nav [aria-current]")) }
+
+const title = "Three Jugs, Dropped Together"
+
+test "a link opens at the appendix in any window, and the reader carries on from there" {
+  set_time_limit(5m)
+  (width, height, is_reduced) =
+    each((1280, 800, false), (390, 800, false), (800, 390, false), (390, 800, true))
+  tab = open_link("/?house=42&out=1,13,53,58,63,78", width, height, is_reduced)
+  check_all_in_sight(tab, width, height)
+  expect hollow_pins(tab) == [1, 13, 53, 58, 63, 78] and findings(tab) == without_six
+
+  without_five = [
+    "Jug A 24 of 29 pins, 244°, 4.5 m/s",
+    as_told[1],
+    as_told[2],
+    "The paths pass within 21 cm of a point 8.0 m along the wall and 97 cm in front of its face. It has moved 93 cm.",
+    "It is still that wall.",
+  ].list()
+  click_at(tab, beside(tab, pin(1), 0.0, 0.0))
+  expect tab.address() == "/?house=42&out=13,53,58,63,78" and findings(tab) == without_five
+
+  scroll_to(tab, 15_000)
+  tab.reload()
+  wait(100ms)
+  check_all_in_sight(tab, width, height)
+  expect hollow_pins(tab) == [13, 53, 58, 63, 78] and findings(tab) == without_five
+  expect tab.address() == "/?house=42&out=13,53,58,63,78"
+
+  scroll_to(tab, 12_100)
+  expect hollow_pins(tab) == [] and tab.address() == "/?house=42"
+}
+
+test "a link is put in its usual form" {
+  set_time_limit(120s)
+  tab = open_link(each("/?house=42&out=53,17,53", "/?out=53%2C17&house=42#chapter-speed"))
+  check_all_in_sight(tab, 1280, 800)
+  expect tab.address() == "/?house=42&out=17,53" and hollow_pins(tab) == [17, 53]
+  expect findings(tab)[..4] == [
+    "Jug A 28 of 29 pins, 239°, 4.6 m/s",
+    as_told[1],
+    "Jug C 30 of 31 pins, 191°, 4.8 m/s",
+    "The paths pass within 16 cm of a point 8.1 m along the wall and 23 cm in front of its face. It has moved 21 cm.",
+  ]
+}
+
+test "a link can leave out the last find, and needn't name the first house" {
+  set_time_limit(120s)
+  lines = findings(open_link("/?house=42&out=95"))
+  expect lines[0] == "Jug A 28 of 29 pins, 235°, 4.7 m/s"
+  expect lines[3].ends_with(" 1 cm behind its face. It has moved 5 cm.")
+  tab = open_link("/?out=76")
+  expect tab.address() == "/?house=1&out=76" and hollow_pins(tab) == [76]
+}
+
+test "Back and Forward to a link open its appendix, wherever it was left and in whatever window" {
+  set_time_limit(120s)
+  tab = open_tab("/")
+  scroll_to(tab, 13_100)
+  tab.click(telling)
+  sent = findings(tab)
+  expect tab.address() == "/?house=1&out=76" and sent[0] == "Jug A 27 of 28 pins, 321°, 4.6 m/s"
+  expect sent[3]
+    == "The paths pass within 14 cm of a point 8.9 m along the wall and 40 cm behind its face. It has moved 34 cm."
+
+  tab.click("Another house")
+  wait(100ms)
+  expect chapter(tab) == title and not tab.address().contains("out")
+  scroll_to(tab, 13_100)
+  tab.click(telling)
+  (other, other_pins) = (tab.address(), hollow_pins(tab))
+  scroll_to(tab, 15_000)
+
+  // The scroll that the browser remembers is then one of the plates.
+  for height in [800, 1200] {
+    tab.resize(1280, height)
+    tab.back()
+    wait(100ms)
+    check_all_in_sight(tab, 1280, height)
+    expect tab.address() == "/?house=1&out=76" and hollow_pins(tab) == [76]
+    expect findings(tab) == sent
+    tab.forward()
+    wait(100ms)
+    check_all_in_sight(tab, 1280, height)
+    expect tab.address() == other and hollow_pins(tab) == other_pins
+  }
+}
+
+test "Back and Forward within one house follow its link too" {
+  set_time_limit(120s)
+  tab = open_link("/?house=42&out=53")
+  tab.type("House number", "42")
+  tab.click("Dig")
+  wait(100ms)
+  expect tab.address() == "/?house=42" and chapter(tab) == title
+  scroll_to(tab, 13_100)
+  tab.back()
+  wait(100ms)
+  expect tab.address() == "/?house=42&out=53" and findings(tab) == without_53
+  tab.forward()
+  wait(100ms)
+  expect tab.address() == "/?house=42" and hollow_pins(tab) == []
+
+  // Both steps now have the same address.
+  tab.click(telling)
+  for is_back in [true, false, true] {
+    scroll_to(tab, 15_000)
+    if is_back { tab.back() } else { tab.forward() }
+    wait(100ms)
+    check_all_in_sight(tab, 1280, 800)
+    expect hollow_pins(tab) == [53]
+  }
+}
+
+test "a link without a list opens at the title, or where it was left" {
+  set_time_limit(120s)
+  tab = open_link(each("/?house=42", "/?house=42&out="))
+  expect chapter(tab) == title and tab.count(css(".refusal")) == 0 and tab.address() == "/?house=42"
+  scroll_to(tab, 9100)
+  place = scrolled(tab)
+  tab.reload()
+  wait(100ms)
+  expect scrolled(tab) == place and chapter(tab) == "Direction"
+  tab.click("Another house")
+  tab.back()
+  wait(100ms)
+  expect scrolled(tab) == place and chapter(tab) == "Direction"
+}
+
+const link_refused = "This link's pins could not be left out."
+
+test "a link that can't be used counts every pin, and says so until the next move" {
+  set_time_limit(5m)
+  too_many = all_but(excavate(42), [37, 67, 72, 79]).map(id => "{id + 1}").join(",")
+  (list, width, height) =
+    each(("53,96", 1280, 800), ("0", 390, 800), ("53,jug", 800, 390), (too_many[..], 320, 550))
+  (tab, message) = (open_link("/?house=42&out={list}", width, height), css(".stage .refusal"))
+  check_all_in_sight(tab, width, height)
+  expect tab.address() == "/?house=42" and hollow_pins(tab) == [] and findings(tab) == as_told
+  expect tab.texts(message) == [link_refused]
+    and is_within(tab.bounding_box(message), width, height)
+
+  // None of these is a move.
+  tab.press_in(put_back, "enter")
+  tap_at(tab, beside(tab, css("#sealed-room"), 0.0, 0.0))
+  scroll_to(tab, 15_000)
+  tab.click(open_register)
+  expect tab.texts(css("dialog .refusal")) == [link_refused]
+  close_register(tab)
+  expect tab.texts(message) == [link_refused]
+
+  tab.click(telling)
+  expect tab.count(message) == 0 and tab.address() == "/?house=42&out=53"
+}
