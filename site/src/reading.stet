@@ -59,21 +59,36 @@ task count_visits {
   if router.arrival is :pushed | :back_forward { @visits += 1 }
 }
 
+// After Back from another site, the browser may show the page just as it was left, without a load.
+task count_returns {
+  loop {
+    await Window.wait_for(["pageshow"])
+    if not @left_out.is_empty() { @visits += 1 }
+  }
+}
+
+// This is true while a link's appendix is being brought into sight.
+pub var is_arriving = false
+
 fn open_address() {
   list = router.query("out")
   @reader = Reader.from_link(@dug, list else "")
 
   // This resets router.arrival too, so that even a visit to the same link is counted.
   if list is not none { write_address() }
-  if not is_appendix_open(@position) { return }
+  @is_arriving = is_appendix_open(@position)
+  if not @is_arriving { return }
   while Window.size().1 == 0 { await Window.wait_for(["resize"]) }
 
   // In the first frames the page may be scrolled elsewhere, to where it was left or to a fragment.
   for frame in 0..4 {
     if frame > 0 { _ = await Window.next_frame() }
+    Window.focus("heading-appendix")
     Window.scroll_to("chapter-appendix")
     await next_draw()
   }
+
+  @is_arriving = false
 }
 
 task follow_scroll {

@@ -573,3 +573,24 @@ test "a link that can't be used counts every pin, and says so until the next mov
   tab.click(telling)
   expect tab.count(message) == 0 and tab.address() == "/?house=42&out=53"
 }
+
+test "from a link, Tab goes on to the appendix's buttons" {
+  tab = open_link("/?house=42&out=53", 390, 800)
+  tab.press("tab")
+  expect tab.is_focused(telling)
+  tab.press("enter")
+  expect tab.address() == "/?house=42&out=53,63"
+}
+
+test "going Back to a link closes the register, which would cover its appendix" {
+  set_time_limit(120s)
+  tab = open_link("/?house=42&out=53", 390, 800)
+  tab.click("Another house")
+  tab.click(open_register)
+  tab.back()
+  wait(500ms)
+  check_all_in_sight(tab, 390, 800)
+  expect tab.count(css("dialog")) == 0 and findings(tab) == without_53
+  tab.click(open_register)
+  expect not tab.is_checked(checkbox(tab, 53))
+}

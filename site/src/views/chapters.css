@@ -15,8 +15,8 @@ section { height: 160vh; scroll-margin-top: -30vh; }
 }
 
 h1, h2, p { margin: 0; }
-h1, h2 { font-family: var(--serif); font-weight: 400; line-height: 1.05; }
-h1 { font-size: 2.9em; outline: none; }
+h1, h2 { font-family: var(--serif); font-weight: 400; line-height: 1.05; outline: none; }
+h1 { font-size: 2.9em; }
 h2 { font-size: 1.8em; }
 .remark { color: var(--faint); font-style: italic; }
 .cue { margin-top: 1.5em; color: var(--clay); }

@@ -32,7 +32,11 @@ view Section(chapter: Chapter) {
         <p class="label">
           if chapter == :appendix { "Appendix" } else { "Plate {Int(chapter)}" }
         </p>
-        <h2>{@words.title}</h2>
+
+        // A link puts the focus here, or Tab would lead back through the trial and lose its pins.
+        <h2 id="heading-{chapter.name}" tabindex={if chapter == :appendix { -1 }}>
+          {@words.title}
+        </h2>
       }
       <p class="text">{@words.text}</p>
       if not @words.by_jug.is_empty() { <ByJug lines={@words.by_jug}/> }

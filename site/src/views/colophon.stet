@@ -6,6 +6,12 @@ pub view Colophon() {
   var wanted: HouseNumber? = none
   var is_register_open = false
 
+  task uncover_linked_appendix {
+    run while reading.is_arriving
+
+    @is_register_open = false
+  }
+
   fn dig() {
     number = @wanted else return
     Window.focus("title")
