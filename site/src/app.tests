@@ -151,3 +151,7 @@ fn has_focus_in_sight(tab: BrowserTab) -> Bool {
   window = BoundingBox { x: 0.0, y: 0.0, width: 1280.0, height: 800.0 }
   tab.count(css(":focus")) == 1 and tab.bounding_box(css(":focus")).overlaps(window)
 }
+
+test "the note on method says where a second opinion is kept" {
+  expect open_tab("/").has_text(css("footer"), "floor. The address keeps your second opinion.")
+}

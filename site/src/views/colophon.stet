@@ -23,7 +23,8 @@ pub view Colophon() {
     <p>
       "The house is invented, and the arithmetic is not. Three jugs were broken, and their shards "
       "were shuffled and then matched by their edges alone. Each path is the long axis of one "
-      "jug's pins. The speeds assume a friction of {friction} between clay and floor."
+      "jug's pins. The speeds assume a friction of {friction} between clay and floor. "
+      "The address keeps your second opinion."
     </p>
     <button on.click={@is_register_open = true}>"Open the register of finds"</button>
     <p>"There are other houses."</p>
