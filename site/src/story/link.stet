@@ -1,23 +1,92 @@
 // How an address names a house, and lists the pins that are left out by their register numbers.
-import ../study/opinion { counted }
+import ../study/opinion { each_keeps_five, has_enough_pins, pins_counted }
 import ../study/report { Report }
-import ../study/spray { fewest_pins }
 
 pub fn address_of(house: Int, left_out: [Int]) -> Text {
   if left_out.is_empty() { "/?house={house}" } else { "/?house={house}&out={list_of(left_out)}" }
 }
 
-fn list_of(left_out: [Int]) -> Text { left_out.sorted().map(id => "{id + 1}").join(",") }
+pub fn list_of(left_out: [Int]) -> Text {
+  require every id in left_out { 0 <= id < Int.max_value() }
+  claim result.is_empty() == left_out.is_empty()
+
+  // Its items are their numbers, lowest first.
+  claim left_out.is_empty() or are_numbers_of(result.parts(','), left_out.sorted())
+
+  var list = ""
+  ids = left_out.sorted()
+  for i, id in ids {
+    invariant list.is_empty() == (i == 0)
+    invariant i == 0 or are_numbers_of(list.parts(','), ids[..i])
+
+    number = "{id + 1}"
+    proof number_reads_back(id + 1, 0)
+    proof parts_join(list, ',', number)
+    list = if i == 0 { number } else { "{list},{number}" }
+  }
+
+  list
+}
+
+spec fn are_numbers_of(items: [[u8]], ids: [Int]) -> Bool {
+  items.size == ids.size and every i, id in ids { items[i].parse_digits(10) == some(id + 1) }
+}
 
 // The pins that a list leaves out, each once. It's none if the list can't be used.
 pub fn pins_in(list: Str, report: Report) -> List<Int>? {
+  claim (result is not none) == is_usable(list, report)
+  claim if result is some(ids) {
+    each_keeps_five(report, ids) and every id: Int { ids.has(id) == names(list, id) }
+  }
+
   var left_out = List<Int>()
-  for item in list.split(',') {
+  items = list.split(',').list()
+  for i, item in items {
+    invariant every done in items[..i] { is_find(done, report) }
+    invariant every id: Int {
+      left_out.has(id) == any done in items[..i] { done.parse_digits(10) == some(id + 1) }
+    }
+
     number = try item.parse_digits(10)
     if not (1 <= number <= report.entries.size) { return none }
     if not left_out.has(number - 1) { left_out.push(number - 1) }
   }
 
-  if report.vessels.any(vessel => counted(vessel, left_out).size < fewest_pins) { return none }
-  left_out
+  prove every id: Int { left_out.has(id) == names(list, id) }
+  prove every vessel in report.vessels {
+    pins_counted(vessel, left_out) == vessel.shards.count(id => not names(list, id))
+  } by {
+    count_same(vessel.shards, id => not left_out.has(id), id => not names(list, id))
+  }
+
+  if has_enough_pins(report, left_out) { left_out } else { none }
+}
+
+// Some item of the list is this pin's number.
+pub spec fn names(list: [u8], id: Int) -> Bool {
+  any item in list.parts(',') { item.parse_digits(10) == some(id + 1) }
+}
+
+spec fn is_find(item: [u8], report: Report) -> Bool {
+  item.parse_digits(10) is some(number) and 1 <= number <= report.entries.size
+}
+
+// Each item is a find's number, and every jug has five pins that no item names.
+pub spec fn is_usable(list: [u8], report: Report) -> Bool {
+  are_finds = every item in list.parts(',') { is_find(item, report) }
+  are_finds
+    and every vessel in report.vessels { vessel.shards.count(id => not names(list, id)) >= 5 }
+}
+
+// A list names just the pins that are left out, and it can be used.
+pub proof fn list_reads_back(report: Report, left_out: List<Int>) {
+  require not left_out.is_empty() and each_keeps_five(report, left_out)
+  require every id in left_out { 0 <= id < report.entries.size }
+
+  spec list = list_of(left_out)
+  claim every id: Int { names(list, id) == left_out.has(id) }
+  claim is_usable(list, report)
+
+  prove every id: Int { names(list, id) == left_out.sorted().has(id) }
+  prove every id: Int { names(list, id) == left_out.has(id) }
 }

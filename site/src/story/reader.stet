@@ -1,9 +1,12 @@
 // All that the reader has done: how far they've scrolled, what they've tried in the trial, and
 // which pins they've left out in the appendix.
 import ../geometry { Point }
-import ../study/opinion { can_spare_a_pin, costs_one_pin, each_keeps_five, pins_counted }
+import ../study/opinion {
+  Opinion, can_spare_a_pin, costs_one_pin, depends_only_on_which_are_counted, each_keeps_five,
+  pins_counted,
+}
 import ../study/report { Letter, Report }
-import ./link { pins_in }
+import ./link { is_usable, list_of, list_reads_back, names, pins_in }
 import ./timeline {
   Chapter, Position, early_landing, flight, is_appendix_open, is_trial_open, is_try_kept, landing,
 }
@@ -37,10 +40,35 @@ pub fn Reader.new(position: Position) -> Reader { Reader { position } }
 
 // Someone who has just opened an address that has this list of pins.
 pub fn Reader.from_link(report: Report, list: Str) -> Reader {
+  claim if list.is_empty() {
+    identical(result, Reader(0))
+  } else if is_usable(list, report) {
+    identical(result, Reader { position: 13_000, left_out: result.left_out })
+      and every id: Int { result.left_out.has(id) == names(list, id) }
+  } else {
+    identical(result, Reader { position: 13_000, refused: :link })
+  }
+
+  // Whatever a link says, it can't take a jug below five pins.
+  claim if each_keeps_five(report, []) { each_keeps_five(report, result.left_out) }
+
   if list.is_empty() { return Reader(0) }
   position = Chapter.appendix.arrival()
   left_out = pins_in(list, report) else return Reader { position, refused: :link }
   Reader { position, left_out }
+}
+
+// Whoever opens a reader's link has the same pins out, and so the same figures and verdict.
+pub proof fn link_gives_the_same_opinion(report: Report, left_out: List<Int>) {
+  require each_keeps_five(report, left_out)
+  require every id in left_out { 0 <= id < report.entries.size }
+
+  spec opened = Reader.from_link(report, list_of(left_out))
+  claim opened.refused is none and every id: Int { opened.left_out.has(id) == left_out.has(id) }
+  claim identical(Opinion.of(report, opened.left_out), Opinion.of(report, left_out))
+
+  if not left_out.is_empty() { list_reads_back(report, left_out) }
+  depends_only_on_which_are_counted(report, opened.left_out, left_out)
 }
 
 pub fn Reader.scroll_to(edit self, position: Position) {

@@ -101,6 +101,12 @@ pub fn can_spare_a_pin(report: Report, left_out: [Int], jug: Letter) -> Bool {
   counted(report.vessel(jug), left_out).size > fewest_pins
 }
 
+pub fn has_enough_pins(report: Report, left_out: [Int]) -> Bool {
+  claim result == each_keeps_five(report, left_out)
+
+  report.vessels.all(vessel => vessel.shards.count(id => not left_out.has(id)) >= fewest_pins)
+}
+
 // The pin whose loss would take the point farthest from the story's.
 pub fn most_telling(report: Report, left_out: [Int]) -> Int? {
   claim is_first_greatest(shifts(report, left_out), result)
