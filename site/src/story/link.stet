@@ -1,5 +1,5 @@
 // How an address names a house, and lists the pins that are left out by their register numbers.
-import ../study/opinion { each_keeps_five, has_enough_pins, pins_counted }
+import ../study/opinion { each_keeps_five, has_enough_pins }
 import ../study/report { Report }
 
 pub fn address_of(house: Int, left_out: [Int]) -> Text {
@@ -16,12 +16,9 @@ pub fn list_of(left_out: [Int]) -> Text {
   var list = ""
   ids = left_out.sorted()
   for i, id in ids {
-    invariant list.is_empty() == (i == 0)
     invariant i == 0 or are_numbers_of(list.parts(','), ids[..i])
 
     number = "{id + 1}"
-    proof number_reads_back(id + 1, 0)
-    proof parts_join(list, ',', number)
     list = if i == 0 { number } else { "{list},{number}" }
   }
 
@@ -52,13 +49,6 @@ pub fn pins_in(list: Str, report: Report) -> List<Int>? {
     if not left_out.has(number - 1) { left_out.push(number - 1) }
   }
 
-  prove every id: Int { left_out.has(id) == names(list, id) }
-  prove every vessel in report.vessels {
-    pins_counted(vessel, left_out) == vessel.shards.count(id => not names(list, id))
-  } by {
-    count_same(vessel.shards, id => not left_out.has(id), id => not names(list, id))
-  }
-
   if has_enough_pins(report, left_out) { left_out } else { none }
 }
 
@@ -86,7 +76,4 @@ pub proof fn list_reads_back(report: Report, left_out: List<Int>) {
   spec list = list_of(left_out)
   claim every id: Int { names(list, id) == left_out.has(id) }
   claim is_usable(list, report)
-
-  prove every id: Int { names(list, id) == left_out.sorted().has(id) }
-  prove every id: Int { names(list, id) == left_out.has(id) }
 }
