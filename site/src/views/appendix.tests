@@ -594,3 +594,17 @@ test "going Back to a link closes the register, which would cover its appendix" 
   tab.click(open_register)
   expect not tab.is_checked(checkbox(tab, 53))
 }
+
+test "the longest link opens, even backward and with its list given twenty times" {
+  set_time_limit(120s)
+  kept = [37, 48, 53, 67, 95, 22, 27, 54, 57, 65, 68, 74, 86, 91, 94]
+  numbers = all_but(excavate(42), kept).sorted().map(id => id + 1)
+  items = numbers.map(number => "{number}")
+  tab = open_link("/?house=42&out={List.filled(20, items.reversed().join(",")).join(",")}")
+  expect tab.address() == "/?house=42&out={items.join(",")}" and hollow_pins(tab) == numbers
+  expect findings(tab)[3] == "The paths do not meet."
+
+  click_at(tab, beside(tab, pin(37), 0.0, 0.0))
+  expect tab.texts(css(".stage .refusal")) == ["Jug A needs five pins."]
+  expect tab.address() == "/?house=42&out={items.join(",")}"
+}
