@@ -188,20 +188,31 @@ the picture, figures, verdict and both buttons are in sight together, which is o
 lists their register numbers, lowest first, as in `/?house=42&out=53,58,63`. With none out, it has no
 list, so scrolling back out of the appendix drops the list too. It follows each change at once,
 without scrolling, moving the focus or adding a step to Back. Another house starts with no list.
+- Proved: the list that's made for some pins has their numbers and no others, lowest first.
+- Only tested: that the page puts it in the address after each change, and does nothing else.
 
 **Whoever opens a link sees the pins, figures and verdict that its sender saw,** in any window, with
 or without reduced motion. An address with a list opens at the appendix, whether it's loaded, reloaded
 or reached by Back or Forward, and the reader carries on as if they had left those pins out. The
 numbers may come in any order, a repeat counts once, and the address is then put in its usual form.
-An address that names no house means house 1, with a list as without one.
+An address that names no house means house 1, with a list as without one. The focus starts at the
+appendix's heading, so that Tab goes on to its buttons, and an open register is closed.
+- Proved: if some of a house's pins are out and each jug keeps five, opening their list leaves out
+  just those, and gives exactly the same sprays and point.
+- Only tested: that the page reads the house and the list from the address, and the scrolling, the
+  focus, the windows, reloading, Back and Forward.
+- Only tried by hand: Back from another site, a tab in the background, and a frame with no height.
 
 **If a list can't be used, none of it is.** That's when an item isn't the number of one of that
 house's finds, in digits alone, or a jug would have fewer than five pins. The appendix opens with
 every pin counted, and "This link's pins could not be left out." shows where a jug's refusal would,
-until the next move.
+until the next move. The address then has no list.
+- Proved: a list is refused in just those cases, and then no pin is left out. Any other leaves out
+  just the pins that it names. So no link takes a jug below five.
+- Only tested: the message, and how long it stays.
 
 **A link without a list opens at the title,** or where it was left, after a reload, Back or Forward.
-Every pin is counted. An empty list is no list, and is dropped from the address.
+Every pin is counted. An empty list is no list, and is dropped from the address. This is only tested.
 
 ## The code
 
@@ -211,7 +222,7 @@ It's all in site/src. Only reading.stet, app.stet and views/ have vars or views.
 |-|-|
 | past/ | Builds a house, and throws, paints, breaks and scatters three jugs |
 | study/ | Measures the finds, matches their edges, reads the sprays and gives a second opinion |
-| story/ | The timeline, the captions, and what the reader can do |
+| story/ | The timeline, the captions, what the reader can do, and their link |
 | picture/ | The camera, the card model, and where each shard is at each position |
 | reading.stet | The page's state |
 | views/ | The HTML and SVG |
