@@ -78,7 +78,10 @@ fn open_address() {
   if list is not none { write_address() }
   @is_arriving = is_appendix_open(@position)
   if not @is_arriving { return }
-  while Window.size().1 == 0 { await Window.wait_for(["resize"]) }
+  await next_draw()
+
+  // A window that has no height yet can't be scrolled.
+  while page.rect("#story")?.height == 0.0 { await Window.wait_for(["resize"]) }
 
   // In the first frames the page may be scrolled elsewhere, to where it was left or to a fragment.
   for frame in 0..4 {
