@@ -18,9 +18,13 @@ It's written in Stet, whose pages are experimental, and it has only been tried i
 
 ## The rules, and how they're kept
 
-The proofs are about calls that return. Nothing is proved about panics in general, about the wording
-of the captions, or about what the views draw. A position counts steps of scrolling, at 1,000 to a
-chapter.
+A *position* counts steps of scrolling, at 1,000 to a chapter.
+
+The proofs don't show that the page never panics or hangs. For every rule below, these parts are
+only tested:
+- turning a scroll, a press or an address into a position or a move
+- what's drawn, and the words and figures as they're printed
+- the arithmetic behind each measurement, spray and meeting point
 
 **The shards really are broken from those jugs.** This is tested. The pieces cover each jug once,
 each break lies along just one other, and shards that are joined did touch. A shard's edges decide
@@ -45,17 +49,17 @@ and nothing about the carriers.
 - Proved: the study leaves out, adds and moves no find. Each weight, thickness and curve is
   measured from its own shard, each spray is read from its own jug's pins, and the meeting point
   from the three sprays.
-- Only tested: the arithmetic itself, the weights and curves, and that the captions quote them. Page
-  tests measure the pins as they're drawn, fit their own lines and meeting point, add up the
-  register, and compare all that with the captions. A weight includes any handle, and is compared
-  with a slow model in generated jugs.
+- Only tested: that those figures are right, and that the captions quote them. Page tests measure the
+  pins as they're drawn, fit their own lines and meeting point, add up the register, and compare all
+  that with the captions. A weight includes any handle, and is compared with a slow model in
+  generated jugs.
 - Only tested too: pins are at least 10 cm apart, and every plate has all the pins and shards on the
   stage.
 - The speeds assume a friction of 0.25, as the page says. The distance to a door also uses the house.
 
 **All three were running, from the wall of a room with no door.** The following are checked for
 every house as it's made, and a dig that fails is invented again. It's proved that no dig that breaks
-one gets past that check, by claims that have their own copies of the limits.
+one gets past that check.
 - Each jug has at least five shards, and each speed is over 2.1 meters a second.
 - Each path passes within 15 cm of the meeting point, over a meter behind its spray.
 - That point is within 25 cm of the back wall, and the room reaches 30 cm past it on both sides.
@@ -99,14 +103,14 @@ try survives a nudge. It lasts as follows, and once it's forgotten, it doesn't c
 | From 6675 | It's forgotten, which moves nothing. |
 
 Resizing the window keeps the position, and so the try. Reloading forgets the try.
-- Proved: in the first row, and in the last up to the appendix, the record of the reader is the
-  position alone. In the two between, scrolling keeps what was fitted, chosen and tried. Nothing can
-  be chosen, carried or tried unless the trial is open. A try places the shards that were fitted, and
-  makes no other early or late. The story's own landings are all tied by 6674.
-- Only tested: that the picture follows from that record, the glide, resizing, and the rest of the
-  table. Page tests compare every shape's box and all the words, going down and coming back, at 28
-  places along the story and at 8 around the trial with a try made. Generated tries are followed
-  through the third row.
+- Proved: from 6000 to 6674, scrolling keeps what was fitted, chosen and tried. Anywhere else, all
+  of that is forgotten. Nothing can be chosen, carried or tried unless the trial is open.
+- Proved too: fitting a shard doesn't change when any other is placed. With no try, every shard is
+  placed and its threads are tied by 6674.
+- Only tested: that the same position and try give the same picture, the glide, resizing, and the rest
+  of the table. Page tests compare every shape's box and all the words, going down and coming back,
+  at 28 places along the story and at 8 around the trial with a try made. Generated tries are
+  followed from 6376 to 6674.
 
 **With reduced motion, no shard moves by itself.** The position is that of the chapter whose picture
 is shown, and nothing glides: a shard is at its new place at once, whatever moved it. One that's
@@ -117,12 +121,12 @@ In a narrower one, it shrinks with the rest. While a plate stands still, no lett
 overlaps any other, and none of plate 4's lengths touches a shard. Where those lengths can't all fit,
 fewer are shown, and the pairs keep theirs first. The shards lie the same way in every window. If a
 large one reaches a jug's name or a number on the shelf, the lettering is painted over it.
-- Proved: the size that's chosen for such a width makes 10 pixels. Given the lengths' places and
-  widths, no two that are shown in a row overlap. One is only left out for a neighbor that's shown,
-  and a pair's only for another pair's.
-- Only tested: those places and widths, what counts as an overlap, that each row has a length, and
-  that 1280 by 800 shows them all. Page tests measure the lettering of three houses on every plate, at
-  390 by 800, 800 by 390 and 1280 by 800.
+- Proved: the size that's chosen for such a width is at least 10 pixels. At plate 4, two lengths that
+  are found to overlap are never both shown. A length is only hidden if it overlaps one that's shown,
+  and a pair's length only gives way to another pair's.
+- Only tested: that all the lettering is at least that size, finding which lengths overlap, that each
+  row has a length, and that 1280 by 800 shows them all. Page tests measure the lettering of three
+  houses on every plate, at 390 by 800, 800 by 390 and 1280 by 800.
 
 **From plate 9 on, a heavier shard has a larger pin.** The sizes change as plate 8 turns into
 plate 9. This is only tested.
@@ -139,9 +143,9 @@ works the story's figures out again, from just the pins that are counted.
 - The *most telling* pin is the counted one whose loss leaves the point farthest from the story's,
   even if that's nearer than it is now. One that would be refused, or leave no point, is passed over.
 - Ties go to the lower number.
-- Proved: a move changes its own pin and no other, and is refused only if that jug can't spare it.
-  The most telling pin is chosen by just that rule, ties and all, and there's none only if every pin
-  is passed over.
+- Proved: leaving a pin out or putting it back changes no other pin, and is refused only if its jug
+  would have fewer than five. The most telling pin is chosen by the rule above, ties and all, and
+  there's none only if every pin is passed over.
 - Only tested: which pin a pointer means, and that each control makes the move that it names.
 
 **Every jug keeps at least five counted pins.** A move that would go below that changes nothing, and
@@ -164,17 +168,18 @@ of these that applies, before any rounding.
 | Otherwise | It is somewhere else. |
 
 - Proved: the sprays and the point are the same whatever order the pins went in, and with all
-  counted they're exactly the story's. The first and fifth verdicts are given just when the table
-  says, taking its distances and speeds as they're worked out.
-- Only tested: the choice among the other four, the arithmetic, which is compared with a slow fit in
-  generated houses, and the words and rounding.
+  counted they're exactly the story's. Given those sprays and that point, "The paths do not meet."
+  and "It is still that wall." are each the verdict just when the table says.
+- Only tested: that the figures are read from every counted pin and from none that's left out, which
+  the choice of the most telling pin also relies on. They're compared with a slow fit in generated
+  houses. The choice among the other four verdicts is only tested too.
 
 **Nothing that's done there changes a find, a join or a plate.** From 13000 to the foot of the page
 is one moment, which resizing keeps. Scrolling back before that, or opening another house, counts
 every pin again. A button or checkbox that's used earlier brings the appendix before it acts, and a
 click on a pin does nothing. With reduced motion, it lasts as long as the appendix's picture.
 - Proved: before 13000, no pin is left out and no refusal is remembered. From there on, scrolling
-  keeps both. A move changes nothing else in the record of the reader, and can't change the report.
+  keeps both. Leaving pins out changes no find or join.
 - Only tested: that the plates are drawn as before, and resizing and reduced motion.
 
 **A screen reader hears each change:** the figures, the verdict and which pins are out, with the
@@ -188,8 +193,9 @@ the picture, figures, verdict and both buttons are in sight together, which is o
 lists their register numbers, lowest first, as in `/?house=42&out=53,58,63`. With none out, it has no
 list, so scrolling back out of the appendix drops the list too. It follows each change at once,
 without scrolling, moving the focus or adding a step to Back. Another house starts with no list.
-- Proved: the list that's made for some pins has their numbers and no others, lowest first.
-- Only tested: that the page puts it in the address after each change, and does nothing else.
+- Proved: the list has the numbers of the pins that are left out and no others, lowest first.
+- Only tested: that the address gets that list and the house's number after each change, and that
+  nothing else happens.
 
 **Whoever opens a link sees the pins, figures and verdict that its sender saw,** in any window, with
 or without reduced motion. An address with a list opens at the appendix, whether it's loaded, reloaded
@@ -197,9 +203,11 @@ or reached by Back or Forward, and the reader carries on as if they had left tho
 numbers may come in any order, a repeat counts once, and the address is then put in its usual form.
 An address that names no house means house 1, with a list as without one. The focus starts at the
 appendix's heading, so that Tab goes on to its buttons, and an open register is closed.
-- Proved: if some of a house's pins are out and each jug keeps five, opening their list leaves out
-  just those, and gives exactly the same sprays and point.
-- Only tested: that the page reads the house and the list from the address, and the scrolling, the
+- Proved: given the same finds, the sender's list leaves out just the sender's pins, and gives exactly
+  the same sprays and point.
+- Only tested: that a house's number always makes the same finds. A link doesn't carry them, so each
+  browser makes them again, and only Chromium has been tried.
+- Only tested too: that the page reads the house and the list from the address, and the scrolling, the
   focus, the windows, reloading, Back and Forward.
 - Only tried by hand: Back from another site, a tab in the background, and a frame with no height.
 
