@@ -175,12 +175,19 @@ of these that applies, before any rounding.
   houses. The choice among the other four verdicts is only tested too.
 
 **Nothing that's done there changes a find, a join or a plate.** From 13000 to the foot of the page
-is one moment, which resizing keeps. Scrolling back before that, or opening another house, counts
-every pin again. A button or checkbox that's used earlier brings the appendix before it acts, and a
-click on a pin does nothing. With reduced motion, it lasts as long as the appendix's picture.
-- Proved: before 13000, no pin is left out and no refusal is remembered. From there on, scrolling
-  keeps both. Leaving pins out changes no find or join.
-- Only tested: that the plates are drawn as before, and resizing and reduced motion.
+is one moment, which resizing keeps. A second opinion lasts for as long as the appendix's chapter mark
+is lit. Opening another house counts every pin again.
+
+| Position | What holds |
+|-|-|
+| Up to 12687 | The pins that were out, a refusal and the address's list are forgotten for good, however the reader got there. The page is as it was on the way down. |
+| 12688 to 12999 | They're kept. A click on a pin does nothing, and a button or checkbox brings the appendix before it acts, as it does from any plate. |
+| From 13000 | The appendix is open. With reduced motion, that's the position as soon as its mark is lit. |
+
+- Proved: up to 12687, no pin is left out and no refusal is remembered. From 12688 on, scrolling
+  keeps both. No pin can be left out before 13000. Leaving pins out changes no find or join.
+- Only tested: that the mark is lit from 12688, that the plates are drawn as before, and resizing and
+  reduced motion.
 
 **A screen reader hears each change:** the figures, the verdict and which pins are out, with the
 register open or shut. The tests read those live regions, and no screen reader has been tried.
@@ -191,7 +198,7 @@ the picture, figures, verdict and both buttons are in sight together, which is o
 
 **The address lists just the pins that are hollow.** While any is left out, it names the house and
 lists their register numbers, lowest first, as in `/?house=42&out=53,58,63`. With none out, it has no
-list, so scrolling back out of the appendix drops the list too. It follows each change at once,
+list, so scrolling back to plate 12 drops the list too. It follows each change at once,
 without scrolling, moving the focus or adding a step to Back. Another house starts with no list.
 - Proved: the list has the numbers of the pins that are left out and no others, lowest first.
 - Only tested: that the address gets that list and the house's number after each change, and that
