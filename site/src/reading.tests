@@ -366,7 +366,7 @@ test "a pin stays out to the foot of the page and through a turn, and scrolling 
   set_time_limit(5m)
   tab = open_tab("/?house=42")
   tab.resize(800, 390)
-  stops = [6100, 11_100, 12_100, 12_995, 13_100]
+  stops = [6100, 11_100, 12_100, 12_680, 13_100]
   going_down = stops.map(stop => settled_at(tab, stop))
   tab.resize(390, 800)
   wait(100ms)
@@ -409,7 +409,7 @@ test "the appendix is one moment, which a reload keeps" {
   tab.reload()
   wait(100ms)
   expect snapshot(tab) == changed
-  scroll_to(tab, 12_990)
+  scroll_to(tab, 12_680)
   expect settled_at(tab, 13_001) == untouched
 }
 

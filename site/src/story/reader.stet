@@ -8,7 +8,8 @@ import ../study/opinion {
 import ../study/report { Letter, Report }
 import ./link { is_usable, list_of, list_reads_back, names, pins_in }
 import ./timeline {
-  Chapter, Position, early_landing, flight, is_appendix_open, is_trial_open, is_try_kept, landing,
+  Chapter, Position, early_landing, flight, is_appendix_open, is_opinion_kept, is_trial_open,
+  is_try_kept, landing,
 }
 
 pub data Attempt { piece: Int, jug: Letter }
@@ -30,7 +31,7 @@ pub type Reader {
   pub readonly refused: Refused? = none,
 }
   // Away from the trial and the appendix, a reader is a position and nothing more.
-  claim is_appendix_open(@position) or (@left_out.is_empty() and @refused is none)
+  claim is_opinion_kept(@position) or (@left_out.is_empty() and @refused is none)
   claim is_try_kept(@position)
     or (@fitted.is_empty() and @chosen is none and @carried is none and @attempt is none)
   claim is_trial_open(@position) or @carried is none
@@ -75,7 +76,7 @@ pub fn Reader.scroll_to(edit self, position: Position) {
   claim @position == position
 
   // Scrolling back undoes everything: it's just as if the page had been opened there.
-  claim is_try_kept(position) or is_appendix_open(position) or identical(self, Reader(position))
+  claim is_try_kept(position) or is_opinion_kept(position) or identical(self, Reader(position))
   claim if position < Chapter.trial.arrival() { identical(self, Reader(position)) }
 
   // Until then, scrolling ends a drag at most, and leaves the try as it is.
@@ -83,13 +84,13 @@ pub fn Reader.scroll_to(edit self, position: Position) {
     @fitted == old @fitted and @chosen == old @chosen and @attempt == old @attempt
   }
 
-  // Within the appendix it changes nothing else, and on arriving there every pin is counted.
-  claim if is_appendix_open(position) {
+  // Under the appendix's mark it changes nothing else, and on arriving there every pin is counted.
+  claim if is_opinion_kept(position) {
     identical(self, Reader { position, left_out: old @left_out, refused: old @refused })
   }
 
-  is_same_moment = if is_appendix_open(@position) {
-    is_appendix_open(position)
+  is_same_moment = if is_opinion_kept(@position) {
+    is_opinion_kept(position)
   } else {
     is_try_kept(position)
   }
@@ -216,6 +217,7 @@ pub fn Reader.toggle_pin(edit self, report: Report, id: Int) {
       and @refused == (if is_refused { some(Refused.pin_of(own.letter)) } else { none })
   }
 
+  claim is_appendix_open(@position) or identical(self, old self)
   claim identical(self, Reader { ..old self, left_out: @left_out, refused: @refused })
 
   if not is_appendix_open(@position) { return }

@@ -38,7 +38,7 @@ test "nothing can be picked up or tried before the trial" {
 
 // A run of pins is toggled at once, so that a few steps can take a jug down to five.
 type Step = toggle(from: u8, count: u8) | put_all_back | scroll(Stop)
-type Stop = Int where 12_990 <= it <= 13_100
+type Stop = Int where 12_600 <= it <= 13_400
 
 test "the pins that are left out agree with a plain row of checkboxes" (steps: List<Step>) {
   set_time_limit(120s)
@@ -62,7 +62,7 @@ test "the pins that are left out agree with a plain row of checkboxes" (steps: L
       }
       :scroll(stop) => {
         reader.scroll_to(stop)
-        if stop < 13_000 { (is_counted, refused) = (List.filled(95, true), none) }
+        if stop <= 12_687 { (is_counted, refused) = (List.filled(95, true), none) }
       }
     }
 
@@ -81,4 +81,15 @@ test "a link opens at the appendix, unless its list is empty" {
   expect Reader.from_link(report, "") == Reader(0)
   expect Reader.from_link(report, "53,17") == Reader { position: 13_000, left_out: [52, 16] }
   expect Reader.from_link(report, "53,96") == Reader { position: 13_000, refused: :link }
+}
+
+test "pins and a refusal are kept at 12688, and forgotten for good at 12687" {
+  for list in ["53,17", "53,96"] {
+    opened = Reader.from_link(excavate(42), list)
+    var reader = copy opened
+    for position in [12_688, 13_000] { reader.scroll_to(position) }
+    expect reader == opened
+    for position in [12_687, 13_000] { reader.scroll_to(position) }
+    expect reader == Reader(13_000)
+  }
 }

@@ -136,3 +136,10 @@ pub fn is_appendix_open(position: Position) -> Bool {
 
   position >= Chapter.appendix.arrival()
 }
+
+// A second opinion is kept while the appendix's chapter mark is lit, from halfway into its picture.
+pub fn is_opinion_kept(position: Position) -> Bool {
+  claim result == (position >= 12_688)
+
+  position >= Chapter.appendix.arrival() - change / 2
+}

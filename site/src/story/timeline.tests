@@ -15,3 +15,9 @@ test "shards land one at a time, in their turns" {
   count = each(87..=99)
   for turn in 1..count { expect landing(turn - 1, count) < landing(turn, count) }
 }
+
+test "a second opinion is kept just while the appendix's chapter mark is lit" {
+  for position in 0..=story_length {
+    expect is_opinion_kept(position) == (passage_at(position).nearer() == :appendix)
+  }
+}

@@ -399,7 +399,7 @@ test "an address only names the house once a pin is out, and scrolling back drop
   tab.click(telling)
   scroll_to(tab, 15_000)
   expect tab.address() == "/?house=1&out=76"
-  scroll_to(tab, 12_990)
+  scroll_to(tab, 12_680)
   place = scrolled(tab)
   wait(500ms)
   expect tab.address() == "/?house=1" and hollow_pins(tab) == [] and scrolled(tab) == place
@@ -607,4 +607,50 @@ test "the longest link opens, even backward and with its list given twenty times
   click_at(tab, beside(tab, pin(37), 0.0, 0.0))
   expect tab.texts(css(".stage .refusal")) == ["Jug A needs five pins."]
   expect tab.address() == "/?house=42&out={items.join(",")}"
+}
+
+const three_out = "/?house=42&out=53,58,63"
+
+test "a nudge upward keeps a second opinion, and a button then brings the appendix" {
+  set_time_limit(5m)
+  (width, height) = each((1280, 800), (390, 800), (800, 390))
+  is_reduced = each(false, true)
+  tab = open_link(three_out, width, height, is_reduced)
+  scroll_to(tab, 12_700)
+
+  // With reduced motion, the appendix is still open here.
+  if not is_reduced { click_at(tab, beside(tab, pin(53), 0.0, 0.0)) }
+  expect hollow_pins(tab) == [53, 58, 63] and tab.address() == three_out
+  scroll_to(tab, 13_100)
+  expect findings(tab)[0] == "Jug A 26 of 29 pins, 243°, 4.5 m/s"
+  expect findings(tab)[3]
+    == "The paths pass within 17 cm of a point 8.0 m along the wall and 78 cm in front of its face. It has moved 74 cm."
+
+  scroll_to(tab, 12_900)
+  tab.click(telling)
+  wait(100ms)
+  if not is_reduced { check_all_in_sight(tab, width, height) }
+  expect tab.address() == "/?house=42&out=53,58,63,78"
+  expect findings(tab)[0] == "Jug A 25 of 29 pins, 244°, 4.5 m/s"
+}
+
+test "once plate 12's mark is lit, a second opinion is forgotten for good" {
+  set_time_limit(5m)
+  (width, height) = each((1280, 800), (390, 800), (800, 390))
+  tab = open_link(three_out, width, height, is_reduced: each(false, true))
+  scroll_to(tab, 12_680)
+  expect tab.count(css("nav > :nth-child(13)[aria-current]")) == 1
+  expect hollow_pins(tab) == [] and tab.address() == "/?house=42"
+  scroll_to(tab, 13_100)
+  expect findings(tab) == as_told and tab.address() == "/?house=42"
+}
+
+test "a refusal's message lasts just as long as the appendix's mark is lit" {
+  (tab, message) = (open_link("/?house=42&out=96"), css(".stage .refusal"))
+  scroll_to(tab, 12_695)
+  expect tab.texts(message) == [link_refused]
+  for stop in [12_680, 13_100] {
+    scroll_to(tab, stop)
+    expect tab.count(message) == 0
+  }
 }
