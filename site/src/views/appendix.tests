@@ -654,3 +654,12 @@ test "a refusal's message lasts just as long as the appendix's mark is lit" {
     expect tab.count(message) == 0
   }
 }
+
+// A screen reader or a voice command can press a button without scrolling to it.
+test "a trial's button that's pressed from the appendix drops the list with the pins" {
+  tab = open_link(three_out)
+  tab.fire_event("Try it in Jug C", "click")
+  wait(100ms)
+  expect chapter(tab) == "Three doubtful pieces" and hollow_pins(tab) == []
+  expect tab.address() == "/?house=42"
+}
