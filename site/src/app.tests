@@ -1,5 +1,5 @@
 import test_tabs { BoundingBox, BrowserTab, css, open_tab, wait }
-import ./helpers { scroll_to, shard }
+import ./helpers { numbers_in, scroll_to, shard }
 import ./story/timeline { Chapter }
 
 with test_tabs
@@ -125,16 +125,20 @@ test "after digging a house from the keyboard, the space bar doesn't skip to its
   expect tab.bounding_box(css("#chapter-thickness")).y > 0.0
 }
 
-test "whichever button is pressed from the keyboard, the focus stays in sight" {
-  set_time_limit(5m)
-  tab = open_tab("/?house=42")
+fn every_button(tab: BrowserTab) -> List<Text> {
   buttons = [css("main > header button")].list()
     + Chapter.all.map(chapter => css("nav > :nth-child({Int(chapter) + 1})"))
     + [3, 2, 1].map(i => css("[aria-label='Doubtful piece'] > :nth-child({i})"))
     + ["Try it in Jug A", "Try it in Jug B", "Try it in Jug C"]
     + ["Leave out the most telling pin", "Put them all back", "Open the register of finds", "Dig"]
   expect buttons.size == tab.count(css("button"))
-  for button in buttons {
+  buttons
+}
+
+test "whichever button is pressed from the keyboard, the focus stays in sight" {
+  set_time_limit(5m)
+  tab = open_tab("/?house=42")
+  for button in every_button(tab) {
     if button == "Dig" { tab.type("House number", "7") }
     tab.press_in(button, "enter")
     wait(400ms)
@@ -150,6 +154,29 @@ test "whichever button is pressed from the keyboard, the focus stays in sight" {
 fn has_focus_in_sight(tab: BrowserTab) -> Bool {
   window = BoundingBox { x: 0.0, y: 0.0, width: 1280.0, height: 800.0 }
   tab.count(css(":focus")) == 1 and tab.bounding_box(css(":focus")).overlaps(window)
+}
+
+test "whichever button is pressed over a second opinion, the address lists just the hollow pins" {
+  set_time_limit(5m)
+  (tab, stop) = (open_tab("/?house=42"), each(12_700, 13_100))
+  tab.type("House number", "7")
+  for button in every_button(tab) {
+    tab.fire_event("Leave out the most telling pin", "click")
+    scroll_to(tab, stop)
+    expect tab.address().contains("&out=")
+
+    // A click would scroll to the button first, and so forget the pins.
+    tab.fire_event(button, "click")
+    wait(100ms)
+    list = tab.address().cut_text("&out=").1 else ""
+    listed = numbers_in(list.replace(",", " "))
+    expect tab.count(css(".left-out")) == listed.size
+    for number in listed {
+      expect tab.count(css(".left-out[data-shard='{number}']")) == 1
+    }
+
+    tab.press("escape")
+  }
 }
 
 test "the note on method says where a second opinion is kept" {
