@@ -210,7 +210,7 @@ fn begin_move() {
     glide_from(@doubtful_poses)
   } else {
     Window.scroll_to("chapter-trial")
-    @reader.scroll_to(Chapter.trial.arrival())
+    move_to(Chapter.trial.arrival())
   }
 }
 
@@ -255,7 +255,7 @@ pub fn put_all_back() {
 fn bring_appendix() {
   if is_appendix_open(@position) { return }
   Window.scroll_to("chapter-appendix")
-  @reader.scroll_to(Chapter.appendix.arrival())
+  move_to(Chapter.appendix.arrival())
 }
 
 // An address that's written in quotes would have its commas escaped.
