@@ -438,3 +438,31 @@ test "with reduced motion, a pin stays out just as long as the appendix's pictur
   expect settled_at(tab, 12_680) == earlier
   expect settled_at(tab, 13_100) == untouched
 }
+
+fn lit_mark(tab: BrowserTab) -> Text { tab.name_of(css("nav [aria-current]")) }
+
+const title = "Three Jugs, Dropped Together"
+
+test "Back returns to the plate that was left, though the window's height has changed" {
+  set_time_limit(120s)
+  (before, stop, after) = each(
+    ((390, 800), 9100, (800, 390)),
+    ((800, 390), 11_100, (390, 800)),
+    ((1280, 800), 11_100, (1280, 700)),
+  )
+  tab = open_tab("/?house=42")
+  tab.resize(before.0, before.1)
+  scroll_to(tab, stop)
+  (mark, drawn) = (lit_mark(tab), drawing(tab))
+  tab.click("Another house")
+  tab.resize(after.0, after.1)
+  tab.back()
+  wait(500ms)
+  expect steps_scrolled(tab).is_near(F64(stop), 2.0)
+  expect lit_mark(tab) == mark and drawing(tab) == drawn
+
+  tab.resize(before.0, before.1)
+  tab.forward()
+  wait(500ms)
+  expect lit_mark(tab) == title and tab.bounding_box(css("html")).y == 0.0
+}

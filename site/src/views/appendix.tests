@@ -663,3 +663,19 @@ test "a trial's button that's pressed from the appendix drops the list with the 
   expect chapter(tab) == "Three doubtful pieces" and hollow_pins(tab) == []
   expect tab.address() == "/?house=42"
 }
+
+test "Back to a link opens its appendix, after a house that was left beyond the window's new reach" {
+  set_time_limit(120s)
+  tab = open_link("/?house=42&out=53", is_reduced: each(false, true))
+  tab.click("Another house")
+  scroll_to(tab, 13_100)
+  tab.click("Another house")
+  tab.resize(1280, 700)
+  for _ in 0..2 {
+    tab.back()
+    wait(500ms)
+  }
+
+  check_all_in_sight(tab, 1280, 700)
+  expect hollow_pins(tab) == [53] and findings(tab) == without_53
+}
