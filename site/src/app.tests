@@ -166,7 +166,12 @@ test "whichever button is pressed over a second opinion, the address lists just 
     expect tab.address().contains("&out=")
 
     // A click would scroll to the button first, and so forget the pins.
-    tab.fire_event(button, "click")
+    if button == "Dig" {
+      tab.fire_event(css("footer form"), "submit")
+    } else {
+      tab.fire_event(button, "click")
+    }
+
     wait(100ms)
     list = tab.address().cut_text("&out=").1 else ""
     listed = numbers_in(list.replace(",", " "))
