@@ -466,3 +466,96 @@ test "Back returns to the plate that was left, though the window's height has ch
   wait(500ms)
   expect lit_mark(tab) == title and tab.bounding_box(css("html")).y == 0.0
 }
+
+type Travel = scroll | leave_out | resize | another_house | dig_42 | reload | back | forward
+
+// One step of the browser's history, and the position that it should open at.
+data Visit { address: Text, position: F64 }
+
+// The top of the page is a little way into the title, and a link opens a little way into the
+// appendix.
+const at_title = 362.5
+const at_link = 13_187.5
+
+test "Back and Forward agree with a plain list of visits, however the window is resized" {
+  set_time_limit(10m)
+  var rng = random.new(each(1, 2, 3))
+  tab = open_tab("/?house=42")
+  var steps: List<Visit> = [Visit { address: tab.address(), position: at_title }], now = 0
+  var travels = Travel.all.flat_map(travel => List.filled(3, travel))
+    + List.filled(4, Travel.back)
+    + List.filled(4, Travel.resize)
+    + List.filled(4, Travel.scroll)
+  rng.shuffle(edit travels)
+  for travel in [Travel.scroll, :another_house, :scroll, :dig_42].list() + travels {
+    match travel {
+      :scroll => {
+        stop = rng.between(400, 13_370)
+        scroll_to(tab, stop)
+        steps[now] = Visit { address: tab.address(), position: F64(stop) }
+      }
+      :leave_out => {
+        scroll_to(tab, 13_100)
+        tab.click(telling)
+        steps[now] = Visit { address: tab.address(), position: 13_100.0 }
+      }
+      :resize => tab.resize(rng.between(320, 1400), rng.between(320, 1400))
+      :another_house | :dig_42 => {
+        // Typing scrolls to the foot of the page, so the reader goes back before digging.
+        if travel == :dig_42 {
+          tab.type("House number", "42")
+          scroll_to(tab, steps[now].position.to_int_clamped())
+          tab.fire_event(css("footer form"), "submit")
+        } else {
+          tab.click("Another house")
+        }
+
+        if tab.address() != steps[now].address {
+          now += 1
+          steps = steps[..now] + [Visit { address: tab.address(), position: at_title }]
+        }
+
+        steps[now].position = at_title
+      }
+      :reload => tab.reload()
+      :back => {
+        if now == 0 { continue }
+        tab.back()
+        now -= 1
+      }
+      :forward => {
+        if now == steps.size - 1 { continue }
+        tab.forward()
+        now += 1
+      }
+    }
+
+    wait(200ms)
+    if travel is :reload | :back | :forward and steps[now].address.contains("out=") {
+      steps[now].position = at_link
+    }
+
+    expect tab.address() == steps[now].address
+    expect steps_scrolled(tab).is_near(steps[now].position, 4.0)
+  }
+}
+
+test "two visits to one house each keep their own place" {
+  set_time_limit(120s)
+  tab = open_tab("/?house=42&out=53")
+  tab.type("House number", "42")
+  tab.click("Dig")
+  scroll_to(tab, 9100)
+  tab.back()
+  wait(200ms)
+  scroll_to(tab, 3100)
+  for height in [390, 1000, 600] {
+    tab.resize(1280, height)
+    tab.forward()
+    wait(200ms)
+    expect tab.address() == "/?house=42" and lit_mark(tab) == "Direction"
+    tab.back()
+    wait(200ms)
+    expect tab.address() == "/?house=42" and lit_mark(tab) == "By curve"
+  }
+}
