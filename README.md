@@ -226,12 +226,22 @@ until the next move. The address then has no list.
   just the pins that it names. So no link takes a jug below five.
 - Only tested: the message, and how long it stays.
 
-**A link without a list opens at the title,** or where it was left, after a reload, Back or Forward.
-Every pin is counted. An empty list is no list, and is dropped from the address. This is only tested.
+**A link without a list opens at the title,** with every pin counted. An empty list is no list, and is
+dropped from the address. This is only tested.
+
+**Back, Forward and a reload return to the position at which a house was left,** whatever the window's
+size is now, unless its address has a list. Two visits to one house each keep their own place. The
+places are kept in the tab's own storage, and go when it's closed.
+- The limit: where the place can't be known, Back and Forward open at the title, or leave it to the
+  browser if the address has a `#` fragment. That's when the browser refuses that storage, or it has
+  been cleared, and the page has been loaded again since. In a browser that lacks the Navigation API
+  it's always so, and after a reload too.
+- Only tested: all of this. Shuffled scrolls, pins, resizes, reloads and houses are compared with a
+  plain list of visits. Back from another site and a browser without that API were only tried by hand.
 
 ## The code
 
-It's all in site/src. Only reading.stet, app.stet and views/ have vars or views.
+It's all in site/src. Only reading.stet, places.stet, app.stet and views/ have vars or views.
 
 | | |
 |-|-|
@@ -240,6 +250,7 @@ It's all in site/src. Only reading.stet, app.stet and views/ have vars or views.
 | story/ | The timeline, the captions, what the reader can do, and their link |
 | picture/ | The camera, the card model, and where each shard is at each position |
 | reading.stet | The page's state |
+| places.stet | Where each step of the tab's history was left |
 | views/ | The HTML and SVG |
 
 The page uses Stet's look, tooltips, dialog and data table. It leaves out extra/zoomable, because

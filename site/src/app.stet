@@ -6,7 +6,7 @@ import ./views/colophon { Colophon }
 import ./views/stage { Stage }
 
 view Page() {
-  <main class="dark">
+  <main class="dark" class.arriving={reading.arriving_at is not none}>
     <header>
       <span class="label">"House {reading.house_number}"</span>
       <button class="small" on.click={reading.open_another_house()}>"Another house"</button>

@@ -7,6 +7,7 @@ import ./picture/poses { Layout, poses_at }
 import ./picture/shots { camera_at }
 import ./picture/sketch { Pose }
 import ./picture/trial { jug_at }
+import ./places
 import ./story/link { address_of }
 import ./story/reader { Reader }
 import ./story/timeline {
@@ -59,6 +60,17 @@ task count_visits {
   if router.arrival is :pushed | :back_forward { @visits += 1 }
 }
 
+// The step of the tab's history that was last opened.
+var opened_step: Text? = none
+
+// Back and Forward between two visits to one house may change neither of those values.
+task count_steps {
+  loop {
+    await Window.wait_for(["popstate"])
+    if places.current_step() != @opened_step { @visits += 1 }
+  }
+}
+
 // After Back from another site, the browser may show the page just as it was left, without a load.
 task count_returns {
   loop {
@@ -67,17 +79,24 @@ task count_returns {
   }
 }
 
-// This is true while a link's appendix is being brought into sight.
-pub var is_arriving = false
+// Where the page is being scrolled as an address opens. A place is a share of the story's height.
+pub type Destination = appendix | place(F64)
+pub var arriving_at: Destination? = none
 
-fn open_address() {
+fn open_address() -> Destination? {
+  place = places.returning_to()
   list = router.query("out")
   @reader = Reader.from_link(@dug, list else "")
 
   // This resets router.arrival too, so that even a visit to the same link is counted.
   if list is not none { write_address() }
-  @is_arriving = is_appendix_open(@position)
-  if not @is_arriving { return }
+  if is_appendix_open(@position) { return :appendix }
+  share = try place
+  move_to(position_at(share))
+  :place(share)
+}
+
+fn arrive(destination: Destination) {
   await next_draw()
 
   // A window that has no height yet can't be scrolled.
@@ -86,19 +105,38 @@ fn open_address() {
   // In the first frames the page may be scrolled elsewhere, to where it was left or to a fragment.
   for frame in 0..4 {
     if frame > 0 { _ = await Window.next_frame() }
-    Window.focus("heading-appendix")
-    Window.scroll_to("chapter-appendix")
+    match destination {
+      :appendix => {
+        Window.focus("heading-appendix")
+        Window.scroll_to("chapter-appendix")
+      }
+      :place(share) => _ = scroll_to_share(share)
+    }
+
     await next_draw()
   }
+}
 
-  @is_arriving = false
+// Returns how far down the page that is, in pixels.
+fn scroll_to_share(share: F64) -> F64 {
+  story = page.rect("#story") else panic("the story is always drawn")
+  whole = page.rect("html") else panic("the story is in a page")
+  top = max((story.y - whole.y + share * story.height).round(), 0.0)
+  Window.scroll("html", 0, top.to_int_clamped())
+  top
 }
 
 task follow_scroll {
   restart on @visits
 
-  await open_address()
+  @opened_step = places.current_step()
   var height: F64? = none, top: F64? = none, share = 0.0
+  @arriving_at = open_address()
+  if @arriving_at is some(destination) { await arrive(destination) }
+
+  // A place that's read back from the scroll would be rounded to a pixel.
+  if @arriving_at is some(:place(kept)) { (share, top) = (kept, scroll_to_share(kept)) }
+  @arriving_at = none
   await page.watch_rect("#story", found => {
     story = found else return
     whole = page.rect("html") else panic("the story is in a page")
@@ -106,13 +144,12 @@ task follow_scroll {
 
     if height is not none and height != story.height {
       // The story's height follows the window's, so the same place is now a different scroll.
-      kept = max((story.y - whole.y + share * story.height).round(), 0.0)
-      Window.scroll("html", 0, kept.to_int_clamped())
-      top = kept
+      top = scroll_to_share(share)
     } else if top != -whole.y {
       top = -whole.y
       share = -story.y / story.height
       move_to(position_at(share))
+      if @opened_step is some(step) { places.keep(step, share) }
     }
 
     height = story.height

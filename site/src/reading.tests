@@ -559,3 +559,42 @@ test "two visits to one house each keep their own place" {
     expect tab.address() == "/?house=42" and lit_mark(tab) == "By curve"
   }
 }
+
+test "without storage, Back still finds its place, until a reload leaves only the title" {
+  set_time_limit(120s)
+  tab = open_tab("/?house=42")
+  scroll_to(tab, 3100)
+  tab.set_storage_full(true)
+  scroll_to(tab, 9100)
+  for (height, is_reloaded, mark) in [(390, false, "Direction"), (800, true, title)] {
+    tab.click("Another house")
+    if is_reloaded { tab.reload() }
+    tab.resize(1280, height)
+    tab.back()
+    wait(200ms)
+    expect lit_mark(tab) == mark
+  }
+}
+
+test "Back to the last position under a mark lights that mark, in any window" {
+  set_time_limit(120s)
+  tab = open_tab("/?house=42")
+  scroll_to(tab, 12_687)
+  drawn = drawing(tab)
+  for height in [321, 390, 411, 800] {
+    tab.click("Another house")
+    tab.resize(1280, height)
+    tab.back()
+    wait(200ms)
+    expect drawing(tab) == drawn and tab.count(css("nav > :nth-child(13)[aria-current]")) == 1
+  }
+}
+
+test "an address's fragment still chooses a chapter" {
+  tab = open_tab("/?house=42#chapter-speed")
+  wait(200ms)
+  expect lit_mark(tab) == "Speed"
+  tab.visit("/?house=42#chapter-curve")
+  wait(200ms)
+  expect lit_mark(tab) == "By curve"
+}

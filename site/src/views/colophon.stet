@@ -7,7 +7,7 @@ pub view Colophon() {
   var is_register_open = false
 
   task uncover_linked_appendix {
-    run while reading.is_arriving
+    run while reading.arriving_at == :appendix
 
     @is_register_open = false
   }
