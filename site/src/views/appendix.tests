@@ -679,3 +679,71 @@ test "Back to a link opens its appendix, after a house that was left beyond the 
   check_all_in_sight(tab, 1280, 700)
   expect hollow_pins(tab) == [53] and findings(tab) == without_53
 }
+
+const house_not_found = "This link's house could not be found. This is house 1."
+
+test "a link whose house can't be found opens house 1 at its title, and says so" {
+  set_time_limit(5m)
+  (width, height) = each((1280, 800), (390, 800), (800, 390), (320, 550), (568, 320))
+  tab = open_link("/", width, height)
+  for query in [
+    "house=42x&out=53",
+    "house=1000042&out=53",
+    "house=0",
+    "house=12,345",
+    "house=",
+    "house=42&house=7",
+    "house=42x#chapter-room",
+  ] {
+    tab.visit("/?{query}")
+    wait(100ms)
+    expect tab.address() == "/?house=1" and tab.has_text(css("main > header"), "House 1")
+    expect chapter(tab) == title and hollow_pins(tab) == [] and tab.count(css(".refusal")) == 0
+    expect tab.texts(css("#chapter-site [role='alert']")) == [house_not_found]
+    parts = tab.bounding_boxes(css("main > header, .stage, #chapter-site :is(h1, [role='alert'])"))
+    for i, part in parts {
+      expect is_within(part, width, height) and not parts[..i].any(other => other.overlaps(part))
+    }
+  }
+}
+
+test "that message stays with the title, until a reload or another address" {
+  set_time_limit(120s)
+  tab = open_link("/?house=42x&out=53")
+  for stop in [3100, 0, 13_100] { scroll_to(tab, stop) }
+  tab.click(telling)
+  scroll_to(tab, 0)
+  expect tab.is_visible(house_not_found)
+
+  match each("Another house", "Dig", "reload") {
+    "Another house" => {
+      tab.click("Another house")
+      expect not tab.is_visible(house_not_found)
+      tab.back()
+    }
+    "Dig" => {
+      tab.type("House number", "1")
+      tab.click("Dig")
+    }
+    else => tab.reload()
+  }
+
+  wait(100ms)
+  expect tab.address() == "/?house=1" and not tab.is_visible(house_not_found)
+}
+
+test "a good house, or none, has no message" {
+  set_time_limit(120s)
+  (address, house) = each(("/", 1), ("/?house=999999", 999_999), ("/?house=042", 42))
+  tab = open_link(address)
+  expect tab.texts(css("main > header .label")) == ["House {house}"] and tab.address() == address
+  expect not tab.is_visible(house_not_found)
+}
+
+test "a link that gives its list twice is refused" {
+  set_time_limit(120s)
+  tab = open_link("/?house=42&{each("out=53&out=58", "out=53&out=53", "out=&out=")}")
+  check_all_in_sight(tab, 1280, 800)
+  expect tab.address() == "/?house=42" and hollow_pins(tab) == [] and findings(tab) == as_told
+  expect tab.texts(css(".stage .refusal")) == [link_refused]
+}
