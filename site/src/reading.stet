@@ -1,6 +1,7 @@
 // The page's state: which house is open, and what the reader has done. All else follows from those.
 import page
 import router
+import web
 import ./geometry { Point }
 import ./picture/heads { nearest_pin, pin_heads }
 import ./picture/poses { Layout, poses_at }
@@ -8,7 +9,7 @@ import ./picture/shots { camera_at }
 import ./picture/sketch { Pose }
 import ./picture/trial { jug_at }
 import ./places
-import ./story/link { address_of }
+import ./story/link { HouseNumber, Link, address_of, last_house }
 import ./story/reader { Reader }
 import ./story/timeline {
   Chapter, Position, eased, is_appendix_open, is_trial_open, passage_at, presence, story_length,
@@ -16,11 +17,8 @@ import ./story/timeline {
 import ./study/opinion { Opinion, most_telling }
 import ./study/report { Letter, excavate }
 
-const last_house = 999_999
-
-pub type HouseNumber = Int where 1 <= it <= last_house, "Houses are numbered from 1 to 999,999."
-
-pub live house_number: HouseNumber = HouseNumber.of(router.query("house")?.to_int() else 1) else 1
+live link = Link.of(web.query_pairs(router.url))
+pub live house_number: HouseNumber = @link.house() else 1
 pub live dug = excavate(@house_number)
 
 pub var reader = Reader(0)
@@ -85,11 +83,10 @@ pub var arriving_at: Destination? = none
 
 fn open_address() -> Destination? {
   place = places.returning_to()
-  list = router.query("out")
-  @reader = Reader.from_link(@dug, list else "")
+  @reader = Reader.from_link(@dug, @link)
 
   // This resets router.arrival too, so that even a visit to the same link is counted.
-  if list is not none { write_address() }
+  if not @link.lists.is_empty() { write_address() }
   if is_appendix_open(@position) { return :appendix }
   share = try place
   move_to(position_at(share))

@@ -2,6 +2,38 @@
 import ../study/opinion { each_keeps_five, has_enough_pins }
 import ../study/report { Report }
 
+pub const last_house = 999_999
+
+pub type HouseNumber = Int where 1 <= it <= last_house, "Houses are numbered from 1 to 999,999."
+
+// All that an address gives for `house` and for `out`. A damaged one may give either more than
+// once.
+pub data Link { houses: List<Text> = [], lists: List<Text> = [] }
+
+pub fn Link.of(query: [(Text, Text)]) -> Link {
+  Link {
+    houses: query.filter(pair => pair.0 == "house").map(pair => pair.1),
+    lists: query.filter(pair => pair.0 == "out").map(pair => pair.1),
+  }
+}
+
+// It's none if the house can't be found.
+pub fn Link.house(self) -> HouseNumber? {
+  claim (result is not none) == (@houses.size <= 1 and every given in @houses { is_house(given) })
+  claim if @houses.is_empty() { result == 1 }
+
+  // No house is ever taken for another that the link names.
+  claim if result is some(house) {
+    every given in @houses { given.parse_digits(10) == some(house) }
+  }
+
+  HouseNumber.of(@houses.first()?.to_int() else 1) else 1
+}
+
+spec fn is_house(given: [u8]) -> Bool {
+  given.parse_digits(10) is some(number) and 1 <= number <= 999_999
+}
+
 pub fn address_of(house: Int, left_out: [Int]) -> Text {
   if left_out.is_empty() { "/?house={house}" } else { "/?house={house}&out={list_of(left_out)}" }
 }

@@ -6,7 +6,7 @@ import ../study/opinion {
   pins_counted,
 }
 import ../study/report { Letter, Report }
-import ./link { is_usable, list_of, list_reads_back, names, pins_in }
+import ./link { Link, is_usable, list_of, list_reads_back, names, pins_in }
 import ./timeline {
   Chapter, Position, early_landing, flight, is_appendix_open, is_opinion_kept, is_trial_open,
   is_try_kept, landing,
@@ -39,20 +39,29 @@ pub type Reader {
 
 pub fn Reader.new(position: Position) -> Reader { Reader { position } }
 
-// Someone who has just opened an address that has this list of pins.
-pub fn Reader.from_link(report: Report, list: Str) -> Reader {
-  claim if list.is_empty() {
+// Someone who has just opened this link.
+pub fn Reader.from_link(report: Report, link: Link) -> Reader {
+  spec has_no_list = link.lists.size <= 1 and every given in link.lists { given.is_empty() }
+  claim if link.house() is none or has_no_list {
     identical(result, Reader(0))
-  } else if is_usable(list, report) {
+  } else if link.lists.size == 1 and is_usable(link.lists[0], report) {
     identical(result, Reader { position: 13_000, left_out: result.left_out })
-      and every id: Int { result.left_out.has(id) == names(list, id) }
+      and every id: Int { result.left_out.has(id) == names(link.lists[0], id) }
   } else {
     identical(result, Reader { position: 13_000, refused: :link })
+  }
+
+  // No pin that a link names is still counted, unless the reader is told that something's wrong.
+  claim link.house() is none or result.refused == :link or every given in link.lists {
+    every id: Int {
+      given.is_empty() or result.left_out.has(id) == names(given, id)
+    }
   }
 
   // Whatever a link says, it can't take a jug below five pins.
   claim if each_keeps_five(report, []) { each_keeps_five(report, result.left_out) }
 
+  list = link.lists.first() else ""
   if list.is_empty() { return Reader(0) }
   position = Chapter.appendix.arrival()
   left_out = pins_in(list, report) else return Reader { position, refused: :link }
@@ -60,11 +69,12 @@ pub fn Reader.from_link(report: Report, list: Str) -> Reader {
 }
 
 // Whoever opens a reader's link has the same pins out, and so the same figures and verdict.
-pub proof fn link_gives_the_same_opinion(report: Report, left_out: List<Int>) {
+pub proof fn link_gives_the_same_opinion(report: Report, left_out: List<Int>, link: Link) {
   require each_keeps_five(report, left_out)
   require every id in left_out { 0 <= id < report.entries.size }
+  require link.house() is not none and link.lists.size == 1 and link.lists[0] == list_of(left_out)
 
-  spec opened = Reader.from_link(report, list_of(left_out))
+  spec opened = Reader.from_link(report, link)
   claim opened.refused is none and every id: Int { opened.left_out.has(id) == left_out.has(id) }
   claim identical(Opinion.of(report, opened.left_out), Opinion.of(report, left_out))
 

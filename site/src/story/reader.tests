@@ -71,21 +71,23 @@ test "the pins that are left out agree with a plain row of checkboxes" (steps: L
 
     // Its link leaves out the same pins for someone else.
     list = address_of(42, reader.left_out).cut_text("&out=").1 else ""
-    opened = Reader.from_link(report, list)
+    opened = Reader.from_link(report, Link { lists: [list] })
     expect opened.left_out.sorted() == reader.left_out.sorted() and opened.refused is none
   }
 }
 
 test "a link opens at the appendix, unless its list is empty" {
   report = excavate(42)
-  expect Reader.from_link(report, "") == Reader(0)
-  expect Reader.from_link(report, "53,17") == Reader { position: 13_000, left_out: [52, 16] }
-  expect Reader.from_link(report, "53,96") == Reader { position: 13_000, refused: :link }
+  expect Reader.from_link(report, Link { lists: [""] }) == Reader(0)
+  expect Reader.from_link(report, Link { lists: ["53,17"] })
+    == Reader { position: 13_000, left_out: [52, 16] }
+  expect Reader.from_link(report, Link { lists: ["53,96"] })
+    == Reader { position: 13_000, refused: :link }
 }
 
 test "pins and a refusal are kept at 12688, and forgotten for good at 12687" {
   for list in ["53,17", "53,96"] {
-    opened = Reader.from_link(excavate(42), list)
+    opened = Reader.from_link(excavate(42), Link { lists: [list] })
     var reader = copy opened
     for position in [12_688, 13_000] { reader.scroll_to(position) }
     expect reader == opened

@@ -1,4 +1,5 @@
-import ../reading { HouseNumber }
+import ../reading
+import ../story/link { HouseNumber }
 import ../study/spray { friction }
 import ./register { Register }
 
