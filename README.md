@@ -218,12 +218,21 @@ appendix's heading, so that Tab goes on to its buttons, and an open register is 
   focus, the windows, reloading, Back and Forward.
 - Only tried by hand: Back from another site, a tab in the background, and a frame with no height.
 
-**If a list can't be used, none of it is.** That's when an item isn't the number of one of that
-house's finds, in digits alone, or a jug would have fewer than five pins. The appendix opens with
-every pin counted, and "This link's pins could not be left out." shows where a jug's refusal would,
-until the next move. The address then has no list.
-- Proved: a list is refused in just those cases, and then no pin is left out. Any other leaves out
-  just the pins that it names. So no link takes a jug below five.
+**If a link's house can't be found, the reader is told.** An address that gives `house` has to give it
+once, in digits alone, from 1 to 999,999. Leading zeros are allowed. Otherwise house 1 opens at its
+title with every pin counted, whatever the list, and the address becomes `/?house=1`. The title says
+"This link's house could not be found. This is house 1." until the page is reloaded or the reader goes
+to another address. Digging house 1 counts as that, and scrolling or leaving pins out doesn't.
+- Proved: of what an address gives for `house`, just those are accepted, each as the house that it
+  names. With any other, the reader starts at the title and no pin is left out.
+- Only tested: picking `house` and `out` from the address, the message, and the new address.
+
+**If a list can't be used, none of it is.** That's when `out` is given more than once, an item isn't
+the number of one of that house's finds, in digits alone, or a jug would have fewer than five pins.
+The appendix opens with every pin counted, and "This link's pins could not be left out." shows where a
+jug's refusal would, for as long. The address then has no list.
+- Proved: with a good house, a list is refused in just those cases, and then no pin is left out. Any
+  other leaves out just the pins that it names. So no link takes a jug below five.
 - Only tested: the message, and how long it stays.
 
 **A link without a list opens at the title,** with every pin counted. An empty list is no list, and is

@@ -41,8 +41,9 @@ test "a house can be asked for by its number" {
   expect tab.texts(css(".text")) == open_tab("/?house=42").texts(css(".text"))
 }
 
-test "an address that names no house opens the first" {
+test "an address whose house can't be found opens the first, and says so" {
   tab = open_tab(each("/?house=0", "/?house=-4", "/?house=jug", "/?house=99999999999999999999"))
+  expect tab.is_visible("This link's house could not be found. This is house 1.")
   expect tab.texts(css(".text")) == open_tab("/?house=1").texts(css(".text"))
 }
 

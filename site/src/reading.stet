@@ -77,6 +77,17 @@ task count_returns {
   }
 }
 
+// Whether the address that was opened named a house that can't be found. It now names house 1.
+pub var is_house_missing = false
+
+// The browser may keep the page while the reader is at another site.
+task forget_missing_house {
+  run while @is_house_missing
+
+  await Window.wait_for(["pagehide"])
+  @is_house_missing = false
+}
+
 // Where the page is being scrolled as an address opens. A place is a share of the story's height.
 pub type Destination = appendix | place(F64)
 pub var arriving_at: Destination? = none
@@ -84,9 +95,11 @@ pub var arriving_at: Destination? = none
 fn open_address() -> Destination? {
   place = places.returning_to()
   @reader = Reader.from_link(@dug, @link)
+  @is_house_missing = @link.house() is none
 
   // This resets router.arrival too, so that even a visit to the same link is counted.
-  if not @link.lists.is_empty() { write_address() }
+  if @is_house_missing or not @link.lists.is_empty() { write_address() }
+  if @is_house_missing { return :place(0.0) }
   if is_appendix_open(@position) { return :appendix }
   share = try place
   move_to(position_at(share))

@@ -27,7 +27,9 @@ pub fn Link.house(self) -> HouseNumber? {
     every given in @houses { given.parse_digits(10) == some(house) }
   }
 
-  HouseNumber.of(@houses.first()?.to_int() else 1) else 1
+  if @houses.is_empty() { return 1 }
+  [only] = @houses else return none
+  HouseNumber.of(try only.parse_digits(10))
 }
 
 spec fn is_house(given: [u8]) -> Bool {

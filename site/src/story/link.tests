@@ -27,3 +27,17 @@ test "a list can take each jug down to five pins, and no lower" {
     expect pins_in("{list},{vessel.shards[0] + 1}", report) is none
   }
 }
+
+expect Link.of([("out", "53"), ("house", "42"), ("House", "7"), ("out", "")])
+  == Link { houses: ["42"], lists: ["53", ""] }
+
+test "a house is given once, in digits alone, from 1 to 999,999" {
+  for (given, house) in [("1", 1), ("999999", 999_999), ("042", 42), ("{"0".repeat(40)}7", 7)] {
+    expect Link { houses: [given] }.house() == house
+    expect Link { houses: [given, given] }.house() is none
+  }
+
+  for given in ["", "0", "1000000", "42x", "12,345", "+42", " 42", "4.0", "٣", "9".repeat(20)] {
+    expect Link { houses: [given] }.house() is none
+  }
+}

@@ -61,9 +61,10 @@ pub fn Reader.from_link(report: Report, link: Link) -> Reader {
   // Whatever a link says, it can't take a jug below five pins.
   claim if each_keeps_five(report, []) { each_keeps_five(report, result.left_out) }
 
-  list = link.lists.first() else ""
-  if list.is_empty() { return Reader(0) }
+  if link.house() is none or link.lists.is_empty() { return Reader(0) }
   position = Chapter.appendix.arrival()
+  [list] = link.lists else return Reader { position, refused: :link }
+  if list.is_empty() { return Reader(0) }
   left_out = pins_in(list, report) else return Reader { position, refused: :link }
   Reader { position, left_out }
 }

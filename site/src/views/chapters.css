@@ -19,6 +19,7 @@ h1, h2 { font-family: var(--serif); font-weight: 400; line-height: 1.05; outline
 h1 { font-size: 2.9em; }
 h2 { font-size: 1.8em; }
 .remark { color: var(--faint); font-style: italic; }
+.missing { padding: 0.3em 0.7em; border-radius: var(--radius); background: var(--clay); color: var(--night); font: 0.9rem var(--font-sans); }
 .cue { margin-top: 1.5em; color: var(--clay); }
 
 nav {
@@ -45,6 +46,7 @@ nav button:hover::before, nav [aria-current]::before { width: 22px; background: 
 
 @media (max-height: 22rem) {
   #chapter-appendix .caption { gap: 0.25em; padding-top: var(--bar); }
+  .caption:has(.missing) { justify-content: start; }
 }
 
 @media (max-aspect-ratio: 1/1) {

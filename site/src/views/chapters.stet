@@ -26,6 +26,11 @@ view Section(chapter: Chapter) {
   <section id="chapter-{chapter.name}">
     <div class="caption" style.opacity={@opacity}>
       if chapter == :site {
+        if reading.is_house_missing {
+          <p class="missing" role="alert">
+            "This link's house could not be found. This is house 1."
+          </p>
+        }
         <p class="label">"Report on House {reading.house_number}"</p>
         <h1 id="title" tabindex="-1">{@words.title}</h1>
       } else {
