@@ -1,5 +1,5 @@
-import test_tabs { css, open_tab, role, wait }
-import ../helpers { scroll_to }
+import test_tabs { BrowserTab, css, open_tab, role, wait }
+import ../helpers { scroll_to, shard }
 import ../picture/poses { Layout, poses_at }
 import ../picture/shots { camera_at }
 import ../story/reader { Reader }
@@ -25,4 +25,35 @@ test "at every plate, pointing at a shard gives measurements" with test_tabs {
       expect tab.texts(role(:tooltip)) is [tip] and tip.contains("mm thick")
     }
   }
+}
+
+// Moves the mouse in one step to a place in the window, whatever is there, and rests it.
+fn rest_at(tab: BrowserTab, x: F64, y: F64) {
+  whole = tab.bounding_box(css("html"))
+  tab.point_at(css("html"), x - whole.x, y - whole.y)
+  wait(500ms)
+}
+
+test "a click reaches a jug's gap through a shard's tooltip" with test_tabs {
+  tab = open_tab("/?house=42")
+  tab.click("Three doubtful pieces")
+  wait(100ms)
+  rest_at(tab, 1091.0, 144.0)
+  expect tab.count(role(:tooltip)) == 1
+  rest_at(tab, 1113.0, 213.0)
+  tab.pointer_down()
+  tab.pointer_up()
+  expect tab.texts(css("#verdict")) == ["No. 68 closes Jug C: 6 of its 6 edges meet."]
+}
+
+test "moving down a column gives the lower shard's measurements" with test_tabs {
+  tab = open_tab("/?house=42")
+  scroll_to(tab, 2100)
+  for number in [34, 18] {
+    box = tab.bounding_box(shard(number))
+    rest_at(tab, box.x + box.width / 2.0, box.y + box.height / 2.0)
+    expect tab.texts(role(:tooltip)) is [tip] and tip.starts_with("No. {number}: ")
+  }
+
+  expect tab.texts(role(:tooltip)) == ["No. 18: 83 g, 8.0 mm thick, radius 175 mm"]
 }
