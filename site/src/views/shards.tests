@@ -6,7 +6,8 @@ import ../story/reader { Reader }
 import ../story/timeline { Chapter }
 import ../study/report { excavate }
 
-test "at every plate, pointing at a shard gives measurements" with test_tabs {
+test "at every plate, pointing at a shard gives measurements that aren't in the way"
+    with test_tabs {
   set_time_limit(5m)
   (tab, report) = (open_tab("/"), excavate(1))
   (layout, scale) = (Layout.of(report), tab.bounding_box(css(".frame")).width / 1000.0)
@@ -23,6 +24,11 @@ test "at every plate, pointing at a shard gives measurements" with test_tabs {
       tab.point_at(css(".frame"), poses[id].at.x * scale, poses[id].at.y * scale)
       wait(500ms)
       expect tab.texts(role(:tooltip)) is [tip] and tip.contains("mm thick")
+
+      // This step fails if the pointer lands on anything but the picture.
+      (stage, box) = (tab.bounding_box(css(".stage")), tab.bounding_box(role(:tooltip)))
+      (x, y) = (box.x + box.width / 2.0, box.y + box.height / 2.0)
+      tab.point_at(css(".stage"), x - stage.x, y - stage.y)
     }
   }
 }
