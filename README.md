@@ -128,6 +128,9 @@ large one reaches a jug's name or a number on the shelf, the lettering is painte
   row has a length, and that 1280 by 800 shows them all. Page tests measure the lettering of three
   houses on every plate, at 390 by 800, 800 by 390 and 1280 by 800.
 
+**A tooltip is never in the pointer's way.** On every plate, as in the appendix, pointing, clicking and
+dragging reach what's under it. This is only tested.
+
 **From plate 9 on, a heavier shard has a larger pin.** The sizes change as plate 8 turns into
 plate 9. This is only tested.
 

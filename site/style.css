@@ -50,8 +50,8 @@ button { font-family: var(--font-sans); }
   text-transform: uppercase;
 }
 
-/* One pin's tooltip covers others, which can still be pointed at and clicked. */
-.over-pins, .over-pins * { pointer-events: none; }
+/* A tooltip covers other shards, pins and gaps, which can still be pointed at, clicked and dragged. */
+.no-pointer, .no-pointer * { pointer-events: none; }
 
 /* These have to show both on white card and in the dark. */
 .jug-a { color: #3f8fe0; }

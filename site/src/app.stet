@@ -1,6 +1,5 @@
 import widgets/tooltips { Tooltips }
 import ./reading
-import ./story/timeline { is_appendix_open }
 import ./views/chapters { Chapters, Contents }
 import ./views/colophon { Colophon }
 import ./views/stage { Stage }
@@ -15,6 +14,6 @@ view Page() {
     <Stage/>
     <Chapters/>
     <Colophon/>
-    <Tooltips popup_class={if is_appendix_open(reading.position) { "over-pins" } else { none }}/>
+    <Tooltips popup_class="no-pointer"/>
   </main>
 }
