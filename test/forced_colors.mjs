@@ -94,6 +94,21 @@ try {
     assert.equal((await colorsOf(".stage"))[0].backgroundColor, "rgb(31, 30, 28)", scheme)
     assert.equal((await colorsOf(".length")).length, 71)
   }
+
+  // On every plate, each part of the picture keeps its colors, and the words around it don't.
+  const [picture, words] = [".stage, .frame, .frame *", ".caption > *, main > header button"]
+  for (let plate = 0; plate <= 13; plate++) {
+    await setTheme("none", "light")
+    await openPlate(plate)
+    const usual = await colorsOf(picture)
+    for (const [scheme, ink] of [["light", "rgb(0, 0, 0)"], ["dark", "rgb(255, 255, 255)"]]) {
+      await setTheme("active", scheme)
+      const forced = await colorsOf(picture)
+      assert.equal(forced.length, usual.length)
+      forced.forEach((colors, i) => assert.deepEqual(colors, usual[i], `plate ${plate}, ${scheme}`))
+      for (const { color } of await colorsOf(words)) assert.equal(color, ink)
+    }
+  }
 } finally {
   sessionId = undefined
   await send("Browser.close").catch(() => chromium.kill())
