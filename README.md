@@ -13,7 +13,7 @@ It's written in Stet, whose pages are experimental, and it has only been tried i
 
     stet run --watch    # serves the page, and needs Node 22.15 or later
     stet prove          # proves the claims
-    stet test           # runs the tests, many of them in Chromium
+    stet test --scripts # runs the tests, many of them in Chromium
     stet release        # writes the site to site/dist
 
 ## The rules, and how they're kept
@@ -127,6 +127,10 @@ large one reaches a jug's name or a number on the shelf, the lettering is painte
 - Only tested: that all the lettering is at least that size, finding which lengths overlap, that each
   row has a length, and that 1280 by 800 shows them all. Page tests measure the lettering of three
   houses on every plate, at 390 by 800, 800 by 390 and 1280 by 800.
+
+**The picture keeps its own colors in any theme,** ground and all. With forced colors, captions,
+messages and controls follow the theme. This is only tested, by test/forced_colors.mjs, which compares
+the picture's colors on every plate in emulated light and dark high contrast.
 
 **A tooltip is never in the pointer's way.** On every plate, as in the appendix, pointing, clicking and
 dragging reach what's under it. This is only tested.

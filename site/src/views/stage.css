@@ -8,13 +8,16 @@
   overflow: clip;
   background: var(--table);
   user-select: none;
+
+  /* A high-contrast theme would change the ground, but not what's drawn on it. */
+  forced-color-adjust: none;
 }
 
 /* This keeps the shape of the viewBox, so that a pointer's position is easy to convert. */
 .frame { position: relative; width: min(100cqw, 100cqh / 0.9); -webkit-tap-highlight-color: transparent; }
 svg { display: block; width: 100%; overflow: visible; font: max(17px, var(--least-font)) var(--font-sans); }
 
-.on-stage { position: absolute; top: 0.75rem; left: 0.75rem; pointer-events: none; }
+.on-stage { position: absolute; top: 0.75rem; left: 0.75rem; pointer-events: none; forced-color-adjust: auto; }
 
 stop { stop-color: var(--table); }
 .outlined { stroke: var(--table); stroke-linejoin: round; paint-order: stroke; pointer-events: none; }
