@@ -11,14 +11,16 @@ import { join } from "node:path"
 import { setTimeout as sleep } from "node:timers/promises"
 
 const server = createServer((request, response) => {
-  const path = new URL(request.url, process.env.URL).pathname
+  const path = new URL(request.url, origin).pathname
   try {
     const body = readFileSync(join(process.env.SITE, path === "/" ? "index.html" : path))
     response.setHeader("content-type", path === "/" ? "text/html" : "text/javascript").end(body)
   } catch {
     response.writeHead(404).end()
   }
-}).listen(process.env.PORT, "127.0.0.1")
+}).listen(0, "127.0.0.1")
+await once(server, "listening")
+const origin = `http://127.0.0.1:${server.address().port}`
 
 // Chromium's own sandbox won't start as root, and it only opens this site.
 const profile = mkdtempSync(join(tmpdir(), "three-jugs-"))
@@ -84,7 +86,7 @@ try {
   sessionId = (await send("Target.attachToTarget", { targetId, flatten: true })).sessionId
   const size = { width: 1280, height: 800, deviceScaleFactor: 1, mobile: false }
   await send("Emulation.setDeviceMetricsOverride", size)
-  await send("Page.navigate", { url: `${process.env.URL}/?house=42` })
+  await send("Page.navigate", { url: `${origin}/?house=42` })
   await until(() => document.querySelector("nav [aria-current]") !== null)
 
   // Plate 4's lengths are pale, and need the picture's dark ground.
