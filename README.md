@@ -255,6 +255,15 @@ places are kept in the tab's own storage, and go when it's closed.
 - Only tested: all of this. Shuffled scrolls, pins, resizes, reloads and houses are compared with a
   plain list of visits. Back from another site and a browser without that API were only tried by hand.
 
+## Known limits
+
+- In the smallest windows, such as 320 by 454, 390 by 390 and 568 by 270, a link's verdict starts out
+  of sight.
+- Shift+Tab from the appendix's first button goes to the trial, and so counts every pin again.
+- After a link, "Another house", Back and Forward, Tab jumps from the title to the appendix.
+- An open register stays open on Back to an address with no list, and then lists that house's finds.
+- On a phone, a tap on a shard gives no measurements.
+
 ## The code
 
 It's all in site/src. Only reading.stet, places.stet, app.stet and views/ have vars or views.
