@@ -22,14 +22,23 @@ const server = createServer((request, response) => {
 await once(server, "listening")
 const origin = `http://127.0.0.1:${server.address().port}`
 
-// Chromium's own sandbox won't start as root, and it only opens this site.
+// Only whoever runs the tests can turn Chromium's sandbox off, by the setting that stet itself reads.
+const isSandboxed = process.env.STET_NO_BROWSER_SANDBOX !== "1"
 const profile = mkdtempSync(join(tmpdir(), "three-jugs-"))
-const flags = ["--headless", "--no-sandbox", "--remote-debugging-pipe", `--user-data-dir=${profile}`]
+const flags = ["--headless", "--remote-debugging-pipe", `--user-data-dir=${profile}`]
+if (!isSandboxed) flags.push("--no-sandbox")
 const chromium = spawn(process.env.CHROME_PATH ?? process.env.CHROME ?? "chromium", flags, {
-  stdio: ["ignore", "ignore", "ignore", "pipe", "pipe"],
+  stdio: ["ignore", "ignore", "pipe", "pipe", "pipe"],
   timeout: 120_000,
 })
-const closed = once(chromium, "exit")
+const closed = new Promise(resolve => chromium.on("close", (code, signal) => resolve({ code, signal })))
+
+// If Chromium stops, its pipes break too, and these say why.
+let complaints = ""
+chromium.stderr.setEncoding("utf8").on("data", text => (complaints += text))
+for (const source of [chromium, chromium.stdio[3], chromium.stdio[4]]) {
+  source.on("error", error => (complaints += `${error.message}\n`))
+}
 
 const waiting = new Map()
 let unread = ""
@@ -46,6 +55,12 @@ async function send(method, params = {}) {
   const reply = await Promise.race([new Promise(resolve => waiting.set(id, resolve)), closed])
   assert(reply.result, `${method} failed: ${JSON.stringify(reply)}`)
   return reply.result
+}
+
+function failToStart() {
+  const advice = "Its sandbox is on, which root can't have. If that's the cause, run this as another " +
+    "user, or set STET_NO_BROWSER_SANDBOX=1 (see `stet help test all`)."
+  throw new Error(`Chromium didn't start.\n${complaints}${isSandboxed ? advice : ""}`)
 }
 
 // Calls a function in the page.
@@ -82,6 +97,7 @@ function colorsOf(selector) {
 }
 
 try {
+  await send("Browser.getVersion").catch(failToStart)
   const { targetId } = await send("Target.createTarget", { url: "about:blank" })
   sessionId = (await send("Target.attachToTarget", { targetId, flatten: true })).sessionId
   const size = { width: 1280, height: 800, deviceScaleFactor: 1, mobile: false }
