@@ -1,5 +1,8 @@
 import test_tabs { BoundingBox, BrowserTab, css, open_tab, wait }
-import ./helpers { numbers_in, scroll_to, shard }
+import ./helpers {
+  hollow_pins, lit_mark, numbers_in, open_page, open_register, put_back, scroll_to, shard, telling,
+  title,
+}
 import ./story/timeline { Chapter }
 
 with test_tabs
@@ -7,12 +10,11 @@ with test_tabs
 test "the model has its scale figures" { expect open_tab("/").count(css(".model .figure")) == 4 }
 
 test "the chapter marks follow the scroll, and lead to their captions" {
-  tab = open_tab("/")
-  scroll_to(tab, 3100)
-  expect tab.name_of(css("nav [aria-current]")) == "By curve"
+  tab = open_page("/", at: 3100)
+  expect lit_mark(tab) == "By curve"
   tab.click(css(`nav [aria-label="Speed"]`))
   wait(100ms)
-  expect tab.name_of(css("nav [aria-current]")) == "Speed"
+  expect lit_mark(tab) == "Speed"
   expect tab.bounding_box(css("#chapter-speed .caption")).y == 0.0
 }
 
@@ -23,7 +25,7 @@ test "another house starts from the top, and Back returns to the first" {
   tab.click("Another house")
   wait(100ms)
   expect tab.address().starts_with("/?house=") and tab.texts(css(".text")) != first
-  expect tab.name_of(css("nav [aria-current]")) == "Three Jugs, Dropped Together"
+  expect lit_mark(tab) == title
   tab.back()
   expect tab.texts(css(".text")) == first
 }
@@ -91,8 +93,7 @@ test "with reduced motion, the picture cuts between chapters" {
 }
 
 test "closing a jug from the keyboard keeps the focus in the trial" {
-  tab = open_tab("/?house=42")
-  scroll_to(tab, 6100)
+  tab = open_page("/?house=42", at: 6100)
   tab.press_in("Try it in Jug C", "enter")
   wait(400ms)
   expect tab.has_text(css("#verdict"), "closes Jug C")
@@ -105,8 +106,8 @@ test "in a tall window, tabbing back to the appendix or the trial leaves no butt
   tab = open_tab("/")
   tab.resize(390, 664)
   scroll_to(tab, 14_000)
-  tab.focus("Open the register of finds")
-  for button in ["Put them all back", "Leave out the most telling pin", "Try it in Jug C"] {
+  tab.focus(open_register)
+  for button in [put_back, telling, "Try it in Jug C"] {
     tab.press("shift+tab")
     wait(100ms)
     expect tab.is_focused(button) and has_focus_in_sight(tab)
@@ -115,8 +116,7 @@ test "in a tall window, tabbing back to the appendix or the trial leaves no butt
 }
 
 test "after digging a house from the keyboard, the space bar doesn't skip to its ending" {
-  tab = open_tab("/")
-  scroll_to(tab, 14_000)
+  tab = open_page("/", at: 14_000)
   tab.type("House number", "7")
   tab.press("enter")
   wait(100ms)
@@ -131,7 +131,7 @@ fn every_button(tab: BrowserTab) -> List<Text> {
     + Chapter.all.map(chapter => css("nav > :nth-child({Int(chapter) + 1})"))
     + [3, 2, 1].map(i => css("[aria-label='Doubtful piece'] > :nth-child({i})"))
     + ["Try it in Jug A", "Try it in Jug B", "Try it in Jug C"]
-    + ["Leave out the most telling pin", "Put them all back", "Open the register of finds", "Dig"]
+    + [telling, put_back, open_register, "Dig"]
   expect buttons.size == tab.count(css("button"))
   buttons
 }
@@ -162,7 +162,7 @@ test "whichever button is pressed over a second opinion, the address lists just 
   (tab, stop) = (open_tab("/?house=42"), each(12_700, 13_100))
   tab.type("House number", "7")
   for button in every_button(tab) {
-    tab.fire_event("Leave out the most telling pin", "click")
+    tab.fire_event(telling, "click")
     scroll_to(tab, stop)
     expect tab.address().contains("&out=")
 
@@ -175,12 +175,7 @@ test "whichever button is pressed over a second opinion, the address lists just 
 
     wait(100ms)
     list = tab.address().cut_text("&out=").1 else ""
-    listed = numbers_in(list.replace(",", " "))
-    expect tab.count(css(".left-out")) == listed.size
-    for number in listed {
-      expect tab.count(css(".left-out[data-shard='{number}']")) == 1
-    }
-
+    expect hollow_pins(tab).map(number => F64(number)) == numbers_in(list.replace(",", " "))
     tab.press("escape")
   }
 }

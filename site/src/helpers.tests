@@ -1,6 +1,26 @@
-import test_tabs { BrowserTab, css, wait }
+import test_tabs { BrowserTab, css, open_blank_tab, wait }
 import ./geometry { Point }
-import ./study/report { Report }
+import ./study/report { Letter, Report }
+
+pub const title = "Three Jugs, Dropped Together"
+pub const telling = "Leave out the most telling pin"
+pub const put_back = "Put them all back"
+pub const open_register = "Open the register of finds"
+
+// Loads the page in a window that's already set up, and scrolls to the position `at`, if any.
+pub fn open_page(
+  address: Str,
+  at: Int? = none,
+  window: (Int, Int) = (1280, 800),
+  is_reduced: Bool = false,
+) -> BrowserTab {
+  tab = open_blank_tab()
+  tab.resize(window.0, window.1)
+  tab.set_reduced_motion(is_reduced)
+  tab.visit(address)
+  if at is some(position) { scroll_to(tab, position) } else { wait(100ms) }
+  tab
+}
 
 // Turns the wheel until the story is at `position`. Each chapter is 1,000 long.
 pub fn scroll_to(tab: BrowserTab, position: Int) {
@@ -8,6 +28,14 @@ pub fn scroll_to(tab: BrowserTab, position: Int) {
   tab.scroll_by(css("main > header"), 0.0, story.y + story.height * F64(position) / 14_000.0)
   wait(100ms)
 }
+
+// This counts as far as the last caption, since the note below that has no fixed height.
+pub fn steps_scrolled(tab: BrowserTab) -> F64 {
+  story = tab.bounding_box(css("#story"))
+  min(-story.y / story.height * 14_000.0, 13_375.0)
+}
+
+pub fn lit_mark(tab: BrowserTab) -> Text { tab.name_of(css("nav [aria-current]")) }
 
 pub fn number_at(tab: BrowserTab, target: Str, attribute: Str) -> F64 {
   tab.attribute(target, attribute)?.to_float() else panic("the attribute isn't a number")
@@ -27,6 +55,36 @@ pub fn center_of(tab: BrowserTab, target: Str) -> Point {
   (stage, box) = (tab.bounding_box(css("#stage")), tab.bounding_box(target))
   middle = Point { x: box.x + box.width / 2.0 - stage.x, y: box.y + box.height / 2.0 - stage.y }
   middle * 1000.0 / stage.width
+}
+
+// A place that's some pixels from an element's middle, measured from the corner of the frame.
+pub fn beside(tab: BrowserTab, target: Str, x: F64 = 0.0, y: F64 = 0.0) -> (F64, F64) {
+  (frame, box) = (tab.bounding_box(css(".frame")), tab.bounding_box(target))
+  (box.x + box.width / 2.0 + x - frame.x, box.y + box.height / 2.0 + y - frame.y)
+}
+
+pub fn pin(number: Int) -> Text { css(".pin[data-shard='{number}']") }
+
+// Clicks a pin's middle, or some pixels from it, and then moves off so that no tooltip stays.
+pub fn click_pin(tab: BrowserTab, number: Int, x: F64 = 0.0, y: F64 = 0.0) {
+  at = beside(tab, pin(number), x, y)
+  tab.point_at(css(".frame"), at.0, at.1)
+  tab.pointer_down()
+  tab.pointer_up()
+  tab.hover(css("main > header"))
+}
+
+// The numbers of the pins that are drawn as left out.
+pub fn hollow_pins(tab: BrowserTab) -> List<Int> {
+  if tab.count(css(".pin.left-out")) == 0 { return [] }
+  (all, hollow) = (tab.bounding_boxes(css(".pin")), tab.bounding_boxes(css(".pin.left-out")))
+  hollow.map(box => (all.find(box) else panic("a hollow pin is a pin")) + 1)
+}
+
+// Each of a jug's threads is the four numbers of its two ends.
+pub fn threads(tab: BrowserTab, jug: Letter, class: Str = "threads") -> List<List<F64>> {
+  ends = numbers_in(tab.attribute(css(".{class}.jug-{jug.name}"), "d") else "")
+  ends.chunks(4).map(thread => thread.list())
 }
 
 // The ids to leave out so that, of the jugs that have any of these numbers, only these are counted.

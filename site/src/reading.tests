@@ -1,6 +1,9 @@
 import random
 import test_tabs { BoundingBox, BrowserTab, becomes_true, css, open_tab, wait }
-import ./helpers { center_of, numbers_in, scroll_to, shard }
+import ./helpers {
+  center_of, click_pin, hollow_pins, lit_mark, numbers_in, open_page, open_register, scroll_to,
+  shard, steps_scrolled, telling, title,
+}
 
 with test_tabs
 
@@ -229,8 +232,7 @@ test "with reduced motion, no shard moves once the reader has stopped, whatever 
 }
 
 test "asking for reduced motion ends a glide that has begun" {
-  tab = open_tab("/?house=42")
-  scroll_to(tab, 6100)
+  tab = open_page("/?house=42", at: 6100)
   tab.click("Try it in Jug C")
   tab.set_reduced_motion(true)
   wait(50ms)
@@ -238,8 +240,7 @@ test "asking for reduced motion ends a glide that has begun" {
 }
 
 test "scrolling away in the middle of a drag puts the shard back" {
-  tab = open_tab("/")
-  scroll_to(tab, 6100)
+  tab = open_page("/", at: 6100)
   number = excavate(1).doubtful()[0] + 1
   resting = tab.attribute(shard(number), "transform")
   tab.hover(css(".grip[data-shard='{number}']"))
@@ -255,8 +256,7 @@ test "scrolling away in the middle of a drag puts the shard back" {
 }
 
 test "a shard that's scrolled out of the reader's hand glides back" {
-  tab = open_tab("/?house=42")
-  scroll_to(tab, 5990)
+  tab = open_page("/?house=42", at: 5990)
   resting = tab.attribute(shard(68), "transform")
   scroll_to(tab, 6100)
   tab.hover(css(".grip[data-shard='68']"))
@@ -298,7 +298,7 @@ test "turning a phone on its side keeps the plate, and the shard that was fitted
   tab.click("Try it in Jug C")
   tab.resize(844, 390)
   wait(100ms)
-  expect tab.name_of(css("nav [aria-current]")) == "Three doubtful pieces"
+  expect lit_mark(tab) == "Three doubtful pieces"
   expect tab.has_text(css("#verdict"), "No. 68 closes Jug C")
 }
 
@@ -318,12 +318,6 @@ test "the picture and the caption stay, however the window is resized" {
       expect steps_scrolled(tab).is_near(steps, 2.0)
     }
   }
-}
-
-// This counts as far as the last caption, since the note below that has no fixed height.
-fn steps_scrolled(tab: BrowserTab) -> F64 {
-  story = tab.bounding_box(css("#story"))
-  min(-story.y / story.height * 14_000.0, 13_375.0)
 }
 
 // These are in the stage's own units, so they're the same in any window.
@@ -350,18 +344,6 @@ test "the page survives a reader who does things at random" {
   open_tab("/").run_random_steps(40)
 }
 
-const telling = "Leave out the most telling pin"
-
-fn left_out_count(tab: BrowserTab) -> Int { tab.count(css(".pin.left-out")) }
-
-fn click_pin(tab: BrowserTab, number: Int) {
-  at = center_of(tab, css(".pin[data-shard='{number}']"))
-  tab.point_at(css("#stage"), at.x, at.y)
-  tab.pointer_down()
-  tab.pointer_up()
-  tab.hover(css("main > header"))
-}
-
 test "a pin stays out to the foot of the page and through a turn, and scrolling back undoes it" {
   set_time_limit(5m)
   tab = open_tab("/?house=42")
@@ -376,14 +358,14 @@ test "a pin stays out to the foot of the page and through a turn, and scrolling 
     for (width, height) in [(800, 390), (390, 800), (800, 390), (390, 800)] {
       tab.resize(width, height)
       wait(100ms)
-      expect tab.count(css(".left-out[data-shard='53']")) == 1
+      expect hollow_pins(tab) == [53]
     }
   }
 
   tab.resize(800, 390)
   wait(100ms)
   for i, stop in reverse stops[..4] {
-    expect left_out_count(tab) == 1
+    expect hollow_pins(tab) == [53]
     expect settled_at(tab, stop) == going_down[i]
     if stop > 6100 {
       click_pin(tab, 53)
@@ -417,13 +399,13 @@ test "a button or a checkbox that's used early brings the appendix, and then act
   set_time_limit(120s)
   tab = open_tab("/?house=42")
   tab.resize(390, 800)
-  (control, stop) = each((telling, 12_700), (telling, 6100), ("Open the register of finds", 11_100))
+  (control, stop) = each((telling, 12_700), (telling, 6100), (open_register, 11_100))
   tab.focus(control)
   scroll_to(tab, stop)
   tab.press("enter")
   if control != telling { tab.click("Counted: No. 1") }
   wait(400ms)
-  expect left_out_count(tab) == 1 and 13_000.0 <= steps_scrolled(tab) < 13_375.0
+  expect hollow_pins(tab).size == 1 and 13_000.0 <= steps_scrolled(tab) < 13_375.0
 }
 
 test "with reduced motion, a pin stays out just as long as the appendix's picture" {
@@ -433,15 +415,11 @@ test "with reduced motion, a pin stays out just as long as the appendix's pictur
   (earlier, untouched) = (settled_at(tab, 12_680), settled_at(tab, 12_695))
   click_pin(tab, 53)
   changed = snapshot(tab)
-  expect left_out_count(tab) == 1
+  expect hollow_pins(tab) == [53]
   expect settled_at(tab, 13_100) == changed and settled_at(tab, 12_695) == changed
   expect settled_at(tab, 12_680) == earlier
   expect settled_at(tab, 13_100) == untouched
 }
-
-fn lit_mark(tab: BrowserTab) -> Text { tab.name_of(css("nav [aria-current]")) }
-
-const title = "Three Jugs, Dropped Together"
 
 test "Back returns to the plate that was left, though the window's height has changed" {
   set_time_limit(120s)
@@ -562,8 +540,7 @@ test "two visits to one house each keep their own place" {
 
 test "without storage, Back still finds its place, until a reload leaves only the title" {
   set_time_limit(120s)
-  tab = open_tab("/?house=42")
-  scroll_to(tab, 3100)
+  tab = open_page("/?house=42", at: 3100)
   tab.set_storage_full(true)
   scroll_to(tab, 9100)
   for (height, is_reloaded, mark) in [(390, false, "Direction"), (800, true, title)] {
@@ -578,15 +555,14 @@ test "without storage, Back still finds its place, until a reload leaves only th
 
 test "Back to the last position under a mark lights that mark, in any window" {
   set_time_limit(120s)
-  tab = open_tab("/?house=42")
-  scroll_to(tab, 12_687)
+  tab = open_page("/?house=42", at: 12_687)
   drawn = drawing(tab)
   for height in [321, 390, 411, 800] {
     tab.click("Another house")
     tab.resize(1280, height)
     tab.back()
     wait(200ms)
-    expect drawing(tab) == drawn and tab.count(css("nav > :nth-child(13)[aria-current]")) == 1
+    expect drawing(tab) == drawn and lit_mark(tab) == "Behind the wall"
   }
 }
 

@@ -1,16 +1,11 @@
-import test_tabs { BoundingBox, BrowserTab, css, open_blank_tab, open_tab, role, wait }
-import ../helpers { all_but, number_at, numbers_in, scroll_to }
+import test_tabs { BoundingBox, BrowserTab, css, open_tab, role, wait }
+import ../helpers {
+  all_but, beside, click_pin, hollow_pins, lit_mark, number_at, numbers_in, open_page,
+  open_register, pin, put_back, scroll_to, steps_scrolled, telling, threads, title,
+}
 import ../study/report { excavate }
 
 with test_tabs
-
-fn open_appendix(width: Int = 1280, height: Int = 800) -> BrowserTab {
-  tab = open_blank_tab()
-  tab.resize(width, height)
-  tab.visit("/?house=42")
-  scroll_to(tab, 13_100)
-  tab
-}
 
 // The three jugs' lines, the point's if there is one, and the verdict.
 fn findings(tab: BrowserTab) -> List<Text> {
@@ -42,26 +37,15 @@ const without_six: List<Text> = [
   "It is somewhere else.",
 ]
 
-const telling = "Leave out the most telling pin"
-const put_back = "Put them all back"
-
-fn pin(number: Int) -> Text { css(".pin[data-shard='{number}']") }
-
-fn hollow_pins(tab: BrowserTab) -> List<Int> {
-  if tab.count(css(".pin.left-out")) == 0 { return [] }
-  (all, hollow) = (tab.bounding_boxes(css(".pin")), tab.bounding_boxes(css(".pin.left-out")))
-  hollow.map(box => (all.find(box) else panic("a hollow pin is a pin")) + 1)
-}
-
 test "the appendix opens with every pin counted" {
-  tab = open_appendix()
+  tab = open_page("/?house=42", at: 13_100)
   expect findings(tab) == as_told and hollow_pins(tab) == []
   expect tab.is_disabled(put_back) and tab.is_enabled(telling)
 }
 
 test "six presses for the most telling pin take the point somewhere else" {
   set_time_limit(120s)
-  tab = open_appendix()
+  tab = open_page("/?house=42", at: 13_100)
   (story_ring, ring) = (css("#story-meeting"), css("#meeting"))
   told_ring = tab.bounding_box(ring)
   tab.click(telling)
@@ -90,19 +74,14 @@ test "six presses for the most telling pin take the point somewhere else" {
   expect tab.bounding_box(ring) == told_ring
 }
 
-// Each thread is the four numbers of its two ends.
-fn threads(tab: BrowserTab, class: Str) -> List<List<F64>> {
-  numbers_in(tab.attribute(css(".{class}.jug-a"), "d") else "").chunks(4).map(ends => ends.list())
-}
-
 test "the threads of a pin that's left out are faint, and are still tied" {
-  tab = open_appendix()
-  tied = threads(tab, "threads")
+  tab = open_page("/?house=42", at: 13_100)
+  tied = threads(tab, :a)
   head = ["cx", "cy"].map(axis => number_at(tab, pin(53), axis))
   own = tied.filter(ends => ends[..2] == head or ends[2..] == head)
   tab.click(telling)
-  expect own.size > 2 and threads(tab, "faint-threads") == own
-  expect threads(tab, "threads") == tied.filter(ends => not own.has(ends))
+  expect own.size > 2 and threads(tab, :a, class: "faint-threads") == own
+  expect threads(tab, :a) == tied.filter(ends => not own.has(ends))
   expect tab.count(css(".faint-threads")) == 1
 }
 
@@ -125,7 +104,7 @@ fn check_all_in_sight(tab: BrowserTab, width: Int, height: Int) {
 test "the picture, the figures, the verdict and both buttons are in sight together" {
   set_time_limit(5m)
   (width, height) = each((1280, 800), (390, 800), (800, 390), (320, 550), (568, 320))
-  tab = open_appendix(width, height)
+  tab = open_page("/?house=42", at: 13_100, window: (width, height))
   button = tab.bounding_box(telling)
   for _ in 0..7 {
     check_all_in_sight(tab, width, height)
@@ -134,27 +113,15 @@ test "the picture, the figures, the verdict and both buttons are in sight togeth
   }
 }
 
-// A place that's some pixels from an element's middle, measured from the corner of the frame.
-fn beside(tab: BrowserTab, target: Str, x: F64, y: F64) -> (F64, F64) {
-  (frame, box) = (tab.bounding_box(css(".frame")), tab.bounding_box(target))
-  (box.x + box.width / 2.0 + x - frame.x, box.y + box.height / 2.0 + y - frame.y)
-}
-
 fn tap_at(tab: BrowserTab, at: (F64, F64)) {
   tab.finger_down(css(".frame"), at.0, at.1)
   tab.finger_up()
 }
 
-fn click_at(tab: BrowserTab, at: (F64, F64)) {
-  tab.point_at(css(".frame"), at.0, at.1)
-  tab.pointer_down()
-  tab.pointer_up()
-}
-
 test "on a phone, a tap near a pin leaves it out and puts it back, and a swipe only scrolls" {
   set_time_limit(120s)
-  tab = open_appendix(390, 800)
-  near = beside(tab, pin(17), 0.0, 8.0)
+  tab = open_page("/?house=42", at: 13_100, window: (390, 800))
+  near = beside(tab, pin(17), y: 8.0)
   tap_at(tab, near)
   expect hollow_pins(tab) == [17]
   expect findings(tab)
@@ -166,10 +133,10 @@ test "on a phone, a tap near a pin leaves it out and puts it back, and a swipe o
 
   tap_at(tab, near)
   expect findings(tab) == as_told and hollow_pins(tab) == [] and tab.is_disabled(put_back)
-  tap_at(tab, beside(tab, css("#sealed-room"), 0.0, 0.0))
+  tap_at(tab, beside(tab, css("#sealed-room")))
   expect findings(tab) == as_told
 
-  (top, (x, y)) = (tab.bounding_box(css("#story")).y, beside(tab, pin(17), 0.0, 0.0))
+  (top, (x, y)) = (tab.bounding_box(css("#story")).y, beside(tab, pin(17)))
   tab.finger_down(css(".frame"), x, y)
   tab.finger_move(css(".frame"), x, y - 100.0)
   tab.finger_up()
@@ -180,13 +147,13 @@ test "on a phone, a tap near a pin leaves it out and puts it back, and a swipe o
 test "a click reaches 22 pixels in any window, and a drag does nothing" {
   set_time_limit(120s)
   (width, height) = each((1280, 800), (800, 390))
-  tab = open_appendix(width, height)
-  click_at(tab, beside(tab, pin(17), 22.7, 0.0))
+  tab = open_page("/?house=42", at: 13_100, window: (width, height))
+  click_pin(tab, 17, x: 22.7)
   expect hollow_pins(tab) == []
-  click_at(tab, beside(tab, pin(17), 21.3, 0.0))
+  click_pin(tab, 17, x: 21.3)
   expect hollow_pins(tab) == [17]
 
-  (from, to) = (beside(tab, pin(53), 0.0, 0.0), beside(tab, pin(17), 0.0, 0.0))
+  (from, to) = (beside(tab, pin(53)), beside(tab, pin(17)))
   tab.point_at(css(".frame"), from.0, from.1)
   tab.pointer_down()
   tab.point_at(css(".frame"), to.0, to.1)
@@ -196,25 +163,26 @@ test "a click reaches 22 pixels in any window, and a drag does nothing" {
 
 test "pointing at a pin gives the measurements of the one that a click leaves out" {
   set_time_limit(120s)
-  tab = open_appendix()
+  tab = open_page("/?house=42", at: 13_100)
   for (number, tip) in [
     (40, "No. 40: 269 g, "),
     (70, "No. 70: 21 g, "),
     (1, "No. 1: 47 g, 5.5 mm thick, radius 87 mm"),
   ] {
-    at = beside(tab, pin(number), 1.0, 1.0)
+    at = beside(tab, pin(number), x: 1.0, y: 1.0)
     tab.point_at(css(".frame"), at.0, at.1)
     wait(500ms)
     expect tab.texts(role(:tooltip)) is [shown] and shown.starts_with(tip)
-    click_at(tab, at)
+    tab.pointer_down()
+    tab.pointer_up()
     expect hollow_pins(tab).has(number)
   }
 }
 
 test "a pin can be clicked through its neighbor's tooltip" {
   set_time_limit(120s)
-  tab = open_appendix()
-  at = beside(tab, pin(40), 0.0, 0.0)
+  tab = open_page("/?house=42", at: 13_100)
+  at = beside(tab, pin(40))
   tab.point_at(css(".frame"), at.0, at.1)
   wait(500ms)
   tip = tab.bounding_box(role(:tooltip))
@@ -227,11 +195,9 @@ test "a pin can be clicked through its neighbor's tooltip" {
     }.overlaps(tip)
   }) else panic("the tooltip covers no pin")
 
-  click_at(tab, beside(tab, pin(covered + 1), 0.0, 0.0))
+  click_pin(tab, covered + 1)
   expect hollow_pins(tab) == [covered + 1]
 }
-
-const open_register = "Open the register of finds"
 
 // Turns the register's pages until a find's checkbox is shown.
 fn checkbox(tab: BrowserTab, number: Int) -> Text {
@@ -257,7 +223,7 @@ fn close_register(tab: BrowserTab) {
 
 test "the register's checkboxes follow the pins, and give the same opinion in any order" {
   set_time_limit(120s)
-  tab = open_appendix()
+  tab = open_page("/?house=42", at: 13_100)
   for _ in 0..6 { tab.click(telling) }
   by_button = (tab.screen(), tab.bounding_boxes(css("#stage path")))
   tab.click(open_register)
@@ -275,7 +241,7 @@ test "the register's checkboxes follow the pins, and give the same opinion in an
 test "a jug's fifth pin can't be left out, and the reader is told wherever they are" {
   set_time_limit(5m)
   (width, height) = each((1280, 800), (390, 800), (800, 390))
-  tab = open_appendix(width, height)
+  tab = open_page("/?house=42", at: 13_100, window: (width, height))
   count_only(tab, [37, 67, 72, 79, 82])
   (in_register, on_stage) =
     (css("dialog [role='status'] .refusal"), css(".stage [role='status'] .refusal"))
@@ -299,14 +265,14 @@ test "a jug's fifth pin can't be left out, and the reader is told wherever they 
   expect findings(tab)[0] == five[0] and hollow_pins(tab).size == 25 and tab.count(on_stage) == 0
 
   scroll_to(tab, 15_000)
-  click_at(tab, beside(tab, pin(37), 0.0, 0.0))
+  click_pin(tab, 37)
   expect hollow_pins(tab).size == 25 and tab.texts(on_stage) == ["Jug A needs five pins."]
   expect is_within(tab.bounding_box(on_stage), width, height)
 }
 
 test "five pins can turn an arrow around" {
   set_time_limit(120s)
-  tab = open_appendix()
+  tab = open_page("/?house=42", at: 13_100)
   count_only(tab, [31, 37, 48, 79, 82])
   close_register(tab)
   expect findings(tab)[0] == "Jug A 5 of 29 pins, 47°, 1.9 m/s"
@@ -317,7 +283,7 @@ test "five pins can turn an arrow around" {
 
 test "a point that's outside the picture is still quoted" {
   set_time_limit(120s)
-  tab = open_appendix()
+  tab = open_page("/?house=42", at: 13_100)
   count_only(tab, [45, 63, 70, 77, 88])
   close_register(tab)
   expect findings(tab) == [
@@ -337,7 +303,7 @@ test "a point that's outside the picture is still quoted" {
 
 test "parallel paths have no point and no ring, and another house counts every pin" {
   set_time_limit(5m)
-  tab = open_appendix()
+  tab = open_page("/?house=42", at: 13_100)
   count_only(tab, [37, 48, 53, 67, 95, 22, 27, 54, 57, 65, 68, 74, 86, 91, 94])
   close_register(tab)
   expect findings(tab) == [
@@ -351,7 +317,7 @@ test "parallel paths have no point and no ring, and another house counts every p
 
   // Not even for a frame is the next house read without this one's pins.
   always(
-    () => tab.has_text(css("main > header"), "House 42") or tab.count(css(".left-out")) == 0,
+    () => tab.has_text(css("main > header"), "House 42") or hollow_pins(tab) == [],
     () => {
       tab.click("Another house")
       wait(100ms)
@@ -362,27 +328,25 @@ test "parallel paths have no point and no ring, and another house counts every p
   expect findings(tab)[4] == "It is still that wall."
 }
 
-fn scrolled(tab: BrowserTab) -> F64 { tab.bounding_box(css("#story")).y }
-
 test "the address follows each change, without a scroll, a move of the focus or a step for Back" {
   set_time_limit(120s)
   tab = open_tab("/?house=7")
   tab.type("House number", "42")
   tab.click("Dig")
   scroll_to(tab, 13_100)
-  place = scrolled(tab)
+  place = steps_scrolled(tab)
   for list in ["53", "53,63", "53,58,63"] {
     tab.click(telling)
     expect tab.address() == "/?house=42&out={list}"
     wait(100ms)
-    expect scrolled(tab) == place and tab.is_focused(telling)
+    expect steps_scrolled(tab) == place and tab.is_focused(telling)
   }
 
   tab.click(open_register)
   tab.click(checkbox(tab, 53))
   expect tab.address() == "/?house=42&out=58,63" and tab.is_focused("Counted: No. 53")
   close_register(tab)
-  click_at(tab, beside(tab, pin(17), 0.0, 0.0))
+  click_pin(tab, 17)
   expect tab.address() == "/?house=42&out=17,58,63"
   tab.click(put_back)
   expect tab.address() == "/?house=42" and tab.is_focused(put_back)
@@ -392,42 +356,24 @@ test "the address follows each change, without a scroll, a move of the focus or 
 
 test "an address only names the house once a pin is out, and scrolling back drops the list" {
   set_time_limit(120s)
-  tab = open_tab("/")
-  scroll_to(tab, 13_100)
+  tab = open_page("/", at: 13_100)
   tab.click(put_back)
   expect tab.address() == "/"
   tab.click(telling)
   scroll_to(tab, 15_000)
   expect tab.address() == "/?house=1&out=76"
   scroll_to(tab, 12_680)
-  place = scrolled(tab)
+  place = steps_scrolled(tab)
   wait(500ms)
-  expect tab.address() == "/?house=1" and hollow_pins(tab) == [] and scrolled(tab) == place
+  expect tab.address() == "/?house=1" and hollow_pins(tab) == [] and steps_scrolled(tab) == place
 }
-
-fn open_link(
-  address: Str,
-  width: Int = 1280,
-  height: Int = 800,
-  is_reduced: Bool = false,
-) -> BrowserTab {
-  tab = open_blank_tab()
-  tab.resize(width, height)
-  tab.set_reduced_motion(is_reduced)
-  tab.visit(address)
-  wait(100ms)
-  tab
-}
-
-fn chapter(tab: BrowserTab) -> Text { tab.name_of(css("nav [aria-current]")) }
-
-const title = "Three Jugs, Dropped Together"
 
 test "a link opens at the appendix in any window, and the reader carries on from there" {
   set_time_limit(5m)
   (width, height, is_reduced) =
     each((1280, 800, false), (390, 800, false), (800, 390, false), (390, 800, true))
-  tab = open_link("/?house=42&out=1,13,53,58,63,78", width, height, is_reduced)
+  six_out = "/?house=42&out=1,13,53,58,63,78"
+  tab = open_page(six_out, window: (width, height), is_reduced: is_reduced)
   check_all_in_sight(tab, width, height)
   expect hollow_pins(tab) == [1, 13, 53, 58, 63, 78] and findings(tab) == without_six
 
@@ -438,7 +384,7 @@ test "a link opens at the appendix in any window, and the reader carries on from
     "The paths pass within 21 cm of a point 8.0 m along the wall and 97 cm in front of its face. It has moved 93 cm.",
     "It is still that wall.",
   ].list()
-  click_at(tab, beside(tab, pin(1), 0.0, 0.0))
+  click_pin(tab, 1)
   expect tab.address() == "/?house=42&out=13,53,58,63,78" and findings(tab) == without_five
 
   scroll_to(tab, 15_000)
@@ -454,7 +400,7 @@ test "a link opens at the appendix in any window, and the reader carries on from
 
 test "a link is put in its usual form" {
   set_time_limit(120s)
-  tab = open_link(each("/?house=42&out=53,17,53", "/?out=53%2C17&house=42#chapter-speed"))
+  tab = open_page(each("/?house=42&out=53,17,53", "/?out=53%2C17&house=42#chapter-speed"))
   check_all_in_sight(tab, 1280, 800)
   expect tab.address() == "/?house=42&out=17,53" and hollow_pins(tab) == [17, 53]
   expect findings(tab)[..4] == [
@@ -467,17 +413,16 @@ test "a link is put in its usual form" {
 
 test "a link can leave out the last find, and needn't name the first house" {
   set_time_limit(120s)
-  lines = findings(open_link("/?house=42&out=95"))
+  lines = findings(open_page("/?house=42&out=95"))
   expect lines[0] == "Jug A 28 of 29 pins, 235°, 4.7 m/s"
   expect lines[3].ends_with(" 1 cm behind its face. It has moved 5 cm.")
-  tab = open_link("/?out=76")
+  tab = open_page("/?out=76")
   expect tab.address() == "/?house=1&out=76" and hollow_pins(tab) == [76]
 }
 
 test "Back and Forward to a link open its appendix, wherever it was left and in whatever window" {
   set_time_limit(120s)
-  tab = open_tab("/")
-  scroll_to(tab, 13_100)
+  tab = open_page("/", at: 13_100)
   tab.click(telling)
   sent = findings(tab)
   expect tab.address() == "/?house=1&out=76" and sent[0] == "Jug A 27 of 28 pins, 321°, 4.6 m/s"
@@ -486,7 +431,7 @@ test "Back and Forward to a link open its appendix, wherever it was left and in 
 
   tab.click("Another house")
   wait(100ms)
-  expect chapter(tab) == title and not tab.address().contains("out")
+  expect lit_mark(tab) == title and not tab.address().contains("out")
   scroll_to(tab, 13_100)
   tab.click(telling)
   (other, other_pins) = (tab.address(), hollow_pins(tab))
@@ -509,11 +454,11 @@ test "Back and Forward to a link open its appendix, wherever it was left and in 
 
 test "Back and Forward within one house follow its link too" {
   set_time_limit(120s)
-  tab = open_link("/?house=42&out=53")
+  tab = open_page("/?house=42&out=53")
   tab.type("House number", "42")
   tab.click("Dig")
   wait(100ms)
-  expect tab.address() == "/?house=42" and chapter(tab) == title
+  expect tab.address() == "/?house=42" and lit_mark(tab) == title
   scroll_to(tab, 13_100)
   tab.back()
   wait(100ms)
@@ -535,17 +480,19 @@ test "Back and Forward within one house follow its link too" {
 
 test "a link without a list opens at the title, or where it was left" {
   set_time_limit(120s)
-  tab = open_link(each("/?house=42", "/?house=42&out="))
-  expect chapter(tab) == title and tab.count(css(".refusal")) == 0 and tab.address() == "/?house=42"
+  tab = open_page(each("/?house=42", "/?house=42&out="))
+  expect lit_mark(tab) == title
+    and tab.count(css(".refusal")) == 0
+    and tab.address() == "/?house=42"
   scroll_to(tab, 9100)
-  place = scrolled(tab)
+  place = steps_scrolled(tab)
   tab.reload()
   wait(100ms)
-  expect scrolled(tab) == place and chapter(tab) == "Direction"
+  expect steps_scrolled(tab) == place and lit_mark(tab) == "Direction"
   tab.click("Another house")
   tab.back()
   wait(100ms)
-  expect scrolled(tab) == place and chapter(tab) == "Direction"
+  expect steps_scrolled(tab) == place and lit_mark(tab) == "Direction"
 }
 
 const link_refused = "This link's pins could not be left out."
@@ -555,7 +502,8 @@ test "a link that can't be used counts every pin, and says so until the next mov
   too_many = all_but(excavate(42), [37, 67, 72, 79]).map(id => "{id + 1}").join(",")
   (list, width, height) =
     each(("53,96", 1280, 800), ("0", 390, 800), ("53,jug", 800, 390), (too_many[..], 320, 550))
-  (tab, message) = (open_link("/?house=42&out={list}", width, height), css(".stage .refusal"))
+  tab = open_page("/?house=42&out={list}", window: (width, height))
+  message = css(".stage .refusal")
   check_all_in_sight(tab, width, height)
   expect tab.address() == "/?house=42" and hollow_pins(tab) == [] and findings(tab) == as_told
   expect tab.texts(message) == [link_refused]
@@ -563,7 +511,7 @@ test "a link that can't be used counts every pin, and says so until the next mov
 
   // None of these is a move.
   tab.press_in(put_back, "enter")
-  tap_at(tab, beside(tab, css("#sealed-room"), 0.0, 0.0))
+  tap_at(tab, beside(tab, css("#sealed-room")))
   scroll_to(tab, 15_000)
   tab.click(open_register)
   expect tab.texts(css("dialog .refusal")) == [link_refused]
@@ -575,7 +523,7 @@ test "a link that can't be used counts every pin, and says so until the next mov
 }
 
 test "from a link, Tab goes on to the appendix's buttons" {
-  tab = open_link("/?house=42&out=53", 390, 800)
+  tab = open_page("/?house=42&out=53", window: (390, 800))
   tab.press("tab")
   expect tab.is_focused(telling)
   tab.press("enter")
@@ -584,7 +532,7 @@ test "from a link, Tab goes on to the appendix's buttons" {
 
 test "going Back to a link closes the register, which would cover its appendix" {
   set_time_limit(120s)
-  tab = open_link("/?house=42&out=53", 390, 800)
+  tab = open_page("/?house=42&out=53", window: (390, 800))
   tab.click("Another house")
   tab.click(open_register)
   tab.back()
@@ -600,11 +548,11 @@ test "the longest link opens, even backward and with its list given twenty times
   kept = [37, 48, 53, 67, 95, 22, 27, 54, 57, 65, 68, 74, 86, 91, 94]
   numbers = all_but(excavate(42), kept).sorted().map(id => id + 1)
   items = numbers.map(number => "{number}")
-  tab = open_link("/?house=42&out={List.filled(20, items.reversed().join(",")).join(",")}")
+  tab = open_page("/?house=42&out={List.filled(20, items.reversed().join(",")).join(",")}")
   expect tab.address() == "/?house=42&out={items.join(",")}" and hollow_pins(tab) == numbers
   expect findings(tab)[3] == "The paths do not meet."
 
-  click_at(tab, beside(tab, pin(37), 0.0, 0.0))
+  click_pin(tab, 37)
   expect tab.texts(css(".stage .refusal")) == ["Jug A needs five pins."]
   expect tab.address() == "/?house=42&out={items.join(",")}"
 }
@@ -615,11 +563,11 @@ test "a nudge upward keeps a second opinion, and a button then brings the append
   set_time_limit(5m)
   (width, height) = each((1280, 800), (390, 800), (800, 390))
   is_reduced = each(false, true)
-  tab = open_link(three_out, width, height, is_reduced)
+  tab = open_page(three_out, window: (width, height), is_reduced: is_reduced)
   scroll_to(tab, 12_700)
 
   // With reduced motion, the appendix is still open here.
-  if not is_reduced { click_at(tab, beside(tab, pin(53), 0.0, 0.0)) }
+  if not is_reduced { click_pin(tab, 53) }
   expect hollow_pins(tab) == [53, 58, 63] and tab.address() == three_out
   scroll_to(tab, 13_100)
   expect findings(tab)[0] == "Jug A 26 of 29 pins, 243°, 4.5 m/s"
@@ -637,16 +585,16 @@ test "a nudge upward keeps a second opinion, and a button then brings the append
 test "once plate 12's mark is lit, a second opinion is forgotten for good" {
   set_time_limit(5m)
   (width, height) = each((1280, 800), (390, 800), (800, 390))
-  tab = open_link(three_out, width, height, is_reduced: each(false, true))
+  tab = open_page(three_out, window: (width, height), is_reduced: each(false, true))
   scroll_to(tab, 12_680)
-  expect tab.count(css("nav > :nth-child(13)[aria-current]")) == 1
+  expect lit_mark(tab) == "Behind the wall"
   expect hollow_pins(tab) == [] and tab.address() == "/?house=42"
   scroll_to(tab, 13_100)
   expect findings(tab) == as_told and tab.address() == "/?house=42"
 }
 
 test "a refusal's message lasts just as long as the appendix's mark is lit" {
-  (tab, message) = (open_link("/?house=42&out=96"), css(".stage .refusal"))
+  (tab, message) = (open_page("/?house=42&out=96"), css(".stage .refusal"))
   scroll_to(tab, 12_695)
   expect tab.texts(message) == [link_refused]
   for stop in [12_680, 13_100] {
@@ -657,16 +605,16 @@ test "a refusal's message lasts just as long as the appendix's mark is lit" {
 
 // A screen reader or a voice command can press a button without scrolling to it.
 test "a trial's button that's pressed from the appendix drops the list with the pins" {
-  tab = open_link(three_out)
+  tab = open_page(three_out)
   tab.fire_event("Try it in Jug C", "click")
   wait(100ms)
-  expect chapter(tab) == "Three doubtful pieces" and hollow_pins(tab) == []
+  expect lit_mark(tab) == "Three doubtful pieces" and hollow_pins(tab) == []
   expect tab.address() == "/?house=42"
 }
 
 test "Back to a link opens its appendix, after a house that was left beyond the window's new reach" {
   set_time_limit(120s)
-  tab = open_link("/?house=42&out=53", is_reduced: each(false, true))
+  tab = open_page("/?house=42&out=53", is_reduced: each(false, true))
   tab.click("Another house")
   scroll_to(tab, 13_100)
   tab.click("Another house")
@@ -685,7 +633,7 @@ const house_not_found = "This link's house could not be found. This is house 1."
 test "a link whose house can't be found opens house 1 at its title, and says so" {
   set_time_limit(5m)
   (width, height) = each((1280, 800), (390, 800), (800, 390), (320, 550), (568, 320))
-  tab = open_link("/", width, height)
+  tab = open_page("/", window: (width, height))
   for query in [
     "house=42x&out=53",
     "house=1000042&out=53",
@@ -698,7 +646,7 @@ test "a link whose house can't be found opens house 1 at its title, and says so"
     tab.visit("/?{query}")
     wait(100ms)
     expect tab.address() == "/?house=1" and tab.has_text(css("main > header"), "House 1")
-    expect chapter(tab) == title and hollow_pins(tab) == [] and tab.count(css(".refusal")) == 0
+    expect lit_mark(tab) == title and hollow_pins(tab) == [] and tab.count(css(".refusal")) == 0
     expect tab.texts(css("#chapter-site [role='alert']")) == [house_not_found]
     parts = tab.bounding_boxes(css("main > header, .stage, #chapter-site :is(h1, [role='alert'])"))
     for i, part in parts {
@@ -709,7 +657,7 @@ test "a link whose house can't be found opens house 1 at its title, and says so"
 
 test "that message stays with the title, until a reload or another address" {
   set_time_limit(120s)
-  tab = open_link("/?house=42x&out=53")
+  tab = open_page("/?house=42x&out=53")
   for stop in [3100, 0, 13_100] { scroll_to(tab, stop) }
   tab.click(telling)
   scroll_to(tab, 0)
@@ -735,14 +683,14 @@ test "that message stays with the title, until a reload or another address" {
 test "a good house, or none, has no message" {
   set_time_limit(120s)
   (address, house) = each(("/", 1), ("/?house=999999", 999_999), ("/?house=042", 42))
-  tab = open_link(address)
+  tab = open_page(address)
   expect tab.texts(css("main > header .label")) == ["House {house}"] and tab.address() == address
   expect not tab.is_visible(house_not_found)
 }
 
 test "a link that gives its list twice is refused" {
   set_time_limit(120s)
-  tab = open_link("/?house=42&{each("out=53&out=58", "out=53&out=53", "out=&out=")}")
+  tab = open_page("/?house=42&{each("out=53&out=58", "out=53&out=53", "out=&out=")}")
   check_all_in_sight(tab, 1280, 800)
   expect tab.address() == "/?house=42" and hollow_pins(tab) == [] and findings(tab) == as_told
   expect tab.texts(css(".stage .refusal")) == [link_refused]

@@ -1,5 +1,5 @@
 import test_tabs { BrowserTab, css, open_tab }
-import ../helpers { center_of, number_at, numbers_in, scroll_to, shard }
+import ../helpers { center_of, number_at, numbers_in, open_page, scroll_to, shard }
 import ../study/report { excavate }
 
 with test_tabs
@@ -27,8 +27,7 @@ test "read against the axes, a shard has the thickness and the curve that its to
 }
 
 test "the tray is labeled in millimeters, from the longest break down" {
-  tab = open_tab("/")
-  scroll_to(tab, 4100)
+  tab = open_page("/", at: 4100)
   labels = numbers_in(tab.texts(css(".length")).join(" "))
   longest = excavate(1).refit.edges.map(edge => F64(edge.length) / 10.0).max()
   expect labels.first() == longest and labels.reversed().is_sorted()

@@ -1,10 +1,9 @@
 import test_tabs { css, open_tab, wait }
-import ../helpers { numbers_in, scroll_to }
+import ../helpers { lit_mark, numbers_in, open_page, scroll_to }
 
 test "the room is hidden until the model lifts, and is right behind the meeting point"
     with test_tabs {
-  tab = open_tab("/?house={each(1, 3)}")
-  scroll_to(tab, 11_100)
+  tab = open_page("/?house={each(1, 3)}", at: 11_100)
   expect tab.count(css("#sealed-room")) == 0 and tab.count(css(".model")) == 1
   scroll_to(tab, 12_100)
   expect tab.count(css(".model")) == 0
@@ -22,7 +21,7 @@ test "in the appendix, the runners and their jugs give way to arrows" with test_
 
   tab.click(css(`nav [aria-label="A second opinion"]`))
   wait(100ms)
-  expect tab.name_of(css("nav [aria-current]")) == "A second opinion"
+  expect lit_mark(tab) == "A second opinion"
   expect tab.count(runners) == 0 and tab.count(css(".shard, .handle")) == 0
   expect tab.count(arrows) == 3 and tab.count(css(".track")) == 3
   expect tab.bounding_box(css("#story-meeting")) == tab.bounding_box(css("#meeting"))

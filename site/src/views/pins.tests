@@ -1,17 +1,10 @@
 import test_tabs { BrowserTab, css, open_tab }
-import ../helpers { number_at, numbers_in, scroll_to }
+import ../helpers { number_at, numbers_in, open_page, pin, scroll_to, threads }
 import ../study/report { excavate }
 
 with test_tabs
 
-// Each thread is four numbers, which are its two ends.
-fn thread_ends(tab: BrowserTab, letter: Letter) -> List<F64> {
-  numbers_in(tab.attribute(css(".threads.jug-{letter.name}"), "d") else "")
-}
-
-fn thread_count(tab: BrowserTab) -> Int {
-  Letter.all.sum(letter => thread_ends(tab, letter).size) / 4
-}
+fn thread_count(tab: BrowserTab) -> Int { Letter.all.sum(letter => threads(tab, letter).size) }
 
 test "threads come gradually, until there's one for each join that the caption counts" {
   tab = open_tab("/")
@@ -36,10 +29,9 @@ test "a thread runs between the pins of two shards that join" {
   for i in 0..report.joins.size by 20 {
     join = report.joins[i]
     heads = [join.first, join.second].map(
-      id => ["cx", "cy"].map(axis => number_at(tab, css(".pin[data-shard='{id + 1}']"), axis))
+      id => ["cx", "cy"].map(axis => number_at(tab, pin(id + 1), axis))
     )
-    ends = thread_ends(tab, report.entries[join.first].jug)
-    expect ends.chunks(4)
+    expect threads(tab, report.entries[join.first].jug)
       .any(thread => thread == heads[0] + heads[1] or thread == heads[1] + heads[0])
   }
 }
@@ -51,7 +43,7 @@ test "the threads that are drawn are all of the joins, each once and in its jug'
   heads = stems.chunks(4).map(stem => stem[2..].list())
   var drawn = List<(Int, Int)>()
   for letter in Letter.all {
-    for thread in thread_ends(tab, letter).chunks(4) {
+    for thread in threads(tab, letter) {
       ids = thread.chunks(2)
         .map(end => heads.find_where(head => head == end) else panic("a thread ends at no pin"))
       expect ids.all(id => report.entries[id].jug == letter)
@@ -63,18 +55,16 @@ test "the threads that are drawn are all of the joins, each once and in its jug'
 }
 
 test "two shards that meet along two breaks get one thread, and count as one join" {
-  tab = open_tab("/?house=13013")
-  scroll_to(tab, 7100)
+  tab = open_page("/?house=13013", at: 7100)
   expect tab.has_text(css("#chapter-edge"), "438 edges")
   expect tab.has_text(css("#chapter-jugs"), "After 218 joins")
   expect thread_count(tab) == 218
 }
 
 test "every thread has two different pins for its ends" {
-  tab = open_tab("/?house=65")
-  scroll_to(tab, 8100)
+  tab = open_page("/?house=65", at: 8100)
   for letter in Letter.all {
-    for thread in thread_ends(tab, letter).chunks(4) { expect thread[..2] != thread[2..] }
+    for thread in threads(tab, letter) { expect thread[..2] != thread[2..] }
   }
 }
 
@@ -82,7 +72,7 @@ test "on a phone, the pins that give the meeting point are all in sight" {
   tab = open_tab("/?house={each(177, 6478)}")
   tab.resize(390, 844)
   scroll_to(tab, 11_100)
-  for pin in tab.bounding_boxes(css(".pin")) { expect 0.0 < pin.x and pin.x + pin.width < 390.0 }
+  for box in tab.bounding_boxes(css(".pin")) { expect 0.0 < box.x and box.x + box.width < 390.0 }
 }
 
 test "pins are alike up to plate 8, and from plate 9 on a heavier shard's is larger" {

@@ -1,6 +1,6 @@
 import test_tabs { BrowserTab, css, open_tab }
 import ../geometry { Span }
-import ../helpers { numbers_in }
+import ../helpers { numbers_in, open_register }
 import ../study/report { excavate }
 
 with test_tabs
@@ -21,7 +21,7 @@ fn ends(numbers: [F64]) -> List<F64> { [Span.around(numbers).from, Span.around(n
 
 test "the captions' counts, weights and ranges add up from the register" {
   tab = open_tab("/?house=5")
-  tab.click("Open the register of finds")
+  tab.click(open_register)
   rows = all_rows(tab)
   tab.click("Close")
 
@@ -46,7 +46,7 @@ test "the captions' counts, weights and ranges add up from the register" {
 test "the Counted column is in sight without scrolling sideways" {
   set_time_limit(120s)
   tab = open_tab("/?house=42")
-  tab.click("Open the register of finds")
+  tab.click(open_register)
   for (width, height) in [(1280, 800), (390, 800), (800, 390), (667, 375), (568, 320)] {
     tab.resize(width, height)
     (dialog, box) = (tab.bounding_box(css("dialog")), tab.bounding_box("Counted: No. 1"))

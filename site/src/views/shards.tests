@@ -1,5 +1,5 @@
 import test_tabs { BrowserTab, css, open_tab, role, wait }
-import ../helpers { scroll_to, shard }
+import ../helpers { open_page, scroll_to, shard }
 import ../picture/poses { Layout, poses_at }
 import ../picture/shots { camera_at }
 import ../story/reader { Reader }
@@ -53,8 +53,7 @@ test "a click reaches a jug's gap through a shard's tooltip" with test_tabs {
 }
 
 test "moving down a column gives the lower shard's measurements" with test_tabs {
-  tab = open_tab("/?house=42")
-  scroll_to(tab, 2100)
+  tab = open_page("/?house=42", at: 2100)
   for number in [34, 18] {
     box = tab.bounding_box(shard(number))
     rest_at(tab, box.x + box.width / 2.0, box.y + box.height / 2.0)

@@ -2,7 +2,7 @@
 import test_tabs { BrowserTab, css, open_tab }
 import vectors { vec2 }
 import ../geometry { Span, angle_of, direction, mean_point }
-import ../helpers { number_at, numbers_in, scroll_to, shard }
+import ../helpers { numbers_in, scroll_to, shard }
 import ../picture/shots { camera_at }
 import ../study/report { Letter, Vessel, excavate }
 

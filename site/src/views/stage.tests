@@ -1,18 +1,10 @@
 // These measure the picture's lettering on the screen.
-import test_tabs { BoundingBox, BrowserTab, css, open_blank_tab, wait }
+import test_tabs { BoundingBox, BrowserTab, css, wait }
 import vectors { vec2 }
 import ../geometry { Bounds, span }
-import ../helpers { numbers_in, scroll_to }
+import ../helpers { numbers_in, open_page, scroll_to }
 
 with test_tabs
-
-fn open_plate(house: Int, window: (Int, Int), plate: Int) -> BrowserTab {
-  tab = open_blank_tab()
-  tab.resize(window.0, window.1)
-  tab.visit("/?house={house}")
-  scroll_to(tab, 1000 * plate + 100)
-  tab
-}
 
 // A line of 10 pixel type is 11 pixels tall, or more in some fonts.
 fn is_legible(box: BoundingBox) -> Bool { box.height.round_to(1) >= 11.0 }
@@ -52,7 +44,7 @@ fn touching_shards(tab: BrowserTab, selector: Str) -> List<Text> {
 
 test "on a phone, the tray has every shard, and lengths that can be read in each row" {
   set_time_limit(120s)
-  tab = open_plate(777, (390, 800), 4)
+  tab = open_page("/?house=777", at: 4100, window: (390, 800))
   lengths = tab.bounding_boxes(css(".length"))
   expect tab.count(css(".outside .shard")) == 88
   expect lengths.all(is_legible) and touching_shards(tab, ".length") == []
@@ -66,13 +58,13 @@ test "on a phone, the tray has every shard, and lengths that can be read in each
 
 test "in a large window, no length touches a shard" {
   set_time_limit(120s)
-  tab = open_plate(42, (1280, 800), 4)
+  tab = open_page("/?house=42", at: 4100)
   expect tab.texts(css(".length")).has("80.9")
   expect touching_shards(tab, ".length") == []
 }
 
 test "on a phone on its side, the axes, the jugs' names and the shelf's numbers can be read" {
-  tab = open_plate(42, (800, 390), 3)
+  tab = open_page("/?house=42", at: 3100, window: (800, 390))
   expect tab.bounding_boxes(css("#thickness-axis text, #curve-axis text")).all(is_legible)
   scroll_to(tab, 6100)
   for words in ["Jug A", "No. 68"] {
@@ -82,13 +74,15 @@ test "on a phone on its side, the axes, the jugs' names and the shelf's numbers 
 
 test "a large shard hides neither its own number nor a jug's name" {
   set_time_limit(120s)
-  expect touching_shards(open_plate(each(200, 929), (800, 390), 6), under_shards) == []
+  tab = open_page("/?house={each(200, 929)}", at: 6100, window: (800, 390))
+  expect touching_shards(tab, under_shards) == []
 }
 
 // House 929 has a very large doubtful shard, and 6499 has a crowded axis.
 test "on every plate, all lettering can be read, and none is cut off or overlaps another" {
   set_time_limit(5m)
-  tab = open_plate(each(1, 929, 6499), each((390, 800), (800, 390), (1280, 800)), 0)
+  (house, window) = (each(1, 929, 6499), each((390, 800), (800, 390), (1280, 800)))
+  tab = open_page("/?house={house}", at: 100, window: window)
   stage = bounds_of(tab.bounding_box(css(".stage")))
   var lettered = List<Int>()
   for plate in 0..=13 {

@@ -1,17 +1,11 @@
-import test_tabs { BrowserTab, css, open_tab, role, wait }
-import ../helpers { center_of, scroll_to, shard }
+import test_tabs { BrowserTab, css, role, wait }
+import ../helpers { center_of, open_page, scroll_to, shard, threads }
 import ../study/report { excavate }
 
 with test_tabs
 
 // The numbers of the shards that are missing from jugs A, B and C in the first house.
 const missing = excavate(1).vessels.map(vessel => vessel.doubtful + 1)
-
-fn at_trial() -> BrowserTab {
-  tab = open_tab("/")
-  scroll_to(tab, 6100)
-  tab
-}
 
 fn verdict(tab: BrowserTab) -> Text { tab.texts(css("#verdict")).join("") }
 fn unplaced(tab: BrowserTab) -> Int { tab.count(css(".pin:not(.placed)")) }
@@ -30,8 +24,8 @@ fn drop_at(tab: BrowserTab, x: F64, y: F64) {
 }
 
 test "a shard is refused by the wrong jug, and then closes the right one" {
-  tab = at_trial()
-  threads = tab.attribute(css(".threads.jug-b"), "d") else ""
+  tab = open_page("/", at: 6100)
+  tied = threads(tab, :b)
   tab.click(css("button", text: "No. {missing[1]}"))
   tab.click("Try it in Jug A")
   expect verdict(tab).starts_with("No. {missing[1]} does not fit Jug A: 0 of")
@@ -39,11 +33,11 @@ test "a shard is refused by the wrong jug, and then closes the right one" {
   tab.click("Try it in Jug B")
   expect verdict(tab).starts_with("No. {missing[1]} closes Jug B") and unplaced(tab) == 2
   expect tab.is_disabled("Try it in Jug B")
-  expect (tab.attribute(css(".threads.jug-b"), "d") else "").size > threads.size
+  expect threads(tab, :b).size > tied.size
 }
 
 test "all three can be dragged into place" {
-  tab = at_trial()
+  tab = open_page("/", at: 6100)
   for i, x in [175.0, 500.0, 825.0] {
     pick_up(tab, missing[i])
     drop_at(tab, x + 50.0, 220.0)
@@ -54,7 +48,7 @@ test "all three can be dragged into place" {
 }
 
 test "a shard goes back if it's dropped on nothing, or on a jug that's whole" {
-  tab = at_trial()
+  tab = open_page("/", at: 6100)
   pick_up(tab, missing[0])
   drop_at(tab, 175.0, 220.0)
   resting = tab.attribute(shard(missing[1]), "transform")
@@ -66,7 +60,7 @@ test "a shard goes back if it's dropped on nothing, or on a jug that's whole" {
 }
 
 test "a finger can drag a shard, and loses nothing by being interrupted" {
-  tab = at_trial()
+  tab = open_page("/", at: 6100)
   (grip, resting) =
     (css(".grip[data-shard='{missing[2]}']"), tab.attribute(shard(missing[2]), "transform"))
   for is_interrupted in [true, false] {
@@ -81,8 +75,7 @@ test "a finger can drag a shard, and loses nothing by being interrupted" {
 }
 
 test "a button that's pressed early brings the trial into view" {
-  tab = open_tab("/")
-  scroll_to(tab, 5900)
+  tab = open_page("/", at: 5900)
   tab.click("Try it in Jug A")
   wait(500ms)
   expect tab.bounding_box(css("#chapter-trial .caption")).y == 0.0
@@ -90,7 +83,7 @@ test "a button that's pressed early brings the trial into view" {
 }
 
 test "another house has a fresh trial" {
-  tab = at_trial()
+  tab = open_page("/", at: 6100)
   pick_up(tab, missing[0])
   drop_at(tab, 175.0, 220.0)
   tab.click("Another house")
@@ -99,7 +92,7 @@ test "another house has a fresh trial" {
 }
 
 test "a shard that's clicked is outlined, and a click on a jug then tries it" {
-  tab = at_trial()
+  tab = open_page("/", at: 6100)
   tab.click(css(".grip[data-shard='{missing[2]}']"))
   wait(500ms)
   expect tab.attribute(css("#in-hand"), "d") == tab.attribute(shard(missing[2], part: ".clay"), "d")
@@ -112,14 +105,14 @@ test "a shard that's clicked is outlined, and a click on a jug then tries it" {
 }
 
 test "pointing at a doubtful shard gives its measurements" {
-  tab = at_trial()
+  tab = open_page("/", at: 6100)
   tab.hover(css(".grip[data-shard='{missing[1]}']"))
   wait(500ms)
   expect tab.texts(role(:tooltip)).first() == tab.attribute(shard(missing[1]), "data-tip")
 }
 
 test "a drag that misses its shard tries no other" {
-  tab = at_trial()
+  tab = open_page("/", at: 6100)
 
   // This is on the number under the last shard.
   tab.point_at(css("#stage"), 670.0, 512.0)
@@ -129,7 +122,7 @@ test "a drag that misses its shard tries no other" {
 }
 
 test "a second finger doesn't drop the shard that the first is carrying" {
-  tab = at_trial()
+  tab = open_page("/", at: 6100)
   tab.finger_down(css(".grip[data-shard='{missing[2]}']"), 60.0, 60.0)
   tab.finger_move(css("#stage"), 825.0, 220.0)
   tab.finger_down(css("#stage"), 175.0, 220.0, finger: 2)
@@ -176,7 +169,7 @@ fn has_tried(tab: BrowserTab, number: Int, jug: Letter) -> Bool {
 
 test "only a drag from a shard to a jug, or a click on a jug, makes a try" {
   set_time_limit(5m)
-  tab = at_trial()
+  tab = open_page("/", at: 6100)
   from = each(Place.piece(missing[2]), Place.jug(:a), Place.floor, Place.caption)
   for meanwhile in Meanwhile.all.filter(kind => kind == :nothing or from is :piece(_)) {
     for to in [Place.jug(:a), :jug(:c), :floor, :caption] {
