@@ -118,6 +118,17 @@ fn tap_at(tab: BrowserTab, at: (F64, F64)) {
   tab.finger_up()
 }
 
+// Waits until the story's top is above `y`. Chromium scrolls in real time, which becomes_true would
+// skip, so this keeps looking.
+fn scrolls_above(tab: BrowserTab, y: F64) -> Bool {
+  for _ in 0..300 {
+    wait(100ms)
+    if tab.bounding_box(css("#story")).y < y { return true }
+  }
+
+  false
+}
+
 test "on a phone, a tap near a pin leaves it out and puts it back, and a swipe only scrolls" {
   set_time_limit(120s)
   tab = open_page("/?house=42", at: 13_100, window: (390, 800))
@@ -138,10 +149,12 @@ test "on a phone, a tap near a pin leaves it out and puts it back, and a swipe o
 
   (top, (x, y)) = (tab.bounding_box(css("#story")).y, beside(tab, pin(17)))
   tab.finger_down(css(".frame"), x, y)
-  tab.finger_move(css(".frame"), x, y - 100.0)
+
+  // On a busy machine, Chromium may lose the first 50 pixels or so of a swipe.
+  for length in [100.0, 200.0] { tab.finger_move(css(".frame"), x, y - length) }
   tab.finger_up()
-  wait(100ms)
-  expect findings(tab) == as_told and tab.bounding_box(css("#story")).y < top - 50.0
+  expect scrolls_above(tab, top - 50.0)
+  expect findings(tab) == as_told
 }
 
 test "a click reaches 22 pixels in any window, and a drag does nothing" {
