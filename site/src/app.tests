@@ -1,7 +1,6 @@
 import test_tabs { BoundingBox, BrowserTab, css, open_tab, wait }
 import ./helpers {
-  hollow_pins, lit_mark, numbers_in, open_page, open_register, put_back, scroll_to, shard, telling,
-  title,
+  every_button, lit_mark, open_page, open_register, put_back, scroll_to, shard, telling,
 }
 import ./story/timeline { Chapter }
 
@@ -16,37 +15,6 @@ test "the chapter marks follow the scroll, and lead to their captions" {
   wait(100ms)
   expect lit_mark(tab) == "Speed"
   expect tab.bounding_box(css("#chapter-speed .caption")).y == 0.0
-}
-
-test "another house starts from the top, and Back returns to the first" {
-  tab = open_tab("/")
-  first = tab.texts(css(".text"))
-  scroll_to(tab, 9100)
-  tab.click("Another house")
-  wait(100ms)
-  expect tab.address().starts_with("/?house=") and tab.texts(css(".text")) != first
-  expect lit_mark(tab) == title
-  tab.back()
-  expect tab.texts(css(".text")) == first
-}
-
-test "a house can be asked for by its number" {
-  tab = open_tab("/")
-  for mistake in ["", "0", "1000000", "jug"] {
-    tab.type("House number", mistake)
-    expect tab.is_disabled("Dig")
-  }
-
-  tab.type("House number", "42")
-  tab.click("Dig")
-  expect tab.address() == "/?house=42"
-  expect tab.texts(css(".text")) == open_tab("/?house=42").texts(css(".text"))
-}
-
-test "an address whose house can't be found opens the first, and says so" {
-  tab = open_tab(each("/?house=0", "/?house=-4", "/?house=jug", "/?house=99999999999999999999"))
-  expect tab.is_visible("This link's house could not be found. This is house 1.")
-  expect tab.texts(css(".text")) == open_tab("/?house=1").texts(css(".text"))
 }
 
 test "there's a pin and a shard for each find that the caption counts" {
@@ -126,16 +94,6 @@ test "after digging a house from the keyboard, the space bar doesn't skip to its
   expect tab.bounding_box(css("#chapter-thickness")).y > 0.0
 }
 
-fn every_button(tab: BrowserTab) -> List<Text> {
-  buttons = [css("main > header button")].list()
-    + Chapter.all.map(chapter => css("nav > :nth-child({Int(chapter) + 1})"))
-    + [3, 2, 1].map(i => css("[aria-label='Doubtful piece'] > :nth-child({i})"))
-    + ["Try it in Jug A", "Try it in Jug B", "Try it in Jug C"]
-    + [telling, put_back, open_register, "Dig"]
-  expect buttons.size == tab.count(css("button"))
-  buttons
-}
-
 test "whichever button is pressed from the keyboard, the focus stays in sight" {
   set_time_limit(5m)
   tab = open_tab("/?house=42")
@@ -155,29 +113,6 @@ test "whichever button is pressed from the keyboard, the focus stays in sight" {
 fn has_focus_in_sight(tab: BrowserTab) -> Bool {
   window = BoundingBox { x: 0.0, y: 0.0, width: 1280.0, height: 800.0 }
   tab.count(css(":focus")) == 1 and tab.bounding_box(css(":focus")).overlaps(window)
-}
-
-test "whichever button is pressed over a second opinion, the address lists just the hollow pins" {
-  set_time_limit(5m)
-  (tab, stop) = (open_tab("/?house=42"), each(12_700, 13_100))
-  tab.type("House number", "7")
-  for button in every_button(tab) {
-    tab.fire_event(telling, "click")
-    scroll_to(tab, stop)
-    expect tab.address().contains("&out=")
-
-    // A click would scroll to the button first, and so forget the pins.
-    if button == "Dig" {
-      tab.fire_event(css("footer form"), "submit")
-    } else {
-      tab.fire_event(button, "click")
-    }
-
-    wait(100ms)
-    list = tab.address().cut_text("&out=").1 else ""
-    expect hollow_pins(tab).map(number => F64(number)) == numbers_in(list.replace(",", " "))
-    tab.press("escape")
-  }
 }
 
 test "the note on method says where a second opinion is kept" {

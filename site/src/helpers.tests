@@ -1,5 +1,7 @@
-import test_tabs { BrowserTab, css, open_blank_tab, wait }
+// What the tests of any subject may use.
+import test_tabs { BoundingBox, BrowserTab, css, open_blank_tab, wait }
 import ./geometry { Point }
+import ./story/timeline { Chapter }
 import ./study/report { Letter, Report }
 
 pub const title = "Three Jugs, Dropped Together"
@@ -63,6 +65,11 @@ pub fn beside(tab: BrowserTab, target: Str, x: F64 = 0.0, y: F64 = 0.0) -> (F64,
   (box.x + box.width / 2.0 + x - frame.x, box.y + box.height / 2.0 + y - frame.y)
 }
 
+pub fn tap_at(tab: BrowserTab, at: (F64, F64)) {
+  tab.finger_down(css(".frame"), at.0, at.1)
+  tab.finger_up()
+}
+
 pub fn pin(number: Int) -> Text { css(".pin[data-shard='{number}']") }
 
 // Clicks a pin's middle, or some pixels from it, and then moves off so that no tooltip stays.
@@ -92,4 +99,31 @@ pub fn all_but(report: Report, numbers: [Int]) -> List<Int> {
   report.vessels
     .filter(vessel => vessel.shards.any(id => numbers.has(id + 1)))
     .flat_map(vessel => vessel.shards.filter(id => not numbers.has(id + 1)))
+}
+
+pub fn is_within(box: BoundingBox, width: Int, height: Int) -> Bool {
+  (right, bottom) = (box.x + box.width, box.y + box.height)
+  0.0 <= box.x and right <= F64(width) + 0.1 and 0.0 <= box.y and bottom <= F64(height) + 0.1
+}
+
+pub fn every_button(tab: BrowserTab) -> List<Text> {
+  buttons = [css("main > header button")].list()
+    + Chapter.all.map(chapter => css("nav > :nth-child({Int(chapter) + 1})"))
+    + [3, 2, 1].map(i => css("[aria-label='Doubtful piece'] > :nth-child({i})"))
+    + ["Try it in Jug A", "Try it in Jug B", "Try it in Jug C"]
+    + [telling, put_back, open_register, "Dig"]
+  expect buttons.size == tab.count(css("button"))
+  buttons
+}
+
+// They fade out as plate 12 is left.
+pub fn has_shards(tab: BrowserTab) -> Bool { tab.count(css(".outside")) == 1 }
+
+// These are in the stage's own units, so they're the same in any window.
+pub fn drawing(tab: BrowserTab) -> List<Text?> {
+  [
+    tab.attribute(css(".stems"), "d"),
+    tab.attribute(css(".threads.jug-a"), "d"),
+    if has_shards(tab) { tab.attribute(css(".outside > :last-child"), "transform") } else { none },
+  ]
 }

@@ -1,16 +1,13 @@
 import random
 import test_tabs { BoundingBox, BrowserTab, becomes_true, css, open_tab, wait }
 import ./helpers {
-  center_of, click_pin, hollow_pins, lit_mark, numbers_in, open_page, open_register, scroll_to,
-  shard, steps_scrolled, telling, title,
+  center_of, click_pin, drawing, has_shards, hollow_pins, lit_mark, numbers_in, open_page,
+  open_register, scroll_to, shard, steps_scrolled, telling,
 }
 
 with test_tabs
 
 data Snapshot { boxes: List<BoundingBox>, attributes: List<Text?>, words: Text }
-
-// They fade out as plate 12 is left.
-fn has_shards(tab: BrowserTab) -> Bool { tab.count(css(".outside")) == 1 }
 
 // The box of every shape on the stage, a sample of the exact outlines, and all the words.
 fn snapshot(tab: BrowserTab) -> Snapshot {
@@ -320,15 +317,6 @@ test "the picture and the caption stay, however the window is resized" {
   }
 }
 
-// These are in the stage's own units, so they're the same in any window.
-fn drawing(tab: BrowserTab) -> List<Text?> {
-  [
-    tab.attribute(css(".stems"), "d"),
-    tab.attribute(css(".threads.jug-a"), "d"),
-    if has_shards(tab) { tab.attribute(css(".outside > :last-child"), "transform") } else { none },
-  ]
-}
-
 test "the caption counts the shards whose heap wasn't their jug" {
   (tab, report) = (open_tab("/?house=2"), excavate(2))
   right = report.vessels.sum(
@@ -419,158 +407,4 @@ test "with reduced motion, a pin stays out just as long as the appendix's pictur
   expect settled_at(tab, 13_100) == changed and settled_at(tab, 12_695) == changed
   expect settled_at(tab, 12_680) == earlier
   expect settled_at(tab, 13_100) == untouched
-}
-
-test "Back returns to the plate that was left, though the window's height has changed" {
-  set_time_limit(120s)
-  (before, stop, after) = each(
-    ((390, 800), 9100, (800, 390)),
-    ((800, 390), 11_100, (390, 800)),
-    ((1280, 800), 11_100, (1280, 700)),
-  )
-  tab = open_tab("/?house=42")
-  tab.resize(before.0, before.1)
-  scroll_to(tab, stop)
-  (mark, drawn) = (lit_mark(tab), drawing(tab))
-  tab.click("Another house")
-  tab.resize(after.0, after.1)
-  tab.back()
-  wait(500ms)
-  expect steps_scrolled(tab).is_near(F64(stop), 2.0)
-  expect lit_mark(tab) == mark and drawing(tab) == drawn
-
-  tab.resize(before.0, before.1)
-  tab.forward()
-  wait(500ms)
-  expect lit_mark(tab) == title and tab.bounding_box(css("html")).y == 0.0
-}
-
-type Travel = scroll | leave_out | resize | another_house | dig_42 | reload | back | forward
-
-// One step of the browser's history, and the position that it should open at.
-data Visit { address: Text, position: F64 }
-
-// The top of the page is a little way into the title, and a link opens a little way into the
-// appendix.
-const at_title = 362.5
-const at_link = 13_187.5
-
-test "Back and Forward agree with a plain list of visits, however the window is resized" {
-  set_time_limit(10m)
-  var rng = random.new(each(1, 2, 3))
-  tab = open_tab("/?house=42")
-  var steps: List<Visit> = [Visit { address: tab.address(), position: at_title }], now = 0
-  var travels = Travel.all.flat_map(travel => List.filled(3, travel))
-    + List.filled(4, Travel.back)
-    + List.filled(4, Travel.resize)
-    + List.filled(4, Travel.scroll)
-  rng.shuffle(edit travels)
-  for travel in [Travel.scroll, :another_house, :scroll, :dig_42].list() + travels {
-    match travel {
-      :scroll => {
-        stop = rng.between(400, 13_370)
-        scroll_to(tab, stop)
-        steps[now] = Visit { address: tab.address(), position: F64(stop) }
-      }
-      :leave_out => {
-        scroll_to(tab, 13_100)
-        tab.click(telling)
-        steps[now] = Visit { address: tab.address(), position: 13_100.0 }
-      }
-      :resize => tab.resize(rng.between(320, 1400), rng.between(320, 1400))
-      :another_house | :dig_42 => {
-        // Typing scrolls to the foot of the page, so the reader goes back before digging.
-        if travel == :dig_42 {
-          tab.type("House number", "42")
-          scroll_to(tab, steps[now].position.to_int_clamped())
-          tab.fire_event(css("footer form"), "submit")
-        } else {
-          tab.click("Another house")
-        }
-
-        if tab.address() != steps[now].address {
-          now += 1
-          steps = steps[..now] + [Visit { address: tab.address(), position: at_title }]
-        }
-
-        steps[now].position = at_title
-      }
-      :reload => tab.reload()
-      :back => {
-        if now == 0 { continue }
-        tab.back()
-        now -= 1
-      }
-      :forward => {
-        if now == steps.size - 1 { continue }
-        tab.forward()
-        now += 1
-      }
-    }
-
-    wait(200ms)
-    if travel is :reload | :back | :forward and steps[now].address.contains("out=") {
-      steps[now].position = at_link
-    }
-
-    expect tab.address() == steps[now].address
-    expect steps_scrolled(tab).is_near(steps[now].position, 4.0)
-  }
-}
-
-test "two visits to one house each keep their own place" {
-  set_time_limit(120s)
-  tab = open_tab("/?house=42&out=53")
-  tab.type("House number", "42")
-  tab.click("Dig")
-  scroll_to(tab, 9100)
-  tab.back()
-  wait(200ms)
-  scroll_to(tab, 3100)
-  for height in [390, 1000, 600] {
-    tab.resize(1280, height)
-    tab.forward()
-    wait(200ms)
-    expect tab.address() == "/?house=42" and lit_mark(tab) == "Direction"
-    tab.back()
-    wait(200ms)
-    expect tab.address() == "/?house=42" and lit_mark(tab) == "By curve"
-  }
-}
-
-test "without storage, Back still finds its place, until a reload leaves only the title" {
-  set_time_limit(120s)
-  tab = open_page("/?house=42", at: 3100)
-  tab.set_storage_full(true)
-  scroll_to(tab, 9100)
-  for (height, is_reloaded, mark) in [(390, false, "Direction"), (800, true, title)] {
-    tab.click("Another house")
-    if is_reloaded { tab.reload() }
-    tab.resize(1280, height)
-    tab.back()
-    wait(200ms)
-    expect lit_mark(tab) == mark
-  }
-}
-
-test "Back to the last position under a mark lights that mark, in any window" {
-  set_time_limit(120s)
-  tab = open_page("/?house=42", at: 12_687)
-  drawn = drawing(tab)
-  for height in [321, 390, 411, 800] {
-    tab.click("Another house")
-    tab.resize(1280, height)
-    tab.back()
-    wait(200ms)
-    expect drawing(tab) == drawn and lit_mark(tab) == "Behind the wall"
-  }
-}
-
-test "an address's fragment still chooses a chapter" {
-  tab = open_tab("/?house=42#chapter-speed")
-  wait(200ms)
-  expect lit_mark(tab) == "Speed"
-  tab.visit("/?house=42#chapter-curve")
-  wait(200ms)
-  expect lit_mark(tab) == "By curve"
 }
