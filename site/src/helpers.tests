@@ -117,7 +117,7 @@ pub fn every_button(tab: BrowserTab) -> List<Text> {
 }
 
 // They fade out as plate 12 is left.
-pub fn has_shards(tab: BrowserTab) -> Bool { tab.count(css(".outside")) == 1 }
+fn has_shards(tab: BrowserTab) -> Bool { tab.count(css(".outside")) == 1 }
 
 // These are in the stage's own units, so they're the same in any window.
 pub fn drawing(tab: BrowserTab) -> List<Text?> {
@@ -126,4 +126,27 @@ pub fn drawing(tab: BrowserTab) -> List<Text?> {
     tab.attribute(css(".threads.jug-a"), "d"),
     if has_shards(tab) { tab.attribute(css(".outside > :last-child"), "transform") } else { none },
   ]
+}
+
+pub data Snapshot { boxes: List<BoundingBox>, attributes: List<Text?>, words: Text }
+
+// The box of every shape on the stage, a sample of the exact outlines, and all the words.
+pub fn snapshot(tab: BrowserTab) -> Snapshot {
+  var sample: List<Text> = [".stems", ".threads.jug-a"]
+  if has_shards(tab) {
+    sample += [".outside > :first-child .clay", ".outside > :last-child .paint"]
+  }
+
+  Snapshot {
+    boxes: tab.bounding_boxes(css("#stage :is(path, circle, text)")),
+    attributes: sample.map(selector => tab.attribute(css(selector), "d")),
+    words: tab.screen(),
+  }
+}
+
+// A glide is over in 320 ms.
+pub fn settled_at(tab: BrowserTab, position: Int) -> Snapshot {
+  scroll_to(tab, position)
+  wait(300ms)
+  snapshot(tab)
 }

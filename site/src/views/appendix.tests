@@ -1,11 +1,12 @@
-import test_tabs { BoundingBox, BrowserTab, css, role, wait }
+import test_tabs { BoundingBox, BrowserTab, css, open_tab, role, wait }
 import ../appendix_helpers {
   as_told, check_all_in_sight, checkbox, close_register, findings, link_refused, three_out,
   without_53, without_six,
 }
 import ../helpers {
   all_but, beside, click_pin, hollow_pins, is_within, lit_mark, number_at, numbers_in, open_page,
-  open_register, pin, put_back, scroll_to, tap_at, telling, threads,
+  open_register, pin, put_back, scroll_to, settled_at, snapshot, steps_scrolled, tap_at, telling,
+  threads,
 }
 import ../study/report { excavate }
 
@@ -171,23 +172,6 @@ fn count_only(tab: BrowserTab, numbers: [Int]) {
   for id in all_but(excavate(42), numbers).sorted() { tab.click(checkbox(tab, id + 1)) }
 }
 
-test "the register's checkboxes follow the pins, and give the same opinion in any order" {
-  set_time_limit(120s)
-  tab = open_page("/?house=42", at: 13_100)
-  for _ in 0..6 { tab.click(telling) }
-  by_button = (tab.screen(), tab.bounding_boxes(css("#stage path")))
-  tab.click(open_register)
-  expect not tab.is_checked(checkbox(tab, 53)) and tab.is_checked(checkbox(tab, 54))
-  for number in [53, 63, 58, 78, 13, 1] { tab.click(checkbox(tab, number)) }
-  expect hollow_pins(tab) == []
-
-  for number in [1, 78, 2, 13, 58, 53, 2, 63] { tab.click(checkbox(tab, number)) }
-  expect tab.has_text(css("dialog .findings[role='status']"), "It is somewhere else.")
-  close_register(tab)
-  expect findings(tab) == without_six
-  expect (tab.screen(), tab.bounding_boxes(css("#stage path"))) == by_button
-}
-
 test "a jug's fifth pin can't be left out, and the reader is told wherever they are" {
   set_time_limit(5m)
   (width, height) = each((1280, 800), (390, 800), (800, 390))
@@ -276,6 +260,83 @@ test "parallel paths have no point and no ring, and another house counts every p
   scroll_to(tab, 13_100)
   expect tab.address() != "/?house=42" and hollow_pins(tab) == []
   expect findings(tab)[4] == "It is still that wall."
+}
+
+test "a button or a checkbox that's used early brings the appendix, and then acts" {
+  set_time_limit(120s)
+  tab = open_tab("/?house=42")
+  tab.resize(390, 800)
+  (control, stop) = each((telling, 12_700), (telling, 6100), (open_register, 11_100))
+  tab.focus(control)
+  scroll_to(tab, stop)
+  tab.press("enter")
+  if control != telling { tab.click("Counted: No. 1") }
+  wait(400ms)
+  expect hollow_pins(tab).size == 1 and 13_000.0 <= steps_scrolled(tab) < 13_375.0
+}
+
+test "the appendix is one moment, which a reload keeps" {
+  set_time_limit(120s)
+  tab = open_tab("/?house=42")
+  untouched = settled_at(tab, 13_001)
+  tab.click(telling)
+  changed = snapshot(tab)
+  expect changed != untouched
+  expect settled_at(tab, 15_000) == changed and settled_at(tab, 13_001) == changed
+  tab.reload()
+  wait(100ms)
+  expect snapshot(tab) == changed
+  scroll_to(tab, 12_680)
+  expect settled_at(tab, 13_001) == untouched
+}
+
+test "a pin stays out to the foot of the page and through a turn, and scrolling back undoes it" {
+  set_time_limit(5m)
+  tab = open_tab("/?house=42")
+  tab.resize(800, 390)
+  stops = [6100, 11_100, 12_100, 12_680, 13_100]
+  going_down = stops.map(stop => settled_at(tab, stop))
+  tab.resize(390, 800)
+  wait(100ms)
+  click_pin(tab, 53)
+  for stop in [15_000, 13_002] {
+    scroll_to(tab, stop)
+    for (width, height) in [(800, 390), (390, 800), (800, 390), (390, 800)] {
+      tab.resize(width, height)
+      wait(100ms)
+      expect hollow_pins(tab) == [53]
+    }
+  }
+
+  tab.resize(800, 390)
+  wait(100ms)
+  for i, stop in reverse stops[..4] {
+    expect hollow_pins(tab) == [53]
+    expect settled_at(tab, stop) == going_down[i]
+    if stop > 6100 {
+      click_pin(tab, 53)
+      expect snapshot(tab) == going_down[i]
+    }
+
+    expect settled_at(tab, 13_100) == going_down[4]
+    click_pin(tab, 53)
+  }
+
+  told = tab.texts(css("#chapter-meeting"))[0].replace("\u{a0}", " ")
+  expect told.contains("within 1 cm") and told.contains("4 cm from its face")
+}
+
+test "with reduced motion, a pin stays out just as long as the appendix's picture" {
+  set_time_limit(120s)
+  tab = open_tab("/?house=42")
+  tab.set_reduced_motion(true)
+  (earlier, untouched) = (settled_at(tab, 12_680), settled_at(tab, 12_695))
+  click_pin(tab, 53)
+  changed = snapshot(tab)
+  expect hollow_pins(tab) == [53]
+  expect settled_at(tab, 13_100) == changed and settled_at(tab, 12_695) == changed
+  expect settled_at(tab, 12_680) == earlier
+  expect settled_at(tab, 13_100) == untouched
 }
 
 test "a nudge upward keeps a second opinion, and a button then brings the appendix" {

@@ -1,6 +1,7 @@
 import test_tabs { BrowserTab, css, open_tab }
+import ../appendix_helpers { checkbox, close_register, findings, without_six }
 import ../geometry { Span }
-import ../helpers { numbers_in, open_register }
+import ../helpers { hollow_pins, numbers_in, open_page, open_register, telling }
 import ../study/report { excavate }
 
 with test_tabs
@@ -52,4 +53,21 @@ test "the Counted column is in sight without scrolling sideways" {
     (dialog, box) = (tab.bounding_box(css("dialog")), tab.bounding_box("Counted: No. 1"))
     expect box.x + box.width < dialog.x + dialog.width - 24.0
   }
+}
+
+test "the register's checkboxes follow the pins, and give the same opinion in any order" {
+  set_time_limit(120s)
+  tab = open_page("/?house=42", at: 13_100)
+  for _ in 0..6 { tab.click(telling) }
+  by_button = (tab.screen(), tab.bounding_boxes(css("#stage path")))
+  tab.click(open_register)
+  expect not tab.is_checked(checkbox(tab, 53)) and tab.is_checked(checkbox(tab, 54))
+  for number in [53, 63, 58, 78, 13, 1] { tab.click(checkbox(tab, number)) }
+  expect hollow_pins(tab) == []
+
+  for number in [1, 78, 2, 13, 58, 53, 2, 63] { tab.click(checkbox(tab, number)) }
+  expect tab.has_text(css("dialog .findings[role='status']"), "It is somewhere else.")
+  close_register(tab)
+  expect findings(tab) == without_six
+  expect (tab.screen(), tab.bounding_boxes(css("#stage path"))) == by_button
 }

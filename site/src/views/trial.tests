@@ -1,14 +1,12 @@
-import test_tabs { BrowserTab, css, role, wait }
-import ../helpers { center_of, open_page, scroll_to, shard, threads }
+import test_tabs { BrowserTab, css, open_tab, role, wait }
+import ../helpers { center_of, lit_mark, open_page, scroll_to, settled_at, shard, threads }
 import ../study/report { excavate }
+import ../trial_helpers { fit_one_and_miss_one, unplaced, verdict }
 
 with test_tabs
 
 // The numbers of the shards that are missing from jugs A, B and C in the first house.
 const missing = excavate(1).vessels.map(vessel => vessel.doubtful + 1)
-
-fn verdict(tab: BrowserTab) -> Text { tab.texts(css("#verdict")).join("") }
-fn unplaced(tab: BrowserTab) -> Int { tab.count(css(".pin:not(.placed)")) }
 
 fn pick_up(tab: BrowserTab, number: Int) {
   at = center_of(tab, shard(number))
@@ -189,4 +187,100 @@ test "only a drag from a shard to a jug, or a click on a jug, makes a try" {
       }
     }
   }
+}
+
+test "closing a jug from the keyboard keeps the focus in the trial" {
+  tab = open_page("/?house=42", at: 6100)
+  tab.press_in("Try it in Jug C", "enter")
+  wait(400ms)
+  expect verdict(tab).contains("closes Jug C")
+  expect tab.count(css("#chapter-trial :focus")) == 1
+  tab.press("tab")
+  expect tab.is_focused(css("button", text: "No. 83")) and verdict(tab).contains("closes")
+}
+
+test "a try is undone as soon as the page is scrolled back out of the trial" {
+  set_time_limit(5m)
+  tab = open_tab("/?house=42")
+  stops = [5800, 5900, 5990]
+  going_down = stops.map(stop => settled_at(tab, stop))
+  untried = settled_at(tab, 6100)
+  for i, stop in stops {
+    fit_one_and_miss_one(tab)
+    expect settled_at(tab, stop) == going_down[i]
+    expect settled_at(tab, 6100) == untried
+  }
+}
+
+test "the open trial is one moment, so a try survives a nudge and nothing more" {
+  set_time_limit(120s)
+  tab = open_tab("/?house=42")
+  (earlier, untried) = (settled_at(tab, 5990), settled_at(tab, 6001))
+  expect settled_at(tab, 6374) == untried and settled_at(tab, 6300) == untried
+
+  tab.click("Try it in Jug C")
+  fitted = settled_at(tab, 6300)
+  expect fitted.boxes != untried.boxes and fitted.words.contains("No. 68 closes Jug C")
+  expect settled_at(tab, 6100) == fitted
+  expect settled_at(tab, 5990) == earlier
+  expect settled_at(tab, 6300) == untried
+}
+
+test "past the trial, scrolling back retraces the way down, until the try is forgotten" {
+  set_time_limit(5m)
+  tab = open_tab("/?house=42")
+  stops = [6100, 6400, 6500, 6670]
+  untried = stops.map(stop => settled_at(tab, stop))
+  beyond = settled_at(tab, 6680)
+
+  scroll_to(tab, 6100)
+  fit_one_and_miss_one(tab)
+  going_down = stops.map(stop => settled_at(tab, stop))
+  for i, stop in reverse stops { expect settled_at(tab, stop) == going_down[i] }
+
+  // By the end, only the verdict and the buttons remember.
+  expect going_down[2].boxes != untried[2].boxes
+  expect going_down[3].boxes == untried[3].boxes and going_down[3].words != untried[3].words
+
+  expect settled_at(tab, 6680) == beyond
+  for i, stop in reverse stops { expect settled_at(tab, stop) == untried[i] }
+}
+
+test "with reduced motion, a try lasts just as long as the trial's picture" {
+  set_time_limit(120s)
+  tab = open_tab("/?house=42")
+  tab.set_reduced_motion(true)
+  (earlier, untried) = (settled_at(tab, 5650), settled_at(tab, 6100))
+  fit_one_and_miss_one(tab)
+  tried = settled_at(tab, 6100)
+  expect tried != untried and settled_at(tab, 5750) == tried
+  expect settled_at(tab, 5650) == earlier
+  expect settled_at(tab, 6100) == untried
+}
+
+test "scrolling away in the middle of a drag puts the shard back" {
+  tab = open_page("/", at: 6100)
+  number = excavate(1).doubtful()[0] + 1
+  resting = tab.attribute(shard(number), "transform")
+  tab.hover(css(".grip[data-shard='{number}']"))
+  tab.pointer_down()
+  tab.point_at(css("#stage"), 500.0, 220.0)
+  wait(500ms)
+  expect tab.attribute(shard(number), "transform") != resting
+  scroll_to(tab, 5950)
+  tab.pointer_up()
+  scroll_to(tab, 6100)
+  wait(300ms)
+  expect tab.attribute(shard(number), "transform") == resting
+}
+
+test "turning a phone on its side keeps the plate, and the shard that was fitted" {
+  tab = open_tab("/?house=42")
+  tab.resize(390, 844)
+  scroll_to(tab, 6100)
+  tab.click("Try it in Jug C")
+  tab.resize(844, 390)
+  wait(100ms)
+  expect lit_mark(tab) == "Three doubtful pieces"
+  expect verdict(tab).contains("No. 68 closes Jug C")
 }
