@@ -1,5 +1,5 @@
 // What the address says after each change, and what a link opens. Back is in history.tests.
-import test_tabs { css, open_tab, wait }
+import test_tabs { BrowserTab, css, open_tab, wait }
 import ../appendix_helpers {
   as_told, check_all_in_sight, checkbox, close_register, findings, link_refused, three_out,
   without_six,
@@ -12,6 +12,12 @@ import ../study/report { excavate }
 
 with test_tabs
 
+const house_not_found = "This link's house could not be found. This is house 1."
+
+fn has_message(tab: BrowserTab) -> Bool {
+  tab.is_visible(house_not_found) or tab.count(css(".refusal")) > 0
+}
+
 test "a house can be asked for by its number" {
   tab = open_tab("/")
   for mistake in ["", "0", "1000000", "jug"] {
@@ -23,6 +29,16 @@ test "a house can be asked for by its number" {
   tab.click("Dig")
   expect tab.address() == "/?house=42"
   expect tab.texts(css(".text")) == open_tab("/?house=42").texts(css(".text"))
+}
+
+test "after the last house, another is one of the first 9,999" {
+  tab = open_page("/?house=999999")
+  tab.click("Another house")
+  wait(100ms)
+  expect tab.address().strip_prefix("/?house=")?.to_int() is some(house)
+    and 1 <= house <= 9999
+    and tab.texts(css("main > header .label")) == ["House {house}"]
+  expect lit_mark(tab) == title and not has_message(tab)
 }
 
 test "the address follows each change, without a scroll, a move of the focus or a step for Back" {
@@ -148,6 +164,19 @@ test "a link is put in its usual form" {
   ]
 }
 
+test "a link's usual form has no leading zeros, and nothing but its house and its list" {
+  set_time_limit(120s)
+  tab = open_page(each("/?house=42&from=mail&out=53", "/?house=0042&out=053"))
+  check_all_in_sight(tab, 1280, 800)
+  expect tab.address() == "/?house=42&out=53" and hollow_pins(tab) == [53]
+  expect not has_message(tab)
+}
+
+test "an address with a good house and no list stays as it is" {
+  tab = open_page("/?house=42&from=mail")
+  expect tab.address() == "/?house=42&from=mail" and lit_mark(tab) == title and not has_message(tab)
+}
+
 test "a link can leave out the last find, and needn't name the first house" {
   set_time_limit(120s)
   lines = findings(open_page("/?house=42&out=95"))
@@ -213,8 +242,6 @@ test "an address's fragment still chooses a chapter" {
   expect lit_mark(tab) == "By curve"
 }
 
-const house_not_found = "This link's house could not be found. This is house 1."
-
 test "an address whose house can't be found opens the first, and says so" {
   tab = open_tab(each("/?house=0", "/?house=-4", "/?house=jug", "/?house=99999999999999999999"))
   expect tab.is_visible(house_not_found)
@@ -243,6 +270,18 @@ test "a link whose house can't be found opens house 1 at its title, and says so"
     for i, part in parts {
       expect is_within(part, width, height) and not parts[..i].any(other => other.overlaps(part))
     }
+  }
+}
+
+test "a missing house is all that's reported, with a bad list or with no value at all" {
+  set_time_limit(120s)
+  tab = open_page("/")
+  for address in ["/?house=42x&out=96", "/?house"] {
+    tab.visit(address)
+    wait(100ms)
+    expect tab.address() == "/?house=1" and tab.texts(css("main > header .label")) == ["House 1"]
+    expect lit_mark(tab) == title and tab.is_visible(house_not_found)
+    expect tab.count(css(".refusal")) == 0
   }
 }
 

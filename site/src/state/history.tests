@@ -1,11 +1,14 @@
 // Where Back, Forward and a reload take the reader.
 import random
 import test_tabs { css, open_tab, wait }
-import ../appendix_helpers { check_all_in_sight, checkbox, findings, without_53 }
-import ../helpers {
-  drawing, hollow_pins, lit_mark, open_page, open_register, scroll_to, steps_scrolled, telling,
-  title,
+import ../appendix_helpers {
+  as_told, check_all_in_sight, checkbox, findings, link_refused, without_53,
 }
+import ../helpers {
+  drawing, hollow_pins, lit_mark, open_page, open_register, scroll_to, settled_at, snapshot,
+  steps_scrolled, telling, title,
+}
+import ../trial_helpers { unplaced, verdict }
 
 with test_tabs
 
@@ -73,6 +76,52 @@ test "Back to the last position under a mark lights that mark, in any window" {
     wait(200ms)
     expect drawing(tab) == drawn and lit_mark(tab) == "Behind the wall"
   }
+}
+
+test "with reduced motion, Back returns to the scroll that was left, and not to its plate's start" {
+  set_time_limit(120s)
+  tab = open_page("/?house=42", at: 8750, window: (390, 800), is_reduced: true)
+  drawn = drawing(tab)
+  expect lit_mark(tab) == "Direction"
+  tab.click("Another house")
+  tab.resize(800, 390)
+  tab.back()
+  wait(200ms)
+  steps_in_a_pixel = 14_000.0 / tab.bounding_box(css("#story")).height
+  expect steps_scrolled(tab).is_near(8750.0, steps_in_a_pixel)
+  expect lit_mark(tab) == "Direction" and drawing(tab) == drawn
+}
+
+test "Back and a reload return to the trial, and forget the try" {
+  set_time_limit(120s)
+  tab = open_page("/?house=42")
+  untried = settled_at(tab, 6100)
+  for is_reloaded in [false, true] {
+    tab.click("Try it in Jug C")
+    expect verdict(tab).starts_with("No. 68 closes Jug C") and unplaced(tab) == 2
+    if is_reloaded {
+      tab.reload()
+    } else {
+      tab.click("Another house")
+      tab.back()
+    }
+
+    wait(500ms)
+    expect steps_scrolled(tab).is_near(6100.0, 1.0) and snapshot(tab) == untried
+    expect unplaced(tab) == 3 and verdict(tab) == ""
+  }
+}
+
+test "Back to a link that was refused returns to its place, without the refusal" {
+  set_time_limit(120s)
+  (tab, message) = (open_page("/?house=42&out=96"), css(".stage .refusal"))
+  scroll_to(tab, 13_100)
+  expect tab.texts(message) == [link_refused]
+  tab.click("Another house")
+  tab.back()
+  wait(200ms)
+  expect steps_scrolled(tab).is_near(13_100.0, 1.0) and tab.address() == "/?house=42"
+  expect hollow_pins(tab) == [] and findings(tab) == as_told and tab.count(message) == 0
 }
 
 test "two visits to one house each keep their own place" {

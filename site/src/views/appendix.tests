@@ -362,6 +362,18 @@ test "a nudge upward keeps a second opinion, and a button then brings the append
   expect findings(tab)[0] == "Jug A 25 of 29 pins, 244°, 4.5 m/s"
 }
 
+test "after a nudge upward, putting them all back brings the appendix too" {
+  set_time_limit(120s)
+  tab = open_page(three_out)
+  scroll_to(tab, 12_850)
+  expect hollow_pins(tab) == [53, 58, 63]
+  tab.click(put_back)
+  wait(100ms)
+  check_all_in_sight(tab, 1280, 800)
+  expect 13_000.0 <= steps_scrolled(tab) < 13_375.0
+  expect hollow_pins(tab) == [] and tab.address() == "/?house=42" and findings(tab) == as_told
+}
+
 test "once plate 12's mark is lit, a second opinion is forgotten for good" {
   set_time_limit(5m)
   (width, height) = each((1280, 800), (390, 800), (800, 390))

@@ -1,5 +1,5 @@
 import test_tabs { BrowserTab, css, open_tab }
-import ../appendix_helpers { checkbox, close_register, findings, without_six }
+import ../appendix_helpers { as_told, checkbox, close_register, findings, without_six }
 import ../geometry { Span }
 import ../helpers { hollow_pins, numbers_in, open_page, open_register, telling }
 import ../study/report { excavate }
@@ -70,4 +70,24 @@ test "the register's checkboxes follow the pins, and give the same opinion in an
   close_register(tab)
   expect findings(tab) == without_six
   expect (tab.screen(), tab.bounding_boxes(css("#stage path"))) == by_button
+}
+
+test "in a sorted register, a checkbox leaves out its own row's pin, and the row stays" {
+  set_time_limit(120s)
+  (tab, first_row) = (open_page("/?house=42", at: 13_100), css("tbody tr:first-child"))
+  tab.click(open_register)
+  for _ in 0..2 { tab.click("Weight, g") }
+  heaviest = tab.texts(first_row)
+  expect values(heaviest, 0) == [40.0] and values(heaviest, 3) == [269.0]
+  tab.click(css("tbody tr:first-child input"))
+  expect tab.texts(first_row) == heaviest and not tab.is_checked("Counted: No. 40")
+  expect tab.address() == "/?house=42&out=40"
+  close_register(tab)
+  expect findings(tab) == [
+    as_told[0],
+    "Jug B 34 of 35 pins, 210°, 4.3 m/s",
+    as_told[2],
+    "The paths pass within 2 cm of a point 8.0 m along the wall and 4 cm in front of its face. It has moved 1 cm.",
+    "It is still that wall.",
+  ]
 }
