@@ -1,5 +1,6 @@
 import widgets/tooltips { Tooltips }
-import ./reading
+import ./state/address
+import ./state/reading
 import ./views/chapters { Chapters, Contents }
 import ./views/colophon { Colophon }
 import ./views/stage { Stage }
@@ -7,8 +8,8 @@ import ./views/stage { Stage }
 view Page() {
   <main class="dark" class.arriving={reading.arriving_at is not none}>
     <header>
-      <span class="label">"House {reading.house_number}"</span>
-      <button class="small" on.click={reading.open_another_house()}>"Another house"</button>
+      <span class="label">"House {address.house_number}"</span>
+      <button class="small" on.click={address.open_another_house()}>"Another house"</button>
     </header>
     <Contents/>
     <Stage/>

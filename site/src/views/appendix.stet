@@ -1,4 +1,5 @@
-import ../reading
+import ../state/address
+import ../state/reading
 import ../story/captions { second_opinion }
 import ./by_jug { ByJug }
 
@@ -27,7 +28,7 @@ pub view Findings() {
   live words = second_opinion(reading.dug, reading.left_out)
 
   // The key keeps another house's ending from being read out as soon as it's opened.
-  <div class="findings" role="status" key={reading.house_number}>
+  <div class="findings" role="status" key={address.house_number}>
     <ByJug lines={@words.by_jug}/>
     if @words.point is some(point) { <p class="point">{point}</p> }
     <p class="verdict">{@words.verdict}</p>

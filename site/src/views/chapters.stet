@@ -1,4 +1,5 @@
-import ../reading
+import ../state/address
+import ../state/reading
 import ../story/captions { caption }
 import ../story/timeline { Chapter, eased, passage_at, progress }
 import ./appendix { AppendixButtons, Findings }
@@ -26,12 +27,12 @@ view Section(chapter: Chapter) {
   <section id="chapter-{chapter.name}">
     <div class="caption" style.opacity={@opacity}>
       if chapter == :site {
-        if reading.is_house_missing {
+        if address.is_house_missing {
           <p class="missing" role="alert">
             "This link's house could not be found. This is house 1."
           </p>
         }
-        <p class="label">"Report on House {reading.house_number}"</p>
+        <p class="label">"Report on House {address.house_number}"</p>
         <h1 id="title" tabindex="-1">{@words.title}</h1>
       } else {
         <p class="label">

@@ -1,4 +1,5 @@
-import ../reading
+import ../state/address
+import ../state/reading
 import ../story/link { HouseNumber }
 import ../study/spray { friction }
 import ./register { Register }
@@ -16,7 +17,7 @@ pub view Colophon() {
   fn dig() {
     number = @wanted else return
     Window.focus("title")
-    reading.open_house(number)
+    address.open_house(number)
   }
 
   <footer>

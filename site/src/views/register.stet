@@ -1,7 +1,7 @@
 import fields
 import extra/data_table { column }
 import widgets/dialog { Dialog }
-import ../reading
+import ../state/reading
 import ../study/report { Entry }
 import ./appendix { Findings, Refusal }
 

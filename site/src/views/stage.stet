@@ -5,7 +5,7 @@ import ../picture/camera { stage_height, stage_width }
 import ../picture/lettering { FontSize, legible_size, smallest_font }
 import ../picture/heads { reach_on_stage }
 import ../picture/stands { stand_at }
-import ../reading
+import ../state/reading
 import ../story/timeline { Chapter, eased, is_appendix_open, is_trial_open, presence, progress }
 import ../study/report { Letter }
 import ./appendix { Refusal }

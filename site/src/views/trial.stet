@@ -1,7 +1,7 @@
 import ../picture/camera { stage_height, stage_width }
 import ../picture/path
 import ../picture/trial { shelf_place }
-import ../reading
+import ../state/reading
 import ../study/report { Letter }
 import ./shards { details }
 

@@ -1,31 +1,41 @@
 // The page's state: which house is open, and what the reader has done. All else follows from those.
 import page
 import router
-import web
-import ./geometry { Point }
-import ./picture/heads { nearest_pin, pin_heads }
-import ./picture/poses { Layout, poses_at }
-import ./picture/shots { camera_at }
-import ./picture/sketch { Pose }
-import ./picture/trial { jug_at }
-import ./places
-import ./story/link { HouseNumber, Link, address_of, last_house }
-import ./story/reader { Reader }
-import ./story/timeline {
+import ../geometry { Point }
+import ../picture/heads { nearest_pin, pin_heads }
+import ../picture/poses { Layout, poses_at }
+import ../picture/shots { camera_at }
+import ../picture/sketch { Pose }
+import ../picture/trial { jug_at }
+import ../places
+import ../story/reader { Reader }
+import ../story/timeline {
   Chapter, Position, eased, is_appendix_open, is_trial_open, passage_at, presence, story_length,
 }
-import ./study/opinion { Opinion, most_telling }
-import ./study/report { Letter, excavate }
+import ../study/opinion { Opinion, most_telling }
+import ../study/report { Letter, excavate }
+import ./address
 
-live link = Link.of(web.query_pairs(router.url))
-pub live house_number: HouseNumber = @link.house() else 1
-pub live dug = excavate(@house_number)
+pub live dug = excavate(address.house_number)
 
 pub var reader = Reader(0)
 pub live position = @reader.position
 pub live left_out = @reader.left_out
 pub live opinion = Opinion.of(@dug, @left_out)
 pub live telling_pin = most_telling(@dug, @left_out)
+
+// Forgets all that the reader has done, and leaves out the pins that the address lists.
+fn start_from_address() {
+  @reader = Reader.from_link(@dug, address.link)
+  address.tidy(@left_out)
+}
+
+// Every later change to the reader is made here, so the address always lists just the hollow pins.
+fn change(move: fn(edit Reader)) {
+  before = @left_out
+  move(edit @reader)
+  if @left_out != before { address.write(@left_out) }
+}
 
 // When a move in the trial is made or undone, the doubtful shards glide from where they were.
 data Glide { from: List<(Int, Pose)>, share: F64 }
@@ -77,29 +87,14 @@ task count_returns {
   }
 }
 
-// Whether the address that was opened named a house that can't be found. It now names house 1.
-pub var is_house_missing = false
-
-// The browser may keep the page while the reader is at another site.
-task forget_missing_house {
-  run while @is_house_missing
-
-  await Window.wait_for(["pagehide"])
-  @is_house_missing = false
-}
-
 // Where the page is being scrolled as an address opens. A place is a share of the story's height.
 pub type Destination = appendix | place(F64)
 pub var arriving_at: Destination? = none
 
 fn open_address() -> Destination? {
   place = places.returning_to()
-  @reader = Reader.from_link(@dug, @link)
-  @is_house_missing = @link.house() is none
-
-  // This resets router.arrival too, so that even a visit to the same link is counted.
-  if @is_house_missing or not @link.lists.is_empty() { write_address() }
-  if @is_house_missing { return :place(0.0) }
+  start_from_address()
+  if address.is_house_missing { return :place(0.0) }
   if is_appendix_open(@position) { return :appendix }
   share = try place
   move_to(position_at(share))
@@ -178,9 +173,7 @@ fn position_at(share: F64) -> Position {
 fn move_to(next: Position) {
   moves = (@reader.fitted, @reader.carried, @reader.attempt)
   before = @doubtful_poses
-  had_pins_out = not @left_out.is_empty()
-  @reader.scroll_to(next)
-  if had_pins_out and @left_out.is_empty() { write_address() }
+  change(reader => reader.scroll_to(next))
   if not @is_shelf_shown {
     glide_from.stop()
     @glide = none
@@ -189,18 +182,9 @@ fn move_to(next: Position) {
   }
 }
 
-pub fn open_house(number: HouseNumber) {
-  router.push("/?house={number}")
-  Window.scroll("html", 0, 0)
-}
-
-pub fn open_another_house() {
-  open_house((@house_number + Random.below(9_999)) % last_house + 1)
-}
-
 pub fn choose(piece: Int) {
   begin_move()
-  @reader.choose(piece)
+  change(reader => reader.choose(piece))
 }
 
 pub live in_hand = @reader.piece_in_hand(@dug)
@@ -208,7 +192,7 @@ pub live in_hand = @reader.piece_in_hand(@dug)
 pub fn try_in(jug: Letter) {
   piece = @in_hand else return
   begin_move()
-  @reader.try_piece(@dug, piece, jug)
+  change(reader => reader.try_piece(@dug, piece, jug))
 }
 
 // The one pointer that the trial is following, and the jug that it was pressed on, if any.
@@ -227,11 +211,11 @@ pub fn pick_up(pointer: Int, piece: Int) {
   @pressed = Press { pointer, jug: none }
   at = @shard_poses[piece].at
   choose(piece)
-  @reader.carry(at)
+  change(reader => reader.carry(at))
 }
 
 pub fn carry(pointer: Int, to: Point) {
-  if @is_carrying and @pressed?.pointer == pointer { @reader.carry(to) }
+  if @is_carrying and @pressed?.pointer == pointer { change(reader => reader.carry(to)) }
 }
 
 // This ends a drag, or a tap on a jug, which tries the shard that's in hand.
@@ -248,7 +232,7 @@ pub fn let_go(pointer: Int) {
   @pressed = none
   if not @is_carrying { return }
   begin_move()
-  @reader.let_go()
+  change(reader => reader.let_go())
 }
 
 // The trial's buttons can be reached before its picture has arrived, so they bring it.
@@ -277,8 +261,7 @@ action glide_from(from: List<(Int, Pose)>) {
 
 pub fn toggle_pin(id: Int) {
   bring_appendix()
-  @reader.toggle_pin(@dug, id)
-  write_address()
+  change(reader => reader.toggle_pin(@dug, id))
 }
 
 // Unlike a button, a pin does nothing until the appendix has arrived.
@@ -293,9 +276,7 @@ pub fn leave_out_telling_pin() {
 
 pub fn put_all_back() {
   bring_appendix()
-  if @left_out.is_empty() { return }
-  @reader.put_all_back()
-  write_address()
+  if not @left_out.is_empty() { change(reader => reader.put_all_back()) }
 }
 
 // Like the trial's, the appendix's controls can be reached before its picture has arrived.
@@ -303,11 +284,4 @@ fn bring_appendix() {
   if is_appendix_open(@position) { return }
   Window.scroll_to("chapter-appendix")
   move_to(Chapter.appendix.arrival())
-}
-
-// An address that's written in quotes would have its commas escaped.
-fn write_address() {
-  router.replace(
-    Href.on_this_site(address_of(@house_number, @left_out)) else panic("it starts with one slash")
-  )
 }
