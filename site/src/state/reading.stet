@@ -1,20 +1,15 @@
 // The page's state: which house is open, and what the reader has done. All else follows from those.
 import page
 import router
-import ../geometry { Point }
-import ../picture/heads { nearest_pin, pin_heads }
-import ../picture/poses { Layout, poses_at }
+import ../picture/poses { Layout }
 import ../picture/shots { camera_at }
-import ../picture/sketch { Pose }
-import ../picture/trial { jug_at }
 import ../places
 import ../story/reader { Reader }
-import ../story/timeline {
-  Chapter, Position, eased, is_appendix_open, is_trial_open, passage_at, presence, story_length,
-}
-import ../study/opinion { Opinion, most_telling }
-import ../study/report { Letter, excavate }
+import ../story/timeline { Chapter, Position, is_appendix_open, passage_at, story_length }
+import ../study/opinion { Opinion }
+import ../study/report { excavate }
 import ./address
+import ./gliding
 
 pub live dug = excavate(address.house_number)
 
@@ -22,7 +17,6 @@ pub var reader = Reader(0)
 pub live position = @reader.position
 pub live left_out = @reader.left_out
 pub live opinion = Opinion.of(@dug, @left_out)
-pub live telling_pin = most_telling(@dug, @left_out)
 
 // Forgets all that the reader has done, and leaves out the pins that the address lists.
 fn start_from_address() {
@@ -31,33 +25,14 @@ fn start_from_address() {
 }
 
 // Every later change to the reader is made here, so the address always lists just the hollow pins.
-fn change(move: fn(edit Reader)) {
+pub fn change(move: fn(edit Reader)) {
   before = @left_out
   move(edit @reader)
   if @left_out != before { address.write(@left_out) }
 }
 
-// When a move in the trial is made or undone, the doubtful shards glide from where they were.
-data Glide { from: List<(Int, Pose)>, share: F64 }
-const glide_milliseconds = 320.0
-var glide: Glide? = none
-
 pub live layout = Layout.of(@dug)
 pub live lens = camera_at(@dug, @position).lens()
-pub live shard_poses = gliding(poses_at(@dug, @layout, @lens, @reader), @glide)
-live doubtful_poses = @dug.doubtful().map(id => (id, @shard_poses[id]))
-live is_shelf_shown = presence(@position, :trial, :trial) > 0.0
-
-fn gliding(take poses: List<Pose>, motion: Glide?) -> List<Pose> {
-  Glide { from, share } = motion else return poses
-  for (id, start) in from {
-    // Another house may have been opened in mid-glide.
-    target = poses.get(id) else continue
-    poses[id] = start.turned_toward(target.facing.spin).mix(target, eased(share))
-  }
-
-  poses
-}
 
 // How many times the reader has gone to an address since the page was loaded.
 var visits = 0
@@ -161,7 +136,7 @@ task follow_scroll {
   })
 }
 
-fn is_motion_reduced() -> Bool { Window.matches_media("(prefers-reduced-motion: reduce)") }
+pub fn is_motion_reduced() -> Bool { Window.matches_media("(prefers-reduced-motion: reduce)") }
 
 fn position_at(share: F64) -> Position {
   scrolled = (share * F64(story_length)).round().to_int_clamped(low: 0, high: story_length)
@@ -171,117 +146,11 @@ fn position_at(share: F64) -> Position {
 }
 
 fn move_to(next: Position) {
-  moves = (@reader.fitted, @reader.carried, @reader.attempt)
-  before = @doubtful_poses
-  change(reader => reader.scroll_to(next))
-  if not @is_shelf_shown {
-    glide_from.stop()
-    @glide = none
-  } else if moves != (@reader.fitted, @reader.carried, @reader.attempt) {
-    glide_from(before)
-  }
+  gliding.through(() => change(reader => reader.scroll_to(next)))
 }
 
-pub fn choose(piece: Int) {
-  begin_move()
-  change(reader => reader.choose(piece))
-}
-
-pub live in_hand = @reader.piece_in_hand(@dug)
-
-pub fn try_in(jug: Letter) {
-  piece = @in_hand else return
-  begin_move()
-  change(reader => reader.try_piece(@dug, piece, jug))
-}
-
-// The one pointer that the trial is following, and the jug that it was pressed on, if any.
-data Press { pointer: Int, jug: Letter? }
-var pressed: Press? = none
-
-// While one pointer carries a shard, any other is ignored.
-live is_carrying = @reader.carried is not none
-
-pub fn press(pointer: Int, at: Point) {
-  if not @is_carrying { @pressed = Press { pointer, jug: jug_at(at) } }
-}
-
-pub fn pick_up(pointer: Int, piece: Int) {
-  if @is_carrying { return }
-  @pressed = Press { pointer, jug: none }
-  at = @shard_poses[piece].at
-  choose(piece)
-  change(reader => reader.carry(at))
-}
-
-pub fn carry(pointer: Int, to: Point) {
-  if @is_carrying and @pressed?.pointer == pointer { change(reader => reader.carry(to)) }
-}
-
-// This ends a drag, or a tap on a jug, which tries the shard that's in hand.
-pub fn release(pointer: Int, at: Point) {
-  if @pressed?.pointer == pointer and is_trial_open(@position) and jug_at(at) is some(jug) {
-    if @is_carrying or @pressed?.jug == jug { try_in(jug) }
-  }
-
-  let_go(pointer)
-}
-
-pub fn let_go(pointer: Int) {
-  if @pressed?.pointer != pointer { return }
-  @pressed = none
-  if not @is_carrying { return }
-  begin_move()
-  change(reader => reader.let_go())
-}
-
-// The trial's buttons can be reached before its picture has arrived, so they bring it.
-fn begin_move() {
-  if is_trial_open(@position) {
-    glide_from(@doubtful_poses)
-  } else {
-    Window.scroll_to("chapter-trial")
-    move_to(Chapter.trial.arrival())
-  }
-}
-
-action glide_from(from: List<(Int, Pose)>) {
-  restart if running
-
-  @glide = if is_motion_reduced() { none } else { Glide { from, share: 0.0 } }
-  start = await Window.next_frame()
-  loop {
-    share = ((await Window.next_frame()) - start) / glide_milliseconds
-    if share >= 1.0 or is_motion_reduced() { break }
-    @glide = Glide { from, share }
-  }
-
-  @glide = none
-}
-
-pub fn toggle_pin(id: Int) {
-  bring_appendix()
-  change(reader => reader.toggle_pin(@dug, id))
-}
-
-// Unlike a button, a pin does nothing until the appendix has arrived.
-pub fn tap(at: Point, reach: F64) {
-  if not is_appendix_open(@position) { return }
-  if nearest_pin(pin_heads(@dug, @lens), at, reach) is some(id) { toggle_pin(id) }
-}
-
-pub fn leave_out_telling_pin() {
-  if @telling_pin is some(id) { toggle_pin(id) }
-}
-
-pub fn put_all_back() {
-  bring_appendix()
-  if not @left_out.is_empty() { change(reader => reader.put_all_back()) }
-}
-
-// Like the trial's, the appendix's controls can be reached before its picture has arrived.
-fn bring_appendix() {
-  if is_appendix_open(@position) { return }
-  Window.scroll_to("chapter-appendix")
-  move_to(Chapter.appendix.arrival())
+// A chapter's controls can be reached before its picture has arrived, so they bring it first.
+pub fn bring(chapter: Chapter) {
+  Window.scroll_to("chapter-{chapter.name}")
+  move_to(chapter.arrival())
 }

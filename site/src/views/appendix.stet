@@ -1,4 +1,5 @@
 import ../state/address
+import ../state/counting
 import ../state/reading
 import ../story/captions { second_opinion }
 import ./by_jug { ByJug }
@@ -9,15 +10,15 @@ pub view AppendixButtons() {
   <div class="buttons" on.keyup={if event.key == "Tab" { Window.scroll_to("chapter-appendix") }}>
     <button
       class="small"
-      aria-disabled={reading.telling_pin is none}
-      on.click={reading.leave_out_telling_pin()}
+      aria-disabled={counting.telling_pin is none}
+      on.click={counting.leave_out_telling_pin()}
     >
       "Leave out the most telling pin"
     </button>
     <button
       class="small"
       aria-disabled={reading.left_out.is_empty()}
-      on.click={reading.put_all_back()}
+      on.click={counting.put_all_back()}
     >
       "Put them all back"
     </button>

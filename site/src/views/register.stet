@@ -1,6 +1,7 @@
 import fields
 import extra/data_table { column }
 import widgets/dialog { Dialog }
+import ../state/counting
 import ../state/reading
 import ../study/report { Entry }
 import ./appendix { Findings, Refusal }
@@ -62,7 +63,7 @@ pub view Register(on.close) {
             type="checkbox"
             aria-label="Counted: No. {line.number}"
             checked={not reading.left_out.has(line.number - 1)}
-            on.change={reading.toggle_pin(line.number - 1)}
+            on.change={counting.toggle_pin(line.number - 1)}
           />
           else => "{@table.cell_text(line, field)}"
         }

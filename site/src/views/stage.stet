@@ -5,7 +5,10 @@ import ../picture/camera { stage_height, stage_width }
 import ../picture/lettering { FontSize, legible_size, smallest_font }
 import ../picture/heads { reach_on_stage }
 import ../picture/stands { stand_at }
+import ../state/counting
+import ../state/gliding
 import ../state/reading
+import ../state/trying
 import ../story/timeline { Chapter, eased, is_appendix_open, is_trial_open, presence, progress }
 import ../study/report { Letter }
 import ./appendix { Refusal }
@@ -24,7 +27,7 @@ pub view Stage() {
   // The browser sends no click after a swipe, but it does after a mouse has been dragged. A click's
   // own place is rounded to a pixel, so the press's is used.
   fn click(at: Point, reach: F64) {
-    if (at - @pressed_at).length() < reach / 2.0 { reading.tap(@pressed_at, reach) }
+    if (at - @pressed_at).length() < reach / 2.0 { counting.tap(@pressed_at, reach) }
   }
 
   <div class="stage">
@@ -33,11 +36,11 @@ pub view Stage() {
       role="presentation"
       on.pointerdown={
         @pressed_at = on_stage(event)
-        if event.button == 0 { reading.press(event.id, @pressed_at) }
+        if event.button == 0 { trying.press(event.id, @pressed_at) }
       }
-      on.pointermove={reading.carry(event.id, on_stage(event))}
-      on.pointerup={reading.release(event.id, on_stage(event))}
-      on.pointercancel={reading.let_go(event.id)}
+      on.pointermove={trying.carry(event.id, on_stage(event))}
+      on.pointerup={trying.release(event.id, on_stage(event))}
+      on.pointercancel={trying.let_go(event.id)}
       on.click={click(on_stage(event), reach_on_stage(event.width))}
     >
       <Picture/>
@@ -101,7 +104,7 @@ view Picture() {
       <Carriers report={reading.dug} lens={reading.lens}/>
     </During>
     <During first={:site} last={:room}>
-      <Shards entries={reading.dug.entries} poses={reading.shard_poses}/>
+      <Shards entries={reading.dug.entries} poses={gliding.shard_poses}/>
     </During>
     if @is_pinned {
       <Pins report={reading.dug} lens={reading.lens} reader={reading.reader}/>

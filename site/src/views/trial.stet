@@ -1,7 +1,9 @@
 import ../picture/camera { stage_height, stage_width }
 import ../picture/path
 import ../picture/trial { shelf_place }
+import ../state/gliding
 import ../state/reading
+import ../state/trying
 import ../study/report { Letter }
 import ./shards { details }
 
@@ -10,7 +12,7 @@ pub view Shelf() {
   for slot, piece in reading.dug.doubtful() key slot {
     if reading.reader.fitted.has(piece) { continue }
     at = shelf_place(slot)
-    <g class="slot" class.in-hand={reading.in_hand == piece}>
+    <g class="slot" class.in-hand={trying.in_hand == piece}>
       <circle cx={at.x} cy={at.y} r="60"/>
       <text x={at.x} y={at.y + 66.0} dy="0.8em">"No. {reading.dug.entries[piece].number()}"</text>
     </g>
@@ -19,9 +21,9 @@ pub view Shelf() {
 
 // A bright edge keeps the shard that's in hand from being lost against a jug.
 pub view InHand() {
-  piece = reading.in_hand else return
+  piece = trying.in_hand else return
   entry = reading.dug.entries.get(piece) else return
-  pose = reading.shard_poses[piece]
+  pose = gliding.shard_poses[piece]
 
   <path
     id="in-hand"
@@ -35,7 +37,7 @@ pub view InHand() {
 pub view Grips() {
   for piece in reading.dug.doubtful() {
     if reading.reader.fitted.has(piece) { continue }
-    at = reading.shard_poses[piece].at
+    at = gliding.shard_poses[piece].at
     <div
       class="grip"
       data-shard={reading.dug.entries[piece].number()}
@@ -45,7 +47,7 @@ pub view Grips() {
       on.pointerdown={
         // The stage would capture the pointer, and the cursor would no longer be a hand.
         event.stop_propagation()
-        if event.button == 0 { reading.pick_up(event.id, piece) }
+        if event.button == 0 { trying.pick_up(event.id, piece) }
       }
       on.pointermove={}
     ></div>
@@ -56,9 +58,9 @@ pub view Grips() {
 // disabled, so that it can keep the focus.
 pub view TrialButtons() {
   fn try_in(jug: Letter) {
-    tried = reading.in_hand
-    reading.try_in(jug)
-    if reading.in_hand is some(next) and next != tried { Window.focus("piece-{next}") }
+    tried = trying.in_hand
+    trying.try_in(jug)
+    if trying.in_hand is some(next) and next != tried { Window.focus("piece-{next}") }
   }
 
   <div class="controls">
@@ -68,9 +70,9 @@ pub view TrialButtons() {
         <button
           id="piece-{piece}"
           class="small"
-          aria-pressed={reading.in_hand == piece}
+          aria-pressed={trying.in_hand == piece}
           aria-disabled={reading.reader.fitted.has(piece)}
-          on.click={reading.choose(piece)}
+          on.click={trying.choose(piece)}
         >
           "No. {reading.dug.entries[piece].number()}"
         </button>
