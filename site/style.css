@@ -24,10 +24,6 @@ main {
   font: clamp(0.9rem, min(1.5vw, 2.6vh), 1.35rem) / 1.45 var(--serif);
 }
 
-/* After Back, the router keeps scrolling to its old place until the page is long enough to reach it,
-   which it may not be in a shorter window. This lets it finish, so that ours is the last scroll. */
-main.arriving { padding-bottom: 1000000px; }
-
 main > header {
   position: fixed;
   z-index: 2;

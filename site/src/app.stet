@@ -1,12 +1,12 @@
 import widgets/tooltips { Tooltips }
 import ./state/address
-import ./state/reading
+import ./state/history { ArrivalRoom }
 import ./views/chapters { Chapters, Contents }
 import ./views/colophon { Colophon }
 import ./views/stage { Stage }
 
 view Page() {
-  <main class="dark" class.arriving={reading.arriving_at is not none}>
+  <main class="dark">
     <header>
       <span class="label">"House {address.house_number}"</span>
       <button class="small" on.click={address.open_another_house()}>"Another house"</button>
@@ -15,6 +15,7 @@ view Page() {
     <Stage/>
     <Chapters/>
     <Colophon/>
+    <ArrivalRoom/>
     <Tooltips popup_class="no-pointer"/>
   </main>
 }

@@ -4,6 +4,7 @@ import ../picture/heads { nearest_pin, pin_heads }
 import ../story/timeline { is_appendix_open }
 import ../study/opinion { most_telling }
 import ./reading
+import ./scrolling
 
 pub live telling_pin = most_telling(reading.dug, reading.left_out)
 
@@ -28,5 +29,5 @@ pub fn put_all_back() {
 }
 
 fn begin_move() {
-  if not is_appendix_open(reading.position) { reading.bring(:appendix) }
+  if not is_appendix_open(reading.position) { scrolling.bring(:appendix) }
 }

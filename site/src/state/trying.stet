@@ -5,6 +5,7 @@ import ../story/timeline { is_trial_open }
 import ../study/report { Letter }
 import ./gliding
 import ./reading
+import ./scrolling
 
 pub live in_hand = reading.reader.piece_in_hand(reading.dug)
 
@@ -60,5 +61,5 @@ pub fn let_go(pointer: Int) {
 }
 
 fn begin_move() {
-  if is_trial_open(reading.position) { gliding.begin() } else { reading.bring(:trial) }
+  if is_trial_open(reading.position) { gliding.begin() } else { scrolling.bring(:trial) }
 }

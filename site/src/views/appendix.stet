@@ -1,13 +1,14 @@
 import ../state/address
 import ../state/counting
 import ../state/reading
+import ../state/scrolling
 import ../story/captions { second_opinion }
 import ./by_jug { ByJug }
 
 // A button that's spent is only marked as disabled, so that it can keep the focus.
 pub view AppendixButtons() {
   // The browser may leave a button that's tabbed to under the picture, or in an unseen caption.
-  <div class="buttons" on.keyup={if event.key == "Tab" { Window.scroll_to("chapter-appendix") }}>
+  <div class="buttons" on.keyup={if event.key == "Tab" { scrolling.show(:appendix) }}>
     <button
       class="small"
       aria-disabled={counting.telling_pin is none}

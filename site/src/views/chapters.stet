@@ -1,5 +1,6 @@
 import ../state/address
 import ../state/reading
+import ../state/scrolling
 import ../story/captions { caption }
 import ../story/timeline { Chapter, eased, passage_at, progress }
 import ./appendix { AppendixButtons, Findings }
@@ -67,7 +68,7 @@ pub view Contents() {
         class="plain"
         aria-label={caption(reading.dug, chapter).title}
         aria-current={if chapter == @current { "step" }}
-        on.click={Window.scroll_to("chapter-{chapter.name}")}
+        on.click={scrolling.show(chapter)}
       ></button>
     }
   </nav>

@@ -1,5 +1,5 @@
 import ../state/address
-import ../state/reading
+import ../state/history
 import ../story/link { HouseNumber }
 import ../study/spray { friction }
 import ./register { Register }
@@ -9,7 +9,7 @@ pub view Colophon() {
   var is_register_open = false
 
   task uncover_linked_appendix {
-    run while reading.arriving_at == :appendix
+    run while history.arriving_at == :appendix
 
     @is_register_open = false
   }
