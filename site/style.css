@@ -46,6 +46,15 @@ button { font-family: var(--font-sans); }
   text-transform: uppercase;
 }
 
+/* This tells the reader that a link or a move couldn't be used. */
+.caution {
+  padding: 0.3em 0.7em;
+  border-radius: var(--radius);
+  background: var(--clay);
+  color: var(--night);
+  font: 0.9rem var(--font-sans);
+}
+
 /* A tooltip covers other shards, pins and gaps, which can still be pointed at, clicked and dragged. */
 .no-pointer, .no-pointer * { pointer-events: none; }
 

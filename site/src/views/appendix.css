@@ -6,7 +6,6 @@ button { flex: auto; padding-inline: 0.2rem; white-space: nowrap; }
 p { margin: 0; }
 .point { font: 0.8em / 1.3 var(--font-sans); }
 .verdict { color: var(--clay); font-style: italic; }
-.refusal { padding: 0.3em 0.7em; border-radius: var(--radius); background: var(--clay); color: var(--night); font: 0.9rem var(--font-sans); }
 
 /* The smallest phones have room for all this only if it's set close. */
 @media (max-height: 22rem), (max-aspect-ratio: 1/1) and (max-height: 46rem) {

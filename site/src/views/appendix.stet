@@ -45,7 +45,7 @@ pub view Findings() {
 pub view Refusal(...div) {
   <div role="status" ...>
     if reading.reader.refused is some(refused) {
-      <p class="refusal">
+      <p class="refusal caution">
         match refused {
           :pin_of(jug) => "Jug {jug.text} needs five pins."
           :link => "This link's pins could not be left out."

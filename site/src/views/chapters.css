@@ -19,7 +19,6 @@ h1, h2 { font-family: var(--serif); font-weight: 400; line-height: 1.05; outline
 h1 { font-size: 2.9em; }
 h2 { font-size: 1.8em; }
 .remark { color: var(--faint); font-style: italic; }
-.missing { padding: 0.3em 0.7em; border-radius: var(--radius); background: var(--clay); color: var(--night); font: 0.9rem var(--font-sans); }
 .cue { margin-top: 1.5em; color: var(--clay); }
 
 nav {
