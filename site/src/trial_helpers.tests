@@ -2,7 +2,7 @@
 import test_tabs { BrowserTab, css }
 import ./study/report { excavate }
 
-pub fn verdict(tab: BrowserTab) -> Text { tab.texts(css("#verdict")).join("") }
+pub fn outcome(tab: BrowserTab) -> Text { tab.texts(css("#outcome")).join("") }
 
 pub fn unplaced(tab: BrowserTab) -> Int { tab.count(css(".pin:not(.placed)")) }
 
@@ -10,8 +10,8 @@ pub fn unplaced(tab: BrowserTab) -> Int { tab.count(css(".pin:not(.placed)")) }
 pub fn fit_one_and_miss_one(tab: BrowserTab) {
   tab.click(css("button", text: "No. 68"))
   tab.click("Try it in Jug C")
-  expect verdict(tab).contains("No. 68 closes Jug C")
+  expect outcome(tab).contains("No. 68 closes Jug C")
   tab.click(css("button", text: "No. {excavate(42).vessel(:b).doubtful + 1}"))
   tab.click("Try it in Jug A")
-  expect verdict(tab).contains("does not fit Jug A")
+  expect outcome(tab).contains("does not fit Jug A")
 }

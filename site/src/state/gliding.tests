@@ -3,7 +3,7 @@ import test_tabs { BrowserTab, becomes_true, css, open_tab, wait }
 import ../geometry { Point }
 import ../helpers { center_of, open_page, scroll_to, shard }
 import ../study/report { Letter, excavate }
-import ../trial_helpers { fit_one_and_miss_one, verdict }
+import ../trial_helpers { fit_one_and_miss_one, outcome }
 
 with test_tabs
 
@@ -27,7 +27,7 @@ test "a fitted shard glides to its gap, or with reduced motion is there at once"
   places = places_of(tab, 68)
   expect if is_reduced { places.size == 1 } else { places.size > 10 }
   expect center_of(tab, shard(68)).x.is_near(825.0, 15.0)
-  expect verdict(tab) == "No. 68 closes Jug C: 6 of its 6 edges meet."
+  expect outcome(tab) == "No. 68 closes Jug C: 6 of its 6 edges meet."
 }
 
 test "a fitted shard glides back to the shelf, unless the shelf has been scrolled out of sight" {

@@ -8,7 +8,7 @@ import ../helpers {
   drawing, hollow_pins, lit_mark, open_page, open_register, scroll_to, settled_at, snapshot,
   steps_scrolled, telling, title,
 }
-import ../trial_helpers { unplaced, verdict }
+import ../trial_helpers { outcome, unplaced }
 
 with test_tabs
 
@@ -98,7 +98,7 @@ test "Back and a reload return to the trial, and forget the try" {
   untried = settled_at(tab, 6100)
   for is_reloaded in [false, true] {
     tab.click("Try it in Jug C")
-    expect verdict(tab).starts_with("No. 68 closes Jug C") and unplaced(tab) == 2
+    expect outcome(tab).starts_with("No. 68 closes Jug C") and unplaced(tab) == 2
     if is_reloaded {
       tab.reload()
     } else {
@@ -108,7 +108,7 @@ test "Back and a reload return to the trial, and forget the try" {
 
     wait(500ms)
     expect steps_scrolled(tab).is_near(6100.0, 1.0) and snapshot(tab) == untried
-    expect unplaced(tab) == 3 and verdict(tab) == ""
+    expect unplaced(tab) == 3 and outcome(tab) == ""
   }
 }
 

@@ -134,11 +134,11 @@ fn meeting(report: Report) -> Caption {
 }
 
 // The appendix's figures. It has none for the point if the paths don't meet.
-pub data Findings { by_jug: List<(Letter, Text)>, point: Text?, verdict: Text }
+pub data OpinionWords { by_jug: List<(Letter, Text)>, point: Text?, verdict: Text }
 
-pub fn second_opinion(report: Report, left_out: [Int]) -> Findings {
-  opinion = Opinion.of(report, left_out)
-  Findings {
+// `opinion` is the one that's given without the pins in `left_out`.
+pub fn opinion_words(report: Report, opinion: Opinion, left_out: [Int]) -> OpinionWords {
+  OpinionWords {
     by_jug: for_each_jug(report, vessel => {
       spray = opinion.spray(vessel.letter)
       pins = "{counted(vessel, left_out).size} of {vessel.shards.size} pins"

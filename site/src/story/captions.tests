@@ -183,12 +183,16 @@ test "a link that has been shared still tells the same story" {
     == ["8e3940c5d7f4", "39c8d43dade3", "ed9b674000df", "bf8dc1e16cb8", "d7e36fd7cae7"]
 }
 
-fn point_of(words: Findings) -> Text { words.point?.replace("\u{a0}", " ") else "no point" }
+fn words_without(report: Report, left_out: [Int]) -> OpinionWords {
+  opinion_words(report, Opinion.of(report, left_out), left_out)
+}
+
+fn point_of(words: OpinionWords) -> Text { words.point?.replace("\u{a0}", " ") else "no point" }
 
 test "with every pin counted, the appendix quotes the story's own figures" (number: AnyHouse) {
   set_time_limit(120s)
   report = excavate(number)
-  words = second_opinion(report, [])
+  words = words_without(report, [])
   expect numbers_in(point_of(words)) == numbers_in(caption(report, :meeting).text) + [0.0]
   for i, line in words.by_jug {
     told = [Chapter.jugs, :jugs, :direction, :speed].map(
@@ -200,16 +204,16 @@ test "with every pin counted, the appendix quotes the story's own figures" (numb
 
 test "the appendix quotes what five pins of a jug say, wherever that puts the point" {
   report = excavate(42)
-  slow = second_opinion(report, all_but(report, [37, 67, 72, 79, 82]))
+  slow = words_without(report, all_but(report, [37, 67, 72, 79, 82]))
   expect numbers_in(slow.by_jug[0].1) == [5.0, 29.0, 230.0, 1.7]
   expect point_of(slow).contains(" 67 cm behind its face")
   expect slow.verdict == "Not all three were running."
 
-  turned = second_opinion(report, all_but(report, [31, 37, 48, 79, 82]))
+  turned = words_without(report, all_but(report, [31, 37, 48, 79, 82]))
   expect numbers_in(turned.by_jug[0].1) == [5.0, 29.0, 47.0, 1.9]
   expect turned.verdict == "Not all three were leaving that point."
 
-  astray = second_opinion(report, all_but(report, [45, 63, 70, 77, 88]))
+  astray = words_without(report, all_but(report, [45, 63, 70, 77, 88]))
   expect numbers_in(astray.by_jug[0].1) == [5.0, 29.0, 345.0, 2.6]
   expect point_of(astray)
     == "The paths pass within 221 cm of a point 6.8 m along the wall and 902 cm in front of its face. It has moved 905 cm."

@@ -201,12 +201,12 @@ pub proof fn try_places_only_its_own(reader: Reader, report: Report, id: Int) {
 }
 
 // What the page says about the last attempt.
-pub fn Reader.verdict(self, report: Report) -> Text {
+pub fn Reader.outcome(self, report: Report) -> Text {
   Attempt { piece, jug } = @attempt else return ""
   edges = report.refit.edges_of(piece)
   met = edges.count(edge => report.refit.meets_gap(edge, report.vessel(jug).doubtful))
-  outcome = if @fitted.has(piece) { "closes" } else { "does not fit" }
-  "No. {piece + 1} {outcome} Jug {jug.text}: {met} of its {edges.size} edges meet."
+  verb = if @fitted.has(piece) { "closes" } else { "does not fit" }
+  "No. {piece + 1} {verb} Jug {jug.text}: {met} of its {edges.size} edges meet."
 }
 
 // Leaves a pin out, or puts it back.

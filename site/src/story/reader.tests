@@ -10,7 +10,7 @@ test "each doubtful shard closes its own jug, and neither of the others" {
       reader.try_piece(report, piece, jug)
       belongs = report.entries[piece].jug == jug
       expect reader.sees_placed(report, piece) == belongs
-      expect reader.verdict(report)
+      expect reader.outcome(report)
         .ends_with(": {if belongs { edges } else { 0 }} of its {edges} edges meet.")
     }
   }

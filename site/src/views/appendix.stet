@@ -2,7 +2,7 @@ import ../state/address
 import ../state/counting
 import ../state/reading
 import ../state/scrolling
-import ../story/captions { second_opinion }
+import ../story/captions { opinion_words }
 import ./by_jug { ByJug }
 
 // A button that's spent is only marked as disabled, so that it can keep the focus.
@@ -27,7 +27,7 @@ pub view AppendixButtons() {
 }
 
 pub view Findings() {
-  live words = second_opinion(reading.dug, reading.left_out)
+  live words = opinion_words(reading.dug, reading.opinion, reading.left_out)
 
   // The key keeps another house's ending from being read out as soon as it's opened.
   <div class="findings" role="status" key={address.house_number}>

@@ -5,7 +5,7 @@ import ../picture/shots { camera_at }
 import ../story/reader { Reader }
 import ../story/timeline { Chapter }
 import ../study/report { excavate }
-import ../trial_helpers { verdict }
+import ../trial_helpers { outcome }
 
 test "at every plate, pointing at a shard gives measurements that aren't in the way"
     with test_tabs {
@@ -50,7 +50,7 @@ test "a click reaches a jug's gap through a shard's tooltip" with test_tabs {
   rest_at(tab, 1113.0, 213.0)
   tab.pointer_down()
   tab.pointer_up()
-  expect verdict(tab) == "No. 68 closes Jug C: 6 of its 6 edges meet."
+  expect outcome(tab) == "No. 68 closes Jug C: 6 of its 6 edges meet."
 }
 
 test "moving down a column gives the lower shard's measurements" with test_tabs {

@@ -22,8 +22,8 @@
 button { padding-inline: 0.2rem; white-space: nowrap; }
 [aria-pressed="true"] { background: var(--clay); color: var(--night); }
 
-/* Room is kept for the verdict, so that the buttons don't move when it comes. */
-#verdict { min-height: 3em; margin: 0; color: var(--clay); font-style: italic; }
+/* Room is kept for the outcome, so that the buttons don't move when it comes. */
+#outcome { min-height: 3em; margin: 0; color: var(--clay); font-style: italic; }
 
 /* A button that's tabbed to has to stop below the picture. */
 @media (max-aspect-ratio: 1/1) {

@@ -92,5 +92,5 @@ pub view TrialButtons() {
       }
     </div>
   </div>
-  <p id="verdict" role="status">{reading.reader.verdict(reading.dug)}</p>
+  <p id="outcome" role="status">{reading.reader.outcome(reading.dug)}</p>
 }

@@ -1,7 +1,7 @@
 import test_tabs { BrowserTab, css, open_tab, role, wait }
 import ../helpers { center_of, lit_mark, open_page, scroll_to, settled_at, shard, threads }
 import ../study/report { excavate }
-import ../trial_helpers { fit_one_and_miss_one, unplaced, verdict }
+import ../trial_helpers { fit_one_and_miss_one, outcome, unplaced }
 
 with test_tabs
 
@@ -26,10 +26,10 @@ test "a shard is refused by the wrong jug, and then closes the right one" {
   tied = threads(tab, :b)
   tab.click(css("button", text: "No. {missing[1]}"))
   tab.click("Try it in Jug A")
-  expect verdict(tab).starts_with("No. {missing[1]} does not fit Jug A: 0 of")
+  expect outcome(tab).starts_with("No. {missing[1]} does not fit Jug A: 0 of")
     and unplaced(tab) == 3
   tab.click("Try it in Jug B")
-  expect verdict(tab).starts_with("No. {missing[1]} closes Jug B") and unplaced(tab) == 2
+  expect outcome(tab).starts_with("No. {missing[1]} closes Jug B") and unplaced(tab) == 2
   expect tab.is_disabled("Try it in Jug B")
   expect threads(tab, :b).size > tied.size
 }
@@ -77,7 +77,7 @@ test "a button that's pressed early brings the trial into view" {
   tab.click("Try it in Jug A")
   wait(500ms)
   expect tab.bounding_box(css("#chapter-trial .caption")).y == 0.0
-    and verdict(tab).contains("Jug A")
+    and outcome(tab).contains("Jug A")
 }
 
 test "another house has a fresh trial" {
@@ -86,7 +86,7 @@ test "another house has a fresh trial" {
   drop_at(tab, 175.0, 220.0)
   tab.click("Another house")
   scroll_to(tab, 6100)
-  expect unplaced(tab) == 3 and verdict(tab) == ""
+  expect unplaced(tab) == 3 and outcome(tab) == ""
 }
 
 test "a shard that's clicked is outlined, and a click on a jug then tries it" {
@@ -98,7 +98,7 @@ test "a shard that's clicked is outlined, and a click on a jug then tries it" {
     tab.point_at(css("#stage"), 825.0, 150.0)
     tab.pointer_down()
     tab.pointer_up()
-    expect verdict(tab).starts_with("No. {missing[2]} closes Jug C") and unplaced(tab) == 2
+    expect outcome(tab).starts_with("No. {missing[2]} closes Jug C") and unplaced(tab) == 2
   }
 }
 
@@ -116,7 +116,7 @@ test "a drag that misses its shard tries no other" {
   tab.point_at(css("#stage"), 670.0, 512.0)
   tab.pointer_down()
   drop_at(tab, 175.0, 220.0)
-  expect verdict(tab) == ""
+  expect outcome(tab) == ""
 }
 
 test "a second finger doesn't drop the shard that the first is carrying" {
@@ -126,9 +126,9 @@ test "a second finger doesn't drop the shard that the first is carrying" {
   tab.finger_down(css("#stage"), 175.0, 220.0, finger: 2)
   tab.finger_up(finger: 2)
   wait(500ms)
-  expect verdict(tab) == "" and center_of(tab, shard(missing[2])).x.is_near(825.0, 15.0)
+  expect outcome(tab) == "" and center_of(tab, shard(missing[2])).x.is_near(825.0, 15.0)
   tab.finger_up()
-  expect verdict(tab).starts_with("No. {missing[2]} closes Jug C")
+  expect outcome(tab).starts_with("No. {missing[2]} closes Jug C")
 }
 
 type Place = piece(Int) | jug(Letter) | floor | caption
@@ -162,7 +162,7 @@ fn start_over(tab: BrowserTab) {
 }
 
 fn has_tried(tab: BrowserTab, number: Int, jug: Letter) -> Bool {
-  verdict(tab).starts_with("No. {number} ") and verdict(tab).contains("Jug {jug.text}")
+  outcome(tab).starts_with("No. {number} ") and outcome(tab).contains("Jug {jug.text}")
 }
 
 test "only a drag from a shard to a jug, or a click on a jug, makes a try" {
@@ -183,7 +183,7 @@ test "only a drag from a shard to a jug, or a click on a jug, makes a try" {
         (:piece(number), :jug(jug)) if meanwhile != :scroll_away_and_back =>
           has_tried(tab, number, jug)
         (:jug(jug), _) if to == from => has_tried(tab, missing.sorted()[0], jug)
-        else => verdict(tab) == "" and tab.bounding_boxes(css(".grip")) == shelved
+        else => outcome(tab) == "" and tab.bounding_boxes(css(".grip")) == shelved
       }
     }
   }
@@ -193,10 +193,10 @@ test "closing a jug from the keyboard keeps the focus in the trial" {
   tab = open_page("/?house=42", at: 6100)
   tab.press_in("Try it in Jug C", "enter")
   wait(400ms)
-  expect verdict(tab).contains("closes Jug C")
+  expect outcome(tab).contains("closes Jug C")
   expect tab.count(css("#chapter-trial :focus")) == 1
   tab.press("tab")
-  expect tab.is_focused(css("button", text: "No. 83")) and verdict(tab).contains("closes")
+  expect tab.is_focused(css("button", text: "No. 83")) and outcome(tab).contains("closes")
 }
 
 test "a try is undone as soon as the page is scrolled back out of the trial" {
@@ -238,7 +238,7 @@ test "past the trial, scrolling back retraces the way down, until the try is for
   going_down = stops.map(stop => settled_at(tab, stop))
   for i, stop in reverse stops { expect settled_at(tab, stop) == going_down[i] }
 
-  // By the end, only the verdict and the buttons remember.
+  // By the end, only the outcome and the buttons remember.
   expect going_down[2].boxes != untried[2].boxes
   expect going_down[3].boxes == untried[3].boxes and going_down[3].words != untried[3].words
 
@@ -282,5 +282,5 @@ test "turning a phone on its side keeps the plate, and the shard that was fitted
   tab.resize(844, 390)
   wait(100ms)
   expect lit_mark(tab) == "Three doubtful pieces"
-  expect verdict(tab).contains("No. 68 closes Jug C")
+  expect outcome(tab).contains("No. 68 closes Jug C")
 }
