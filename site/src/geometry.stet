@@ -38,7 +38,7 @@ pub fn span(from: F64, to: F64) -> Span { Span { from, to } }
 // The space between two spans, which is negative if they overlap.
 pub fn Span.gap_to(self, other: Span) -> F64 { max(other.from - @to, @from - other.to) }
 
-// An upright box.
+// An upright box, on the plan or on the stage.
 pub data Bounds { x: Span, y: Span }
 
 pub fn Bounds.around(points: [Point]) -> Bounds {
@@ -46,6 +46,13 @@ pub fn Bounds.around(points: [Point]) -> Bounds {
     x: Span.around(points.map(point => point.x)),
     y: Span.around(points.map(point => point.y)),
   }
+}
+
+pub fn Bounds.center(self) -> Point { vec2(@x.at(0.5), @y.at(0.5)) }
+pub fn Bounds.corners(self) -> List<Point> { rectangle(@x, @y) }
+
+pub fn Bounds.inset(self, margin: F64) -> Bounds {
+  Bounds { x: @x.inset(margin), y: @y.inset(margin) }
 }
 
 pub fn Bounds.gap_to(self, other: Bounds) -> F64 { max(@x.gap_to(other.x), @y.gap_to(other.y)) }

@@ -1,11 +1,11 @@
 // Invents what happened in a house, and then forgets all of it but what was left on the floor.
 import random { Rng }
 import vectors { vec2 }
-import ../geometry { Point, angle_of, direction, full_turn }
+import ../geometry { Bounds, Point, angle_of, direction, full_turn }
 import ../study/measure
 import ../study/spray { Pin, Spray }
 import ./chance { between, wobble }
-import ./house { House, Room, build_house }
+import ./house { House, build_house }
 import ./jug { Form, throw_jug }
 import ./paint { choose_pattern }
 import ./shard { Shard, shatter }
@@ -48,7 +48,7 @@ fn fall(
   weights: [Int],
   fright: Point,
   bearing: F64,
-  hall: Room,
+  hall: Bounds,
   taken: [Point],
 ) -> List<Pin> {
   (x, y) = (hall.x.inset(wall_clearance), hall.y.inset(wall_clearance))

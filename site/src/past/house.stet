@@ -2,7 +2,7 @@
 // back wall, whose face is at y = 0, and y runs from there toward the front door.
 import random { Rng }
 import vectors { vec2 }
-import ../geometry { Point, Span, direction, full_turn, span }
+import ../geometry { Bounds, Point, Span, direction, full_turn, span }
 import ./chance { between, wobble }
 
 pub const wall_thickness = 0.3
@@ -13,11 +13,6 @@ const stub_height = 0.45
 
 const door_width = 0.9
 const door_height = 1.95
-
-// The floor inside four walls.
-pub data Room { x: Span, y: Span }
-
-pub fn Room.center(self) -> Point { vec2(@x.at(0.5), @y.at(0.5)) }
 
 // A door or a window.
 pub data Opening { along: Span, height: Span }
@@ -43,13 +38,14 @@ pub fn Wall.point(self, along: F64, depth: F64) -> Point {
   }
 }
 
+// A room's bounds are those of the floor inside its four walls.
 pub data House {
-  hall: Room,
+  hall: Bounds,
   // These are cut into the hill, and listed from left to right.
-  stores: List<Room>,
-  wing: Room,
+  stores: List<Bounds>,
+  wing: Bounds,
   // This is under the hill, so it's on the plan and not in the model.
-  sealed: Room,
+  sealed: Bounds,
   // These are in order from far to near, and leave out the sealed room's.
   walls: List<Wall>,
   entrance: Span,
@@ -61,10 +57,10 @@ pub data House {
 
 pub fn build_house(edit rng: Rng) -> House {
   (width, depth) = (between(edit rng, 11.0, 13.5), between(edit rng, 8.4, 9.4))
-  hall = Room { x: span(0.0, width), y: span(0.0, depth) }
+  hall = Bounds { x: span(0.0, width), y: span(0.0, depth) }
   (stores, sealed) = back_rooms(edit rng, hall)
   wing_start = between(edit rng, 1.0, 3.2)
-  wing = Room {
+  wing = Bounds {
     x: span(-between(edit rng, 2.0, 2.8), -wall_thickness),
     y: span(wing_start, wing_start + between(edit rng, 2.6, 4.0)),
   }
@@ -79,12 +75,12 @@ pub fn build_house(edit rng: Rng) -> House {
 }
 
 // Divides the back wall into bays. Behind each is a store, the sealed room, or just the hill.
-fn back_rooms(edit rng: Rng, hall: Room) -> (List<Room>, Room) {
+fn back_rooms(edit rng: Rng, hall: Bounds) -> (List<Bounds>, Bounds) {
   bays = rng.between(4, 5)
-  var rooms = List<Room>(), left = hall.x.from
+  var rooms = List<Bounds>(), left = hall.x.from
   for bay in 1..=bays {
     right = hall.x.at(F64(bay) / F64(bays)) + (if bay < bays { wobble(edit rng, 0.2) } else { 0.0 })
-    rooms.push(Room {
+    rooms.push(Bounds {
       x: span(left, right),
       y: span(-between(edit rng, 2.0, 3.2), -wall_thickness),
     })
@@ -111,7 +107,7 @@ fn window_at(middle: F64) -> Opening {
 }
 
 // Three sides of a back room. The hall's back wall is the fourth.
-pub fn walls_in_hill(room: Room) -> List<Wall> {
+pub fn walls_in_hill(room: Bounds) -> List<Wall> {
   [
     Wall { axis: :x, along: room.x.inset(-wall_thickness), face: room.y.from },
     Wall { axis: :y, along: room.y, face: room.x.from },
@@ -119,7 +115,7 @@ pub fn walls_in_hill(room: Room) -> List<Wall> {
   ]
 }
 
-fn wing_walls(wing: Room) -> List<Wall> {
+fn wing_walls(wing: Bounds) -> List<Wall> {
   along = span(wing.x.from - wall_thickness, wing.x.to)
   [
     Wall { axis: :x, along, face: wing.y.from },
@@ -133,7 +129,7 @@ fn wing_walls(wing: Room) -> List<Wall> {
   ]
 }
 
-fn hall_walls(hall: Room, stores: [Room], wing: Room, entrance: Span) -> List<Wall> {
+fn hall_walls(hall: Bounds, stores: [Bounds], wing: Bounds, entrance: Span) -> List<Wall> {
   (outer, front) = (hall.x.inset(-wall_thickness), hall.y.to + wall_thickness)
   doors = stores.map(store => door_at(store.center().x))
   [

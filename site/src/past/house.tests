@@ -1,9 +1,9 @@
 import random
 
-fn Room.has(self, point: Point) -> Bool { @x.has(point.x) and @y.has(point.y) }
+fn Bounds.has(self, point: Point) -> Bool { @x.has(point.x) and @y.has(point.y) }
 
 // Counts the doors and windows that have the room just to one side of them.
-fn openings_into(room: Room, walls: [Wall]) -> Int {
+fn openings_into(room: Bounds, walls: [Wall]) -> Int {
   walls.sum(wall => wall.openings.count(opening => {
     [opening.along.from, opening.along.to].any(jamb => {
       room.has(wall.point(jamb, -0.1)) or room.has(wall.point(jamb, wall_thickness + 0.1))

@@ -1,7 +1,7 @@
 // The scale figures stand where no wall hides them, no shard fell and no jug will be shown. They're
 // part of the model, so they stay there for the whole story.
-import vectors { vec2, vec3 }
-import ../geometry { Bounds, Point3 }
+import vectors { vec3 }
+import ../geometry { Bounds, Point3, span }
 import ../past/house { wall_height }
 import ../story/timeline { Chapter }
 import ../study/report { Report }
@@ -11,6 +11,10 @@ import ./stands { stand_at }
 
 // A jug that's nearer to a figure than this many meters might seem to be theirs.
 const jug_clearance = 0.25
+
+// The box around a standing figure, in meters from its feet. It follows the drawing in
+// views/figure.stet, out to the hands and up to the top of the head.
+const figure_extent = Bounds { x: span(-0.27, 0.27), y: span(-1.7, 0.0) }
 
 pub fn bystanders(report: Report) -> List<Point3> {
   house = report.house
@@ -45,7 +49,7 @@ fn by_entrance(report: Report) -> List<Point3> {
 }
 
 fn has_room(feet: Point3, jugs: [Bounds], lens: Lens) -> Bool {
-  corners = [vec2(-0.27, -1.7), vec2(0.27, 0.0)]
+  corners = figure_extent.corners()
   figure = Bounds.around(corners.map(corner => lens.project(feet) + corner * lens.figure_size()))
   is_in_sight = 0.0 <= figure.x.from and figure.x.to <= stage_width
   is_in_sight and jugs.all(jug => jug.gap_to(figure) >= jug_clearance * lens.zoom)

@@ -1,7 +1,6 @@
 // Projects the house onto the stage, without perspective, as an architect would draw it.
 import vectors { vec2 }
-import ../geometry { Point, Point3, Span, direction, rectangle }
-import ../past/house { Room }
+import ../geometry { Bounds, Point, Point3, Span, direction }
 import ./path
 
 pub const stage_width = 1000.0
@@ -13,12 +12,10 @@ pub data Camera { focus: Point, at: Point, zoom: F64, yaw: F64, pitch: F64 }
 pub Camera is vector
 
 // The camera that makes an area of the plan as large as will fit in a part of the stage.
-pub fn Camera.framing(area: Room, x: Span, y: Span, yaw: F64, pitch: F64) -> Camera {
+pub fn Camera.framing(area: Bounds, x: Span, y: Span, yaw: F64, pitch: F64) -> Camera {
   unit = Camera { focus: area.center(), at: vec2(x.at(0.5), y.at(0.5)), zoom: 1.0, yaw, pitch }
-  corners = rectangle(area.x, area.y).map(corner => unit.lens().on_floor(corner))
-  width = Span.around(corners.map(corner => corner.x)).length()
-  height = Span.around(corners.map(corner => corner.y)).length()
-  Camera { ..unit, zoom: min(x.length() / width, y.length() / height) }
+  drawn = Bounds.around(area.corners().map(corner => unit.lens().on_floor(corner)))
+  Camera { ..unit, zoom: min(x.length() / drawn.x.length(), y.length() / drawn.y.length()) }
 }
 
 // Draws back, if it has to, until each point of the plan is `margin` meters inside the stage.

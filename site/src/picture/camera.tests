@@ -1,7 +1,7 @@
 import vectors { vec3 }
 import ../geometry { span }
 
-const room = Room { x: span(0.0, 10.0), y: span(0.0, 4.0) }
+const room = Bounds { x: span(0.0, 10.0), y: span(0.0, 4.0) }
 
 test "from overhead, the plan fills its frame and height doesn't show" {
   lens = Camera.framing(room, span(100.0, 600.0), span(0.0, 800.0), 0.0, 90.0).lens()

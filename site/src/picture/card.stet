@@ -1,8 +1,10 @@
 // Cuts the house and its hill out of white card. The camera always looks from the front and the
 // right, so one order of painting suits every view.
 import vectors { Vec3, vec2 }
-import ../geometry { Point, Point3, Span, direction, full_turn, rectangle, signed_area, span }
-import ../past/house { House, Room, Wall, wall_height, wall_thickness }
+import ../geometry {
+  Bounds, Point, Point3, Span, direction, full_turn, rectangle, signed_area, span,
+}
+import ../past/house { House, Wall, wall_height, wall_thickness }
 import ./camera { Lens }
 import ./path
 
@@ -24,15 +26,15 @@ const sheet_height = wall_height / F64(sheets)
 
 const shadow_per_meter = vec2(0.6, 0.3)
 
-pub fn board(house: House) -> Room {
-  Room { x: span(-3.8, house.hall.x.to + 2.2), y: span(-7.0, house.hall.y.to + 1.7) }
+pub fn board(house: House) -> Bounds {
+  Bounds { x: span(-3.8, house.hall.x.to + 2.2), y: span(-7.0, house.hall.y.to + 1.7) }
 }
 
 pub fn cut_model(house: House) -> List<Face> {
   (edge, outer) = (board(house), house.hall.x.inset(-wall_thickness))
   rooms = house.stores + [house.hall, house.wing]
-  var faces = block(rectangle(edge.x, edge.y), span(-0.25, 0.0), :board)
-  faces.push(level(rooms.map(room => rectangle(room.x, room.y)), 0.0, :floor))
+  var faces = block(edge.corners(), span(-0.25, 0.0), :board)
+  faces.push(level(rooms.map(room => room.corners()), 0.0, :floor))
   faces.push(Face { tone: :shadow, loops: house.walls.flat_map(shadow_of) })
   faces += flank(house, outer.from, edge.x.from)
   faces += house.walls.flat_map(wall_faces)

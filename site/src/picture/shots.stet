@@ -1,6 +1,6 @@
 // Where the camera stands in each chapter.
-import ../geometry { Bounds, mix, rectangle, span }
-import ../past/house { Room, wall_thickness }
+import ../geometry { Bounds, mix, span }
+import ../past/house { wall_thickness }
 import ../story/timeline { Chapter, Position, eased, passage_at }
 import ../study/report { Report }
 import ./camera { Camera }
@@ -24,10 +24,10 @@ fn shot(report: Report, chapter: Chapter) -> Camera {
 fn usual_shot(report: Report, chapter: Chapter) -> Camera {
   house = report.house
   (whole, hall) = (board(house), house.hall)
-  with_sealed_room = Room { x: hall.x, y: span(house.sealed.y.from, hall.y.to) }
+  with_sealed_room = Bounds { x: hall.x, y: span(house.sealed.y.from, hall.y.to) }
   middle = mix(hall.center().x, house.sealed.center().x, 0.55)
-  scattered = Room { x: span(middle - 4.5, middle + 4.5), y: hall.y }
-  near_wall = Room { x: scattered.x.inset(0.5), y: span(0.0, 6.5) }
+  scattered = Bounds { x: span(middle - 4.5, middle + 4.5), y: hall.y }
+  near_wall = Bounds { x: scattered.x.inset(0.5), y: span(0.0, 6.5) }
   across = span(20.0, 980.0)
   match chapter {
     :site => Camera.framing(whole, across, span(130.0, 880.0), 26.0, 38.0)
@@ -44,12 +44,7 @@ fn usual_shot(report: Report, chapter: Chapter) -> Camera {
 
 // This takes in the sealed room's walls, and leaves space past the pins for the arrows' tips. An
 // arrow that's read from a few pins can end well to one side of them.
-fn pins_and_room(report: Report) -> Room {
-  sealed = report.house.sealed
+fn pins_and_room(report: Report) -> Bounds {
   pins = Bounds.around(report.entries.map(entry => entry.at))
-  Bounds { x, y } = Bounds.around(
-    rectangle(sealed.x.inset(-wall_thickness), sealed.y.inset(-wall_thickness))
-      + rectangle(pins.x.inset(-0.8), pins.y.inset(-0.8))
-  )
-  Room { x, y }
+  Bounds.around(report.house.sealed.inset(-wall_thickness).corners() + pins.inset(-0.8).corners())
 }

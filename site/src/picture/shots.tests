@@ -14,8 +14,7 @@ fn check_appendix(seed: u32) {
   kept = report.vessels.flat_map(vessel => rng.sample(vessel.shards, rng.between(5, 26)))
   sprays = Opinion.of(report, []).sprays
     + Opinion.of(report, all_but(report, kept.map(id => id + 1))).sprays
-  room = report.house.sealed
-  for point in rectangle(room.x, room.y)
+  for point in report.house.sealed.corners()
       + sprays.flat_map(spray => [spray.start, arrow_tip(spray)]) {
     drawn = lens.on_floor(point)
     expect 0.0 < drawn.x < stage_width and 0.0 < drawn.y < stage_height

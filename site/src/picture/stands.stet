@@ -53,6 +53,8 @@ pub fn arrow_tip(spray: Spray) -> Point { spray.point(spray.length + 0.4) }
 pub fn carrier_size(report: Report, spray: Spray, lens: Lens) -> Point {
   first_lens = camera_at(report, Chapter.speed.arrival()).lens()
   (tail, tip) = (first_lens.on_floor(spray.start), first_lens.on_floor(arrow_tip(spray)))
+
+  // These are rounded as the arrow's path is, so that one that's drawn exactly down faces right.
   runs_left = path.tenths(tip.x) < path.tenths(tail.x)
   lens.figure_size() * vec2(if runs_left { -1.0 } else { 1.0 }, 1.0)
 }

@@ -1,7 +1,6 @@
 import random
 import vectors { vec2 }
-import ../geometry { Span, direction, mean_point, span }
-import ../past/house { Room }
+import ../geometry { Bounds, Span, direction, mean_point, span }
 import ../helpers { all_but }
 import ./report { excavate }
 
@@ -55,7 +54,7 @@ fn verdict_at(x: F64, y: F64, aside: F64 = 0.0, ahead: F64 = 2.0, length: F64 = 
   point = vec2(x, y)
   sound = Spray { start: point + vec2(0.0, 2.0), heading: vec2(0.0, 1.0), length: 4.0, width: 1.0 }
   odd = Spray { ..sound, start: point + vec2(aside, ahead), length }
-  house = House { ..excavate(1).house, sealed: Room { x: span(4.0, 6.0), y: span(-4.0, -0.3) } }
+  house = House { ..excavate(1).house, sealed: Bounds { x: span(4.0, 6.0), y: span(-4.0, -0.3) } }
   Opinion { sprays: [sound, odd, sound], meeting: point }.verdict(house)
 }
 

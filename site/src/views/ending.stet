@@ -1,5 +1,5 @@
 import vectors { Vec3, vec2 }
-import ../geometry { Point, direction, full_turn, mix, rectangle }
+import ../geometry { Point, direction, full_turn, mix }
 import ../past/house { House, Wall, wall_height, wall_thickness, walls_in_hill }
 import ../picture/camera { Lens }
 import ../picture/card { footprint, piers }
@@ -48,16 +48,14 @@ pub view BlankStretch(report: Report, lens: Lens) {
 
 // The drawing that the model was standing on. Its last figure appears as `share` reaches 1.
 pub view Plan(house: House, lens: Lens, share: F64) {
-  floors = (house.stores + [house.hall, house.wing]).map(room => {
-    rectangle(room.x.inset(-wall_thickness), room.y.inset(-wall_thickness))
-  })
-
+  floors =
+    (house.stores + [house.hall, house.wing]).map(room => room.inset(-wall_thickness).corners())
   sealed = house.sealed
   fourth_wall = Wall { axis: :x, along: sealed.x.inset(-wall_thickness), face: 0.0 }
 
   <path class="floors" d={lens.floor_polygons(floors)}/>
   <path class="walls" d={footings(house.walls, lens)}/>
-  <path id="sealed-room" d={lens.floor_polygons([rectangle(sealed.x, sealed.y)])}/>
+  <path id="sealed-room" d={lens.floor_polygons([sealed.corners()])}/>
   <path class="sealed-walls" d={footings(walls_in_hill(sealed) + [fourth_wall], lens)}/>
   <g id="occupant" opacity={eased(share, start: 0.85)}>
     // It's taller than the others.
