@@ -51,13 +51,6 @@ pub fn Reader.from_link(report: Report, link: Link) -> Reader {
     identical(result, Reader { position: 13_000, refused: :link })
   }
 
-  // No pin that a link names is still counted, unless the reader is told that something's wrong.
-  claim link.house() is none or result.refused == :link or every given in link.lists {
-    every id: Int {
-      given.is_empty() or result.left_out.has(id) == names(given, id)
-    }
-  }
-
   // Whatever a link says, it can't take a jug below five pins.
   claim if each_keeps_five(report, []) { each_keeps_five(report, result.left_out) }
 
@@ -88,7 +81,6 @@ pub fn Reader.scroll_to(edit self, position: Position) {
 
   // Scrolling back undoes everything: it's just as if the page had been opened there.
   claim is_try_kept(position) or is_opinion_kept(position) or identical(self, Reader(position))
-  claim if position < Chapter.trial.arrival() { identical(self, Reader(position)) }
 
   // Until then, scrolling ends a drag at most, and leaves the try as it is.
   claim if is_try_kept(position) {

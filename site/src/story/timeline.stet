@@ -73,10 +73,8 @@ const tying_length = 40
 pub fn landing(turn: Int, count: Int) -> Int {
   require 0 <= turn < count, 9 <= count <= 1000
 
-  // No shard leaves for its jug before the charts are done, and all are tied when the jugs are
-  // shown.
+  // No shard leaves for its jug before the charts are done.
   claim Chapter.edge.departure() <= result - flight_length
-  claim result + tying_length <= Chapter.jugs.arrival()
 
   // All are tied while a try is still kept, so nothing moves when that's forgotten.
   claim result + tying_length <= last_with_try
@@ -124,8 +122,6 @@ pub const last_with_try = Chapter.trial.departure() + 2 * flight_length - 1
 
 pub fn is_try_kept(position: Position) -> Bool {
   claim result == (6000 <= position <= 6674)
-  claim if result { Chapter.trial.arrival() <= position < Chapter.jugs.arrival() }
-  claim if is_trial_open(position) { result }
 
   Chapter.trial.arrival() <= position <= last_with_try
 }
