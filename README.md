@@ -42,10 +42,10 @@ These are proved, for any house that's shown:
 - The study leaves out, adds and moves no find. It reads each shard's measurements from that shard,
   each spray from its own jug's pins, and the meeting point from the sprays. The house meets the seven
   checks that are listed below.
-- The trial takes the right shard once, while it's open, and never takes a wrong one. That doesn't
-  change when any other shard is placed.
+- The trial takes the right shard once, while it's open, and never takes a wrong one. Fitting one
+  makes no other shard land earlier or later.
 - A join has no thread until both of its shards are in place, and just one from then on. All are tied
-  before plate 7.
+  by plate 7.
 - Scrolling keeps and forgets a try, the pins that are out and a refusal at just the positions below.
 - Leaving a pin out changes no other, and is refused only if its jug would have fewer than five. No move
   or link takes a jug below that. The most telling pin is chosen by its rule.

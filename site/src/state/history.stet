@@ -61,8 +61,7 @@ fn arrive(destination: Destination) {
 }
 
 // After Back, the router keeps scrolling to its old pixel until the page is long enough to reach
-// it, which it may not be in a shorter window. This lets it finish, so that arrive's scroll is the
-// last.
+// it, which it may not be in a shorter window. This lets it finish, so that our scroll is the last.
 pub view ArrivalRoom() {
   if @arriving_at is not none { <div style.height="1000000px"></div> }
 }
