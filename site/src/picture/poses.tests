@@ -86,7 +86,7 @@ fn check_scrolling_on(report: Report, take reader: Reader) {
   tried = report.doubtful().filter(id => reader.fitted.has(id) or reader.attempt?.piece == id)
   var before = List<Pose>()
 
-  // A shard that's in mid-drag glides back to the shelf, which reading.tests checks.
+  // A shard that's in mid-drag glides back to the shelf, which state/gliding.tests checks.
   reader.let_go()
   for position in 6374..=6676 by 2 {
     reader.scroll_to(position)
